@@ -1,19 +1,36 @@
 // The rules that each device follows. A device sees only its own state and the messages that reach
 // it, and any message may be lost, repeated or late.
+import ./news { Item, News }
 import ./recording { DeviceId, Holding, Recording, RecordingId }
 
-pub type Message = piece(Recording, index: Size) | ack(RecordingId, pieces_held: Size)
+pub type Message =
+  | news(Bulletin)
+  | piece(Recording, index: Size)
+  | ack(RecordingId, pieces_held: Size)
+
+// The news that a peer isn't known to have heard.
+pub data Bulletin {
+  items: List<Item>,
+  total: Size,  // The number of items that the sender has. `items` are the last of them.
+  heard: Size,  // How many of the receiver's items the sender has heard.
+}
+
+// How much news has got through between a device and one peer, in each direction.
+type Exchange { told: Size = 0, heard: Size = 0 }
 
 pub type Device {
   pub readonly id: DeviceId,
+  archive: DeviceId,
   pub readonly holdings: Map<RecordingId, Holding> = Map(),
   // Every device that was ever sent a piece, whether or not it answered.
   pub readonly recipients: Map<RecordingId, List<DeviceId>> = Map(),
   // How many pieces each recipient has acknowledged, which is where a transfer resumes.
   acknowledged: Map<(RecordingId, DeviceId), Size> = Map(),
+  pub readonly news: News = News(),
+  exchanges: Map<DeviceId, Exchange> = Map(),
 }
 
-pub fn Device.new(id: DeviceId) -> Device { Device { id } }
+pub fn Device.new(id: DeviceId, archive: DeviceId) -> Device { Device { id, archive } }
 
 pub fn Device.sent_to(self, id: RecordingId) -> List<DeviceId> { @recipients.get(id) else [] }
 
@@ -25,7 +42,34 @@ fn Device.may_hold(self, recording: Recording) -> Bool { recording.permitted.has
 pub fn Device.record(edit self, recording: Recording) {
   require recording.id.origin == @id and @may_hold(recording)
 
-  @holdings[recording.id] = Holding { recording, pieces: recording.pieces }
+  @store(Holding { recording, pieces: recording.pieces })
+}
+
+pub fn Device.meet(edit self, peer: DeviceId) { @news.add(:met(@id, peer)) }
+
+pub fn Device.news_for(self, peer: DeviceId) -> Message {
+  exchange = @exchanges.get(peer) else Exchange {}
+  :news(Bulletin {
+    items: @news.items[exchange.told..],
+    total: @news.items.size,
+    heard: exchange.heard,
+  })
+}
+
+// The recordings that are worth sending to `peer`, oldest first.
+pub fn Device.recordings_for(self, peer: DeviceId) -> List<RecordingId> {
+  @holdings.filter_map((id, holding) => if @is_way_forward(holding.recording, peer) {
+    id
+  } else {
+    none
+  })
+}
+
+// A peer is a way forward if permitted carriers link it to the archive without coming back through
+// this device. Its chain needn't be the shortest, since a pair that met once may never meet again.
+fn Device.is_way_forward(self, recording: Recording, peer: DeviceId) -> Bool {
+  if @news.delivered.has(recording.id) { return false }
+  @news.contacts.has_chain(peer, @archive, recording.permitted.filter(carrier => carrier != @id))
 }
 
 // Returns the next piece that `peer` lacks, or none if it has them all or mustn't be sent any.
@@ -44,21 +88,45 @@ pub fn Device.send_piece(edit self, id: RecordingId, peer: DeviceId) -> Message?
 // Handles a message, and returns the reply if there is one.
 pub fn Device.receive(edit self, from: DeviceId, message: Message) -> Message? {
   match message {
+    :news(bulletin) => {
+      @read_bulletin(from, bulletin)
+      none
+    }
     :piece(recording, index) => {
       if not @may_hold(recording) { return none }
       @store_piece(recording, index)
       :ack(recording.id, @pieces_held(recording.id))
     }
     :ack(id, pieces_held) => {
-      edit acknowledged = @acknowledged.get_or_insert((id, from), 0)
-      acknowledged = max(acknowledged, pieces_held)  // An old ack may arrive after a newer one.
+      @note_ack(from, id, pieces_held)
       none
     }
   }
 }
 
+fn Device.read_bulletin(edit self, from: DeviceId, bulletin: Bulletin) {
+  for item in bulletin.items { @news.add(item) }
+
+  // An old bulletin may arrive after a newer one.
+  edit exchange = @exchanges.get_or_insert(from, Exchange {})
+  exchange.heard = max(exchange.heard, bulletin.total)
+  exchange.told = max(exchange.told, bulletin.heard)
+}
+
 // Any piece but the next one is a repeat. The ack then tells its sender where to go on from.
 fn Device.store_piece(edit self, recording: Recording, index: Size) {
-  if index != @pieces_held(recording.id) { return }
-  @holdings[recording.id] = Holding { recording, pieces: index + 1 }
+  if index == @pieces_held(recording.id) { @store(Holding { recording, pieces: index + 1 }) }
+}
+
+fn Device.store(edit self, holding: Holding) {
+  @holdings[holding.recording.id] = holding
+  if @id == @archive and holding.is_whole() { @news.add(:delivered(holding.recording.id)) }
+}
+
+fn Device.note_ack(edit self, from: DeviceId, id: RecordingId, pieces_held: Size) {
+  edit acknowledged = @acknowledged.get_or_insert((id, from), 0)
+  acknowledged = max(acknowledged, pieces_held)  // An old ack may arrive after a newer one.
+  if from == @archive and @holdings.get(id)?.recording.pieces == pieces_held {
+    @news.add(:delivered(id))
+  }
 }

@@ -1,3 +1,4 @@
+const archive = 0
 const ana = 1
 const ben = 2
 const cai = 3
@@ -6,7 +7,7 @@ const song = RecordingId { origin: ana, number: 0 }
 
 fn song_for(permitted: List<DeviceId>) -> Recording { Recording { id: song, permitted, pieces: 2 } }
 
-fn laptop(id: DeviceId) -> Device { Device(id) }
+fn laptop(id: DeviceId) -> Device { Device(id, archive) }
 
 fn ana_with_song(permitted: List<DeviceId>) -> Device {
   var device = laptop(ana)
@@ -70,4 +71,55 @@ test "part of a recording isn't passed on, and another carrier can finish it" {
   pass_song(edit first, edit second)
   pass_song(edit second, edit third)
   expect third.pieces_held(song) == 2
+}
+
+fn tell(sender: Device, edit receiver: Device) {
+  _ = receiver.receive(sender.id, sender.news_for(receiver.id))
+}
+
+test "a recording is offered once there's news of a chain to the archive" {
+  var sender = ana_with_song([ana, ben, archive]), carrier = laptop(ben)
+  carrier.meet(archive)
+  expect sender.recordings_for(ben).is_empty()
+  tell(carrier, edit sender)
+  expect sender.recordings_for(ben) == [song]
+}
+
+test "a chain through a device that isn't permitted doesn't count" {
+  var sender = ana_with_song([ana, ben, archive]), carrier = laptop(ben), outsider = laptop(cai)
+  outsider.meet(archive)
+  outsider.meet(ben)
+  tell(outsider, edit carrier)
+  tell(carrier, edit sender)
+  expect sender.recordings_for(ben).is_empty() and sender.recordings_for(cai).is_empty()
+}
+
+test "a dead end gets no copy, but a longer way round does" {
+  var sender = ana_with_song([ana, ben, cai, archive]), carrier = laptop(cai)
+  for peer in [ben, cai, archive] { sender.meet(peer) }
+  carrier.meet(archive)
+  tell(carrier, edit sender)
+  expect sender.recordings_for(ben).is_empty() and sender.recordings_for(cai) == [song]
+}
+
+test "the archive's last ack, or news of it, stops the copying" {
+  var sender = ana_with_song([ana, ben, archive]), carrier = laptop(ben), home = laptop(archive)
+  pass_song(edit sender, edit carrier)
+  expect pass_piece(edit carrier, edit home) and carrier.recordings_for(archive) == [song]
+  expect pass_piece(edit carrier, edit home) and carrier.recordings_for(archive).is_empty()
+
+  expect sender.recordings_for(archive) == [song]
+  tell(home, edit sender)
+  expect sender.recordings_for(archive).is_empty()
+}
+
+test "news is repeated until the peer says that it has heard" {
+  var teller = laptop(ana), listener = laptop(ben)
+  teller.meet(cai)
+  tell(teller, edit listener)
+  expect teller.news_for(ben) is :news(unanswered) and unanswered.items == [:met(ana, cai)]
+
+  tell(listener, edit teller)
+  teller.meet(archive)
+  expect teller.news_for(ben) is :news(answered) and answered.items == [:met(ana, archive)]
 }
