@@ -1,6 +1,6 @@
 // The rules that each device follows. A device sees only its own state and the messages that reach
 // it, and any message may be lost, repeated or late.
-import ./news { Item, News }
+import ./news { Item, News, Receipt }
 import ./recording { DeviceId, Holding, Recording, RecordingId }
 
 pub type Message =
@@ -28,6 +28,9 @@ pub type Device {
   acknowledged: Map<(RecordingId, DeviceId), Size> = Map(),
   pub readonly news: News = News(),
   exchanges: Map<DeviceId, Exchange> = Map(),
+  // The withdrawals that speakers asked for here. A complete one lists the devices that confirmed.
+  open_withdrawals: List<RecordingId> = [],
+  pub readonly complete_withdrawals: Map<RecordingId, List<DeviceId>> = Map(),
 }
 
 pub fn Device.new(id: DeviceId, archive: DeviceId) -> Device { Device { id, archive } }
@@ -36,13 +39,24 @@ pub fn Device.sent_to(self, id: RecordingId) -> List<DeviceId> { @recipients.get
 
 pub fn Device.pieces_held(self, id: RecordingId) -> Size { @holdings.get(id)?.pieces else 0 }
 
-fn Device.may_hold(self, recording: Recording) -> Bool { recording.permitted.has(@id) }
+pub fn Device.knows_withdrawn(self, id: RecordingId) -> Bool { @news.withdrawn.has(id) }
+
+fn Device.may_hold(self, recording: Recording) -> Bool {
+  recording.permitted.has(@id) and not @knows_withdrawn(recording.id)
+}
 
 // Stores a recording that was made on this device.
 pub fn Device.record(edit self, recording: Recording) {
   require recording.id.origin == @id and @may_hold(recording)
 
   @store(Holding { recording, pieces: recording.pieces })
+}
+
+// Takes a speaker's request. This device needn't hold the recording, or be permitted to.
+pub fn Device.withdraw(edit self, id: RecordingId) {
+  @obey_withdrawal(id)
+  @open_withdrawals.push_unique(id)
+  @declare_complete()
 }
 
 pub fn Device.meet(edit self, peer: DeviceId) { @news.add(:met(@id, peer)) }
@@ -56,13 +70,9 @@ pub fn Device.news_for(self, peer: DeviceId) -> Message {
   })
 }
 
-// The recordings that are worth sending to `peer`, oldest first.
+// The recordings that are worth sending to `peer`, in the order that this device got them.
 pub fn Device.recordings_for(self, peer: DeviceId) -> List<RecordingId> {
-  @holdings.filter_map((id, holding) => if @is_way_forward(holding.recording, peer) {
-    id
-  } else {
-    none
-  })
+  @holdings.keys().filter(id => @is_way_forward(@holdings[id].recording, peer))
 }
 
 // A peer is a way forward if permitted carriers link it to the archive without coming back through
@@ -105,12 +115,37 @@ pub fn Device.receive(edit self, from: DeviceId, message: Message) -> Message? {
 }
 
 fn Device.read_bulletin(edit self, from: DeviceId, bulletin: Bulletin) {
-  for item in bulletin.items { @news.add(item) }
+  for item in bulletin.items {
+    if item is :withdrawn(id) { @obey_withdrawal(id) } else { @news.add(item) }
+  }
+
+  @declare_complete()
 
   // An old bulletin may arrive after a newer one.
   edit exchange = @exchanges.get_or_insert(from, Exchange {})
   exchange.heard = max(exchange.heard, bulletin.total)
   exchange.told = max(exchange.told, bulletin.heard)
+}
+
+// A device that never saw the recording writes a receipt too, since it can't know whether a piece
+// was sent to it and lost, or is still on its way.
+fn Device.obey_withdrawal(edit self, id: RecordingId) {
+  if @knows_withdrawn(id) { return }
+  @holdings.retain((held, _) => held != id)
+  @news.add(:withdrawn(id))
+  @news.add(:deleted(Receipt { recording: id, device: @id, recipients: @sent_to(id) }))
+}
+
+// Declares each open withdrawal complete if all of its possible holders have confirmed.
+fn Device.declare_complete(edit self) {
+  for id in replace(edit @open_withdrawals, []) {
+    holders = @news.possible_holders(id)
+    if holders.all(holder => @news.has_receipt(id, holder)) {
+      @complete_withdrawals[id] = holders
+    } else {
+      @open_withdrawals.push(id)
+    }
+  }
 }
 
 // Any piece but the next one is a repeat. The ack then tells its sender where to go on from.

@@ -123,3 +123,72 @@ test "news is repeated until the peer says that it has heard" {
   teller.meet(archive)
   expect teller.news_for(ben) is :news(answered) and answered.items == [:met(ana, archive)]
 }
+
+fn is_complete(device: Device) -> Bool { device.complete_withdrawals.has(song) }
+
+test "a recording that never left is withdrawn at once" {
+  var device = ana_with_song([ana, ben])
+  device.withdraw(song)
+  expect device.holdings.is_empty() and device.complete_withdrawals.get(song) == [ana]
+  expect device.send_piece(song, ben) is none
+}
+
+test "a withdrawal follows a copy to a device that the first never met" {
+  var first = ana_with_song([ana, ben, cai]), second = laptop(ben), third = laptop(cai)
+  pass_song(edit first, edit second)
+  expect pass_piece(edit second, edit third)
+
+  first.withdraw(song)
+  tell(first, edit second)
+  tell(second, edit first)
+  expect second.holdings.is_empty() and not is_complete(first)
+
+  tell(second, edit third)
+  expect third.holdings.is_empty()
+  tell(third, edit second)
+  tell(second, edit first)
+  expect first.complete_withdrawals.get(song) == [ana, ben, cai]
+}
+
+test "the recipient of an unacknowledged piece has to confirm, and refuses it if it's late" {
+  var sender = ana_with_song([ana, ben]), receiver = laptop(ben)
+  late_piece = sender.send_piece(song, ben) else panic("no piece")
+  sender.withdraw(song)
+  expect not is_complete(sender)
+
+  tell(sender, edit receiver)
+  tell(receiver, edit sender)
+  expect is_complete(sender)
+  expect receiver.receive(ana, late_piece) is none and receiver.holdings.is_empty()
+}
+
+test "a withdrawal at another device waits for the first device, and what it sent meanwhile" {
+  var first = ana_with_song([ana, ben]), carrier = laptop(ben), outsider = laptop(cai)
+  outsider.withdraw(song)
+  expect not is_complete(outsider)
+
+  pass_song(edit first, edit carrier)
+  tell(outsider, edit first)
+  tell(first, edit outsider)
+  expect not is_complete(outsider)
+
+  tell(outsider, edit carrier)
+  tell(carrier, edit outsider)
+  expect outsider.complete_withdrawals.get(song) == [ana, ben]
+}
+
+test "copies that went round in a circle are each counted once" {
+  var first = ana_with_song([ana, ben]), second = laptop(ben)
+  pass_song(edit first, edit second)
+  pass_song(edit second, edit first)
+  second.withdraw(song)
+  tell(second, edit first)
+  tell(first, edit second)
+  expect second.complete_withdrawals.get(song) == [ana, ben]
+}
+
+test "a withdrawal leaves other recordings alone" {
+  var device = ana_with_song([ana, ben])
+  device.withdraw(RecordingId { origin: ana, number: 1 })
+  expect device.send_piece(song, ben) is not none
+}

@@ -2,9 +2,15 @@
 import ./recording { DeviceId, RecordingId }
 import ./routes { Contacts }
 
+// `device` has deleted its copy, if it had one, and will never send or accept another. So
+// `recipients` is final: it has every device that this one ever sent a piece to.
+pub data Receipt { recording: RecordingId, device: DeviceId, recipients: List<DeviceId> }
+
 pub type Item =
   | met(DeviceId, DeviceId)
   | delivered(RecordingId)  // The archive has received all of it.
+  | withdrawn(RecordingId)
+  | deleted(Receipt)
 
 // Items are only ever added, so a count says how much of them a peer has heard. The other fields
 // index them.
@@ -12,14 +18,22 @@ pub type News {
   pub readonly items: List<Item> = [],
   pub readonly contacts: Contacts = Contacts(),
   pub readonly delivered: Set<RecordingId> = Set(),
+  pub readonly withdrawn: Set<RecordingId> = Set(),
+  pub readonly receipts: Map<(RecordingId, DeviceId), Receipt> = Map(),
 }
 
 pub fn News.new() -> News { News {} }
+
+pub fn News.has_receipt(self, id: RecordingId, device: DeviceId) -> Bool {
+  @receipts.has((id, device))
+}
 
 fn News.has(self, item: Item) -> Bool {
   match item {
     :met(a, b) => @contacts.have_met(a, b)
     :delivered(id) => @delivered.has(id)
+    :withdrawn(id) => @withdrawn.has(id)
+    :deleted(receipt) => @has_receipt(receipt.recording, receipt.device)
   }
 }
 
@@ -29,5 +43,23 @@ pub fn News.add(edit self, item: Item) {
   match item {
     :met(a, b) => @contacts.add(a, b)
     :delivered(id) => @delivered.add(id)
+    :withdrawn(id) => @withdrawn.add(id)
+    :deleted(receipt) => @receipts[(receipt.recording, receipt.device)] = receipt
   }
+}
+
+// Follows the receipts from the device that a recording was made on, and returns that device and
+// each one that they name. The trail stops at a device whose receipt hasn't arrived, so the list is
+// only known to be complete when everyone on it has confirmed.
+pub fn News.possible_holders(self, id: RecordingId) -> List<DeviceId> {
+  var holders: List<DeviceId> = [id.origin], followed = 0
+  while followed < holders.size {
+    if @receipts.get((id, holders[followed])) is some(receipt) {
+      for recipient in receipt.recipients { holders.push_unique(recipient) }
+    }
+
+    followed += 1
+  }
+
+  holders
 }
