@@ -1,0 +1,137 @@
+// All the devices act at once here, on a network that loses, repeats and reorders their messages.
+// They're asked to send anything to anyone, whatever the routes say.
+import random
+
+const device_count = 5
+
+// What someone who watches every message would know. It's kept without the devices' own records.
+type Observer {
+  addressed: Set<(RecordingId, DeviceId)> = Set(),
+  told_of_withdrawal: Set<(RecordingId, DeviceId)> = Set(),
+  requests: List<(RecordingId, DeviceId)> = [],
+}
+
+fn network_with_recordings(edit rng: random.Rng) -> Network {
+  var network = Network(device_count, 0)
+  for number in 0..3 {
+    origin = rng.below(device_count)
+    var permitted: List<DeviceId> = [origin]
+    for device in 0..device_count {
+      if rng.chance(0.7) { permitted.push_unique(device) }
+    }
+
+    network.record(Recording {
+      id: RecordingId { origin, number },
+      permitted,
+      pieces: 1 + number % 2,
+    })
+  }
+
+  network
+}
+
+fn take_step(edit network: Network, edit observer: Observer, edit rng: random.Rng) {
+  id = network.recordings.key_at(rng.below(network.recordings.size))
+  from = rng.below(device_count)
+  to = (from + 1 + rng.below(device_count - 1)) % device_count
+  match rng.below(100) {
+    0 => {
+      network.withdraw(id, from)
+      observer.told_of_withdrawal.add((id, from))
+      observer.requests.push((id, from))
+    }
+    1..=20 => network.send_news(from, to)
+    21..=55 => if network.send_piece(id, from, to) {
+      expect network.recordings[id].permitted.has(to)
+      expect not observer.told_of_withdrawal.has((id, from))
+      observer.addressed.add((id, to))
+    }
+    else => if not network.in_flight.is_empty() {
+      move_message(edit network, edit observer, edit rng)
+    }
+  }
+}
+
+fn move_message(edit network: Network, edit observer: Observer, edit rng: random.Rng) {
+  // Most messages are prompt, so that news can overtake the ones that linger.
+  position = if rng.chance(0.7) {
+    network.in_flight.size - 1
+  } else {
+    rng.below(network.in_flight.size)
+  }
+
+  match rng.below(8) {
+    0 | 1 => network.lose(position)
+    2 => network.repeat(position)
+    else => {
+      envelope = network.in_flight[position]
+      if envelope.message is :news(bulletin) {
+        for item in bulletin.items {
+          if item is :withdrawn(id) { observer.told_of_withdrawal.add((id, envelope.to)) }
+        }
+      }
+
+      network.deliver(position)
+    }
+  }
+}
+
+fn expect_rules_hold(network: Network, observer: Observer) {
+  for device in network.devices {
+    for id, _ in device.holdings {
+      expect network.recordings[id].permitted.has(device.id)
+      expect not observer.told_of_withdrawal.has((id, device.id))
+    }
+
+    for id, confirmed in device.complete_withdrawals {
+      for other in 0..device_count {
+        may_have_held = other == id.origin or observer.addressed.has((id, other))
+        expect confirmed.has(other) == may_have_held
+        expect not may_have_held or observer.told_of_withdrawal.has((id, other))
+        expect not network.devices[other].holdings.has(id)
+      }
+    }
+  }
+}
+
+test "the rules hold in any order of events, and withdrawals complete once news gets through" (
+  seed: u64,
+) {
+  var rng = random.new(seed), observer = Observer {}
+  var network = network_with_recordings(edit rng)
+  for _ in 0..400 {
+    take_step(edit network, edit observer, edit rng)
+    expect_rules_hold(network, observer)
+  }
+
+  // One round spreads the withdrawals, and the next brings back the receipts.
+  for _ in 0..2 {
+    for from in 0..device_count {
+      for to in 0..device_count {
+        network.send_news(from, to)
+        network.deliver(network.in_flight.size - 1)
+      }
+    }
+  }
+
+  for (id, at) in observer.requests { expect network.devices[at].complete_withdrawals.has(id) }
+}
+
+test "those runs reach the hard case: a withdrawal completes while a piece is still on its way" {
+  var rng = random.new(1), hard_runs = 0
+  for _ in 0..100 {
+    var network = network_with_recordings(edit rng), observer = Observer {}, is_hard = false
+    for _ in 0..400 {
+      take_step(edit network, edit observer, edit rng)
+      is_hard = is_hard
+        or network.in_flight.any(
+          envelope => envelope.message is :piece(recording, _)
+            and network.devices.any(device => device.complete_withdrawals.has(recording.id))
+        )
+    }
+
+    if is_hard { hard_runs += 1 }
+  }
+
+  expect hard_runs >= 10
+}
