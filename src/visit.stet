@@ -1,0 +1,78 @@
+// One meeting of two devices: three messages of news, and then the pieces, each with its ack.
+import ./device { Message }
+import ./network { Network }
+import ./recording { DeviceId, RecordingId }
+
+pub type Kind = news | piece | ack
+
+// The link drops during the visit's `nth` message of this kind, which is lost. The visit ends
+// there.
+pub data Cut { kind: Kind, nth: Int } where nth >= 1
+
+pub data Visit { first: DeviceId, second: DeviceId, cut: Cut? = none } where first != second
+
+// `pieces_sent` includes one that was lost.
+pub data Transfer { recording: RecordingId, from: DeviceId, to: DeviceId, pieces_sent: Int = 0 }
+
+// `lost` is the kind of message that was on its way, if the link dropped.
+pub data Outcome { transfers: List<Transfer> = [], lost: Kind? = none }
+
+type Link { cut: Cut?, counted: Int = 0, outcome: Outcome = Outcome {} }
+type Dropped {}
+
+fn kind_of(message: Message) -> Kind {
+  match message {
+    :news(_) => :news
+    :piece(_, _) => :piece
+    :ack(_, _) => :ack
+  }
+}
+
+pub fn Visit.run(self, edit network: Network) -> Outcome {
+  require network.in_flight.is_empty()
+
+  var link = Link { cut: @cut }
+  network.introduce(@first, @second)
+  link.converse(edit network, @first, @second) catch Dropped {} {}
+  link.outcome
+}
+
+// News goes first, so that neither sends a recording that the other knows to be withdrawn. The
+// third message carries the receipts that `first` wrote on reading the second.
+fn Link.converse(edit self, edit network: Network, first: DeviceId, second: DeviceId) {
+  for (from, to) in [(first, second), (second, first), (first, second)] {
+    network.send_news(from, to)
+    @carry_messages(edit network)
+  }
+
+  for (from, to) in [(first, second), (second, first)] {
+    for id in network.devices[from].recordings_for(to) {
+      @hand_over(edit network, Transfer { recording: id, from, to })
+    }
+  }
+}
+
+fn Link.hand_over(edit self, edit network: Network, transfer: Transfer) {
+  position = @outcome.transfers.size
+  while network.send_piece(transfer.recording, transfer.from, transfer.to) {
+    if @outcome.transfers.size == position { @outcome.transfers.push(transfer) }
+    @outcome.transfers[position].pieces_sent += 1
+    @carry_messages(edit network)
+  }
+}
+
+// Delivers the message that was just sent, and then its reply.
+fn Link.carry_messages(edit self, edit network: Network) {
+  while not network.in_flight.is_empty() {
+    if @cut is some(cut) and cut.kind == kind_of(network.in_flight[0].message) {
+      @counted += 1
+      if @counted == cut.nth {
+        @outcome.lost = cut.kind
+        network.lose(0)
+        fail Dropped {}
+      }
+    }
+
+    network.deliver(0)
+  }
+}
