@@ -37,6 +37,10 @@ pub fn Device.new(id: DeviceId, archive: DeviceId) -> Device { Device { id, arch
 
 pub fn Device.sent_to(self, id: RecordingId) -> List<DeviceId> { @recipients.get(id) else [] }
 
+pub fn Device.has_sent(self, id: RecordingId, peer: DeviceId) -> Bool {
+  @recipients.get(id) is some(recipients) and recipients.has(peer)
+}
+
 pub fn Device.pieces_held(self, id: RecordingId) -> Size { @holdings.get(id)?.pieces else 0 }
 
 pub fn Device.knows_withdrawn(self, id: RecordingId) -> Bool { @news.withdrawn.has(id) }

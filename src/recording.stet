@@ -13,3 +13,7 @@ pub data Recording { id: RecordingId, permitted: List<DeviceId>, pieces: PieceCo
 pub data Holding { recording: Recording, pieces: PieceCount }
 
 pub fn Holding.is_whole(self) -> Bool { @pieces == @recording.pieces }
+
+pub fn Holding.amount(self) -> Text {
+  if @is_whole() { "a whole copy" } else { "{@pieces} of {@recording.pieces} pieces" }
+}

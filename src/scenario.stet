@@ -22,6 +22,10 @@ type BadLine { message: Text }
 
 pub fn Scenario.device_name(self, id: DeviceId) -> Str { @device_names.key_at(id) }
 
+pub fn Scenario.list_devices(self, ids: [DeviceId], separator: Str = ", ") -> Text {
+  ids.map(id => @device_name(id)).join(separator)
+}
+
 pub fn Scenario.recording_name(self, id: RecordingId) -> Str { @recordings.key_at(id.number) }
 
 pub fn parse(text: Str) -> Scenario {

@@ -31,6 +31,11 @@ pub fn run(scenario: Scenario) -> Simulation {
   simulation
 }
 
+// The devices where a speaker has asked to withdraw this recording.
+pub fn Simulation.asked_at(self, id: RecordingId) -> List<DeviceId> {
+  @withdrawals.filter_map(((withdrawn, at), _) => if withdrawn == id { at } else { none })
+}
+
 pub fn Simulation.play(edit self, event: Event) {
   match event.action {
     :record(recording) => {

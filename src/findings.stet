@@ -1,0 +1,43 @@
+// Where each recording and each withdrawn copy stands when a simulation ends.
+import ./network { Network }
+import ./recording { DeviceId, Recording, RecordingId }
+import ./scenario { archive }
+import ./simulation { Delivery, Simulation }
+
+pub type Status =
+  | delivered(Delivery)  // It may have been withdrawn as well.
+  | withdrawn
+  | archive_not_permitted
+  | no_chain
+  | waiting  // A chain has met, but not yet in an order that got the recording through.
+
+pub fn status_of(recording: Recording, simulation: Simulation) -> Status {
+  if simulation.deliveries.get(recording.id) is some(delivery) { return :delivered(delivery) }
+  if not simulation.asked_at(recording.id).is_empty() { return :withdrawn }
+  if not recording.permitted.has(archive) { return :archive_not_permitted }
+  if simulation.contacts.has_chain(recording.id.origin, archive, recording.permitted) {
+    :waiting
+  } else {
+    :no_chain
+  }
+}
+
+// The possible holders whose receipts the device `at` knows that it's missing.
+pub fn awaited(network: Network, id: RecordingId, at: DeviceId) -> List<DeviceId> {
+  news = network.devices[at].news
+  news.possible_holders(id).filter(holder => not news.has_receipt(id, holder))
+}
+
+// The possible holders whose receipts haven't reached any device where the speaker asked. It
+// includes those further down the trail, which those devices don't know of yet.
+pub fn unaccounted(network: Network, id: RecordingId, asked_at: [DeviceId]) -> List<DeviceId> {
+  var missing = List<DeviceId>()
+  for holder in 0..network.devices.size {
+    may_hold = holder == id.origin or network.devices.any(sender => sender.has_sent(id, holder))
+    if may_hold and not asked_at.any(at => network.devices[at].news.has_receipt(id, holder)) {
+      missing.push(holder)
+    }
+  }
+
+  missing
+}

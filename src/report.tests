@@ -1,0 +1,81 @@
+import ./scenario { Mistake, parse }
+import ./simulation
+
+const valley: [u8] = embed "../examples/valley.txt"
+
+fn report_on(text: Str) -> Text {
+  story = parse(text)
+  report(story, simulation.run(story))
+}
+
+// Ana's song is on offer to Ben, who has been to the vault.
+fn report_after(events: Str) -> Text {
+  report_on("""
+    archive vault
+    laptops ana ben cai
+    record song on ana permit ana ben vault
+    visit ben vault
+    {events}
+    """)
+}
+
+test "an empty scenario has every heading" {
+  expect report_on("archive vault") == """
+    After day 1: 0 visits, 0 cut short.
+
+    Delivered: none
+
+    Blocked: none
+
+    On the way: none
+
+    Withdrawals: none
+
+    Copies unaccounted for: none
+
+    """
+}
+
+test "a lost piece and a lost ack both leave a withdrawal waiting" {
+  (cut, truth) = each(
+    ("piece", "got nothing from a cut transfer, but hasn't confirmed"),
+    ("ack", "still has a whole copy"),
+  )
+  expect report_after("visit ana ben cut {cut}\nwithdraw song at ana").ends_with("""
+    Withdrawals: 1
+      song  asked at ana on day 1  open, waiting for ben
+
+    Copies unaccounted for: 1
+      song  ben  {truth}
+
+    """)
+}
+
+test "a deleted copy is unaccounted for until its receipt arrives, by any device" {
+  events = "visit ana ben\nwithdraw song at ana\nvisit ana cai\nvisit cai ben"
+  expect report_after(events).ends_with("  song  ben  has no copy, and its receipt is on the way\n")
+  expect report_after("{events}\nvisit cai ana").ends_with("Copies unaccounted for: none\n")
+}
+
+test "a withdrawal that's complete at one device accounts for every copy" {
+  expect report_after("withdraw song at cai\nwithdraw song at ana").ends_with("""
+    Withdrawals: 2
+      song  asked at cai on day 1  open, waiting for ana
+      song  asked at ana on day 1  complete on day 1, confirmed by ana
+
+    Copies unaccounted for: none
+
+    """)
+}
+
+test "a damaged scenario is reported on or refused, and never crashes" (
+  position: u16,
+  new_byte: u8?,
+) {
+  var input = copy valley
+  index = Int(position) % input.size
+  if new_byte is some(byte) { input[index] = byte } else { input.truncate(index) }
+  _ = report_on(input.utf8_lossy()) catch Mistake(mistake) {
+    expect 1 <= mistake.line_number <= input.count(byte => byte == '\n') + 1
+  }
+}
