@@ -2,9 +2,10 @@
 import cli
 import io
 import system
+import ./diary
 import ./report { report }
 import ./scenario { Mistake, parse }
-import ./simulation
+import ./simulation { Simulation }
 
 // Simulates laptops that carry language recordings to an archive, through permitted carriers only.
 type Command =
@@ -12,6 +13,7 @@ type Command =
 
 data Run {
   file: cli.FileOrDash,  // the scenario, or - for standard input
+  diary: Bool,           // first tell what happened at each event
 }
 
 Command is cli.Cli
@@ -35,7 +37,11 @@ fn print(text: Str) {
 
 fn run(options: Run) {
   story = read_scenario(options.file)
-  print(report(story, simulation.run(story)))
+  if not options.diary { return print(report(story, simulation.run(story))) }
+
+  var world = Simulation(story), entries = ""
+  for event in story.events { entries.add(diary.play_and_tell(edit world, story, event)) }
+  print("{entries}\n{report(story, world)}")
 }
 
 fn report_error(exit_code: u8, message: Str) -> u8 {

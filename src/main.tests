@@ -37,6 +37,44 @@ test "the example's report, from a file or from standard input" with scenarios {
   })
 }
 
+test "the diary comes before the same report" with scenarios {
+  input = """
+    archive vault
+    laptops ana ben
+    record song on ana pieces 2 permit ana ben vault
+    visit ben vault
+    day 2
+    visit ana ben cut piece
+    visit ana ben cut ack
+    day 3
+    withdraw song at vault
+    visit vault ana
+    visit ben vault
+    """
+  entries = """
+    Day 1: ana records song
+    Day 1: ben meets vault
+    Day 2: ana meets ben
+      ana sends 1 piece of song to ben, which has nothing
+      the link drops, and the last piece is lost
+    Day 2: ana meets ben
+      ana sends 1 piece of song to ben, which has 1 of 2 pieces
+      the link drops, and the last ack is lost
+    Day 3: song is withdrawn at vault
+      vault learns that song is withdrawn, and has no copy
+    Day 3: vault meets ana
+      ana learns that song is withdrawn, and deletes its copy
+    Day 3: ben meets vault
+      ben learns that song is withdrawn, and deletes its copy
+      vault declares the withdrawal of song complete
+    """
+  with_tool(() => {
+    plain = run_command("run -", input: input).stdout
+    expect run_command("run - --diary", input: input)
+      == CommandResult { stdout: "{entries}\n\n{plain}" }
+  })
+}
+
 test "each exit code" with scenarios {
   with_tool(() => {
     expect run_command("run -", input: "archive vault\nvisit vault ana\n")

@@ -4,7 +4,7 @@ import ./network { Network }
 import ./recording { DeviceId, RecordingId }
 import ./routes { Contacts }
 import ./scenario { Event, Scenario, archive }
-import ./visit { Transfer, Visit }
+import ./visit { Outcome, Transfer, Visit }
 
 pub data Delivery { day: Int, route: List<DeviceId> }
 pub data Withdrawal { asked_on: Int, completed_on: Int? = none }
@@ -27,7 +27,7 @@ pub fn Simulation.new(scenario: Scenario) -> Simulation {
 
 pub fn run(scenario: Scenario) -> Simulation {
   var simulation = Simulation(scenario)
-  for event in scenario.events { simulation.play(event) }
+  for event in scenario.events { _ = simulation.play(event) }
   simulation
 }
 
@@ -36,13 +36,15 @@ pub fn Simulation.asked_at(self, id: RecordingId) -> List<DeviceId> {
   @withdrawals.filter_map(((withdrawn, at), _) => if withdrawn == id { at } else { none })
 }
 
-pub fn Simulation.play(edit self, event: Event) {
+// Returns what was transferred, which is nothing unless the event is a visit.
+pub fn Simulation.play(edit self, event: Event) -> Outcome {
+  var outcome = Outcome {}
   match event.action {
     :record(recording) => {
       @network.record(recording)
       @note_whole_copy(recording.id, [], recording.id.origin, event.day)
     }
-    :visit(visit) => @play_visit(visit, event.day)
+    :visit(visit) => outcome = @play_visit(visit, event.day)
     :withdraw(id, at) => {
       @network.withdraw(id, at)
       _ = @withdrawals.get_or_insert((id, at), Withdrawal { asked_on: event.day })
@@ -54,9 +56,11 @@ pub fn Simulation.play(edit self, event: Event) {
       withdrawal.completed_on = event.day
     }
   }
+
+  outcome
 }
 
-fn Simulation.play_visit(edit self, visit: Visit, day: Int) {
+fn Simulation.play_visit(edit self, visit: Visit, day: Int) -> Outcome {
   outcome = visit.run(edit @network)
   @contacts.add(visit.first, visit.second)
   @visit_count += 1
@@ -67,6 +71,8 @@ fn Simulation.play_visit(edit self, visit: Visit, day: Int) {
       @note_whole_copy(id, @routes[(id, from)], to, day)
     }
   }
+
+  outcome
 }
 
 fn Simulation.note_whole_copy(

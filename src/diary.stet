@@ -1,0 +1,86 @@
+// Tells what each event did, by comparing the devices before and after it.
+import ./network { Network }
+import ./recording { DeviceId, RecordingId }
+import ./scenario { Action, Event, Scenario }
+import ./simulation { Simulation }
+import ./visit { Transfer }
+
+// What a device had before an event. Its withdrawals are only added to, so counts will do.
+type Snapshot { device: DeviceId, held: List<RecordingId>, withdrawn: Size, complete: Size }
+
+// Plays one event, and returns its entry in the diary.
+pub fn play_and_tell(edit simulation: Simulation, scenario: Scenario, event: Event) -> Text {
+  snapshots = participants(event.action).map(device => snapshot(simulation.network, device))
+  outcome = simulation.play(event)
+
+  var lines = List<Text>()
+  for before in snapshots {
+    lines.append(deletions(scenario, simulation.network, before))
+  }
+
+  for before in snapshots {
+    lines.append(completions(scenario, simulation.network, before))
+  }
+
+  for transfer in outcome.transfers {
+    lines.push(transfer_line(scenario, simulation.network, transfer))
+  }
+
+  if outcome.lost is some(kind) {
+    lines.push("the link drops, and the last {kind.name} is lost")
+  }
+
+  var entry = "Day {event.day}: {headline(scenario, event.action)}\n"
+  for line in lines { entry.add("  {line}\n") }
+  entry
+}
+
+fn participants(action: Action) -> List<DeviceId> {
+  match action {
+    :record(_) => []
+    :visit(visit) => [visit.first, visit.second]
+    :withdraw(_, at) => [at]
+  }
+}
+
+fn snapshot(network: Network, id: DeviceId) -> Snapshot {
+  device = network.devices[id]
+  Snapshot {
+    device: id,
+    held: device.holdings.keys(),
+    withdrawn: device.news.withdrawn.size,
+    complete: device.complete_withdrawals.size,
+  }
+}
+
+fn headline(scenario: Scenario, action: Action) -> Text {
+  match action {
+    :record(recording) =>
+      "{scenario.device_name(recording.id.origin)} records {scenario.recording_name(recording.id)}"
+    :visit(visit) =>
+      "{scenario.device_name(visit.first)} meets {scenario.device_name(visit.second)}"
+    :withdraw(id, at) => "{scenario.recording_name(id)} is withdrawn at {scenario.device_name(at)}"
+  }
+}
+
+fn deletions(scenario: Scenario, network: Network, before: Snapshot) -> List<Text> {
+  name = scenario.device_name(before.device)
+  network.devices[before.device].news.withdrawn.keys()[before.withdrawn..].map(id => {
+    response = if before.held.has(id) { "deletes its copy" } else { "has no copy" }
+    "{name} learns that {scenario.recording_name(id)} is withdrawn, and {response}"
+  })
+}
+
+fn completions(scenario: Scenario, network: Network, before: Snapshot) -> List<Text> {
+  name = scenario.device_name(before.device)
+  completed = network.devices[before.device].complete_withdrawals.keys()[before.complete..]
+  completed.map(id => "{name} declares the withdrawal of {scenario.recording_name(id)} complete")
+}
+
+fn transfer_line(scenario: Scenario, network: Network, transfer: Transfer) -> Text {
+  (from, to) = (scenario.device_name(transfer.from), scenario.device_name(transfer.to))
+  name = scenario.recording_name(transfer.recording)
+  pieces = transfer.pieces_sent.with_noun("piece", "pieces")
+  has = network.devices[transfer.to].holdings.get(transfer.recording)?.amount() else "nothing"
+  "{from} sends {pieces} of {name} to {to}, which has {has}"
+}
