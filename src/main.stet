@@ -3,20 +3,30 @@ import cli
 import io
 import system
 import ./diary
+import ./invent { AtLeastOne, Sizes, invent }
 import ./report { report }
 import ./scenario { Mistake, parse }
 import ./simulation { Simulation }
 
 // Simulates laptops that carry language recordings to an archive, through permitted carriers only.
 type Command =
-  | run(Run)  // play a scenario, and report where every recording ended up
+  | run(Run)        // play a scenario, and report where every recording ended up
+  | invent(Invent)  // print a made-up scenario
 
 data Run {
   file: cli.FileOrDash,  // the scenario, or - for standard input
   diary: Bool,           // first tell what happened at each event
 }
 
+data Invent {
+  seed: Int = 1,            // the same seed gives the same scenario
+  laptops: AtLeastOne = 6,  // how many laptops there are, besides the archive
+  recordings: Size = 12,    // how many recordings are made
+  days: AtLeastOne = 20,    // how long it lasts
+}
+
 Command is cli.Cli
+Invent is cli.Cli
 Run is cli.Cli { file as "FILE" }
 
 type Failure = bad_scenario(Text) | read_failed(Text) | write_failed(Text)
@@ -53,6 +63,8 @@ fn main() -> u8 {
   {
     match command {
       :run(options) => run(options)
+      :invent(Invent { seed, laptops, recordings, days }) =>
+        print(invent(Sizes { laptops, recordings, days }, seed))
     }
   } catch failure {
     return match failure {

@@ -75,6 +75,16 @@ test "the diary comes before the same report" with scenarios {
   })
 }
 
+test "what's invented can be run" with scenarios {
+  with_tool(() => {
+    invented = run_command("invent --seed 7 --laptops 3 --recordings 4 --days 9").stdout
+    expect invented.starts_with("archive vault\nlaptops ana ben cai\n")
+      and invented.count("record ") == 4
+    expect run_command("run -", input: invented).stdout.starts_with("After day 9: ")
+    expect run_command("invent {each("--laptops 0", "--days 0", "--recordings -1")}").exit_code == 2
+  })
+}
+
 test "each exit code" with scenarios {
   with_tool(() => {
     expect run_command("run -", input: "archive vault\nvisit vault ana\n")
