@@ -32,6 +32,16 @@ pub type Device {
   open_withdrawals: List<RecordingId> = [],
   pub readonly complete_withdrawals: Map<RecordingId, List<DeviceId>> = Map(),
 }
+  // A device holds only what its label permits, and nothing that it knows to be withdrawn.
+  claim every id, holding in @holdings {
+    holding.recording.id == id
+      and holding.recording.permitted.has(@id)
+      and not @news.withdrawn.has(id)
+  }
+  // A withdrawal is never forgotten.
+  claim every method {
+    @id == old @id and every id in old @news.withdrawn { @news.withdrawn.has(id) }
+  }
 
 pub fn Device.new(id: DeviceId, archive: DeviceId) -> Device { Device { id, archive } }
 
@@ -58,6 +68,8 @@ pub fn Device.record(edit self, recording: Recording) {
 
 // Takes a speaker's request. This device needn't hold the recording, or be permitted to.
 pub fn Device.withdraw(edit self, id: RecordingId) {
+  claim @knows_withdrawn(id)
+
   @obey_withdrawal(id)
   @open_withdrawals.push_unique(id)
   @declare_complete()
@@ -89,6 +101,17 @@ fn Device.is_way_forward(self, recording: Recording, peer: DeviceId) -> Bool {
 // Returns the next piece that `peer` lacks, or none if it has them all or mustn't be sent any.
 // Nothing else makes a piece, so no mistake in choosing a route can leak a recording.
 pub fn Device.send_piece(edit self, id: RecordingId, peer: DeviceId) -> Message? {
+  // A device that knows of a withdrawal never passes that recording on.
+  claim if old @knows_withdrawn(id) { result is none }
+
+  // A piece goes only to a permitted device, which is remembered.
+  claim if result is some(message) {
+    message is :piece(recording, _)
+      and (old @holdings).get(id)?.recording == recording
+      and recording.permitted.has(peer)
+      and @has_sent(id, peer)
+  }
+
   holding = try @holdings.get(id)
   if not holding.is_whole() or not holding.recording.permitted.has(peer) { return none }
   index = @acknowledged.get((id, peer)) else 0
@@ -101,6 +124,22 @@ pub fn Device.send_piece(edit self, id: RecordingId, peer: DeviceId) -> Message?
 
 // Handles a message, and returns the reply if there is one.
 pub fn Device.receive(edit self, from: DeviceId, message: Message) -> Message? {
+  // A device knows of each withdrawal that it's told of.
+  claim if message is :news(bulletin) {
+    every item in bulletin.items {
+      if item is :withdrawn(id) { @knows_withdrawn(id) }
+    }
+  }
+
+  // Only a piece brings a device a recording that it didn't have.
+  claim every id, holding in @holdings {
+    (old @holdings).get(id) == holding
+      or (message is :piece(recording, _) and holding.recording == recording)
+  }
+
+  // A reply is never a piece.
+  claim result is none or result is some(:ack(_, _))
+
   match message {
     :news(bulletin) => {
       @read_bulletin(from, bulletin)
@@ -119,7 +158,19 @@ pub fn Device.receive(edit self, from: DeviceId, message: Message) -> Message? {
 }
 
 fn Device.read_bulletin(edit self, from: DeviceId, bulletin: Bulletin) {
-  for item in bulletin.items {
+  claim every item in bulletin.items {
+    if item is :withdrawn(id) { @knows_withdrawn(id) }
+  }
+
+  claim every id, holding in @holdings { (old @holdings).get(id) == holding }
+
+  for position, item in bulletin.items {
+    invariant every earlier in bulletin.items[..position] {
+      if earlier is :withdrawn(id) { @knows_withdrawn(id) }
+    }
+
+    invariant every id, holding in @holdings { (old @holdings).get(id) == holding }
+
     if item is :withdrawn(id) { @obey_withdrawal(id) } else { @news.add(item) }
   }
 
@@ -154,10 +205,14 @@ fn Device.declare_complete(edit self) {
 
 // Any piece but the next one is a repeat. The ack then tells its sender where to go on from.
 fn Device.store_piece(edit self, recording: Recording, index: Size) {
+  proved require @may_hold(recording)
+
   if index == @pieces_held(recording.id) { @store(Holding { recording, pieces: index + 1 }) }
 }
 
 fn Device.store(edit self, holding: Holding) {
+  proved require @may_hold(holding.recording)
+
   @holdings[holding.recording.id] = holding
   if @id == @archive and holding.is_whole() { @news.add(:delivered(holding.recording.id)) }
 }

@@ -11,6 +11,19 @@ pub type Network {
   pub readonly recordings: Map<RecordingId, Recording> = Map(),
   pub readonly in_flight: List<Envelope> = [],
 }
+  claim every id, device in @devices { device.id == id }
+  // No device holds any of a recording unless its speaker permitted that device.
+  claim every device in @devices {
+    every id, holding in device.holdings {
+      @recordings.get(id) == holding.recording and holding.recording.permitted.has(device.id)
+    }
+  }
+  // No piece is even on its way to a device that the speaker didn't permit.
+  claim every envelope in @in_flight {
+    if envelope.message is :piece(recording, _) {
+      @recordings.get(recording.id) == recording and recording.permitted.has(envelope.to)
+    }
+  }
 
 pub fn Network.new(device_count: Size, archive: DeviceId) -> Network {
   require archive < device_count
