@@ -38,6 +38,21 @@ pub type Device {
       and holding.recording.permitted.has(@id)
       and not @news.withdrawn.has(id)
   }
+  claim every id, holders in @complete_withdrawals { @news.all_confirmed(id, holders) }
+  // A complete withdrawal stays complete.
+  claim every method {
+    every id, _ in old @complete_withdrawals { @complete_withdrawals.has(id) }
+  }
+  // A device never forgets a recipient, and adds none once it knows of the withdrawal.
+  claim every method {
+    every id: RecordingId {
+      every peer: DeviceId {
+        if (old self).has_sent(id, peer) or (old self).knows_withdrawn(id) {
+          @has_sent(id, peer) == (old self).has_sent(id, peer)
+        }
+      }
+    }
+  }
   // A withdrawal is never forgotten.
   claim every method {
     @id == old @id and every id in old @news.withdrawn { @news.withdrawn.has(id) }
@@ -55,6 +70,24 @@ pub fn Device.pieces_held(self, id: RecordingId) -> Size { @holdings.get(id)?.pi
 
 pub fn Device.knows_withdrawn(self, id: RecordingId) -> Bool { @news.withdrawn.has(id) }
 
+// The receipt is this device's, and what it says is so.
+pub spec fn Device.stands_by(self, receipt: Receipt) -> Bool {
+  receipt.device == @id and @knows_withdrawn(receipt.recording) and every peer: DeviceId {
+    if @has_sent(receipt.recording, peer) { receipt.recipients.has(peer) }
+  }
+}
+
+// Each receipt that it has is one of its own, or is in `known` or `heard`.
+pub spec fn Device.invents_no_receipt(self, known: [Item], heard: [Item]) -> Bool {
+  every item in @news.items {
+    if item is :deleted(receipt) { known.has(item) or heard.has(item) or @stands_by(receipt) }
+  }
+}
+
+pub spec fn Message.items(self) -> [Item] {
+  if self is :news(bulletin) { bulletin.items } else { [] }
+}
+
 fn Device.may_hold(self, recording: Recording) -> Bool {
   recording.permitted.has(@id) and not @knows_withdrawn(recording.id)
 }
@@ -69,6 +102,7 @@ pub fn Device.record(edit self, recording: Recording) {
 // Takes a speaker's request. This device needn't hold the recording, or be permitted to.
 pub fn Device.withdraw(edit self, id: RecordingId) {
   claim @knows_withdrawn(id)
+  claim @invents_no_receipt(old @news.items, [])
 
   @obey_withdrawal(id)
   @open_withdrawals.push_unique(id)
@@ -137,6 +171,8 @@ pub fn Device.receive(edit self, from: DeviceId, message: Message) -> Message? {
       or (message is :piece(recording, _) and holding.recording == recording)
   }
 
+  claim @invents_no_receipt(old @news.items, message.items())
+
   // A reply is never a piece.
   claim result is none or result is some(:ack(_, _))
 
@@ -164,7 +200,10 @@ fn Device.read_bulletin(edit self, from: DeviceId, bulletin: Bulletin) {
 
   claim every id, holding in @holdings { (old @holdings).get(id) == holding }
 
+  claim @invents_no_receipt(old @news.items, bulletin.items)
+
   for position, item in bulletin.items {
+    invariant @invents_no_receipt(old @news.items, bulletin.items)
     invariant every earlier in bulletin.items[..position] {
       if earlier is :withdrawn(id) { @knows_withdrawn(id) }
     }

@@ -1,15 +1,22 @@
 // The simulated world: every device, and the messages on their way between them. It decides
 // nothing. Its caller chooses who speaks, and which messages arrive and in what order.
 import ./device { Device, Message }
+import ./news { Item }
 import ./recording { DeviceId, Recording, RecordingId }
 
 pub data Envelope { from: DeviceId, to: DeviceId, message: Message }
+
+// How a device first came to be sent a recording. `depth` counts the steps from its first device.
+pub data Hop { from: DeviceId, depth: Size }
 
 pub type Network {
   pub readonly devices: List<Device>,
   // Each recording, with the permissions that its speaker gave. No device can see this.
   pub readonly recordings: Map<RecordingId, Recording> = Map(),
   pub readonly in_flight: List<Envelope> = [],
+  // Every possible holder of each recording: the device that it was made on, and each one that a
+  // piece was ever addressed to, whatever became of that piece.
+  pub readonly trail: Map<(RecordingId, DeviceId), Hop> = Map(),
 }
   claim every id, device in @devices { device.id == id }
   // No device holds any of a recording unless its speaker permitted that device.
@@ -24,6 +31,86 @@ pub type Network {
       @recordings.get(recording.id) == recording and recording.permitted.has(envelope.to)
     }
   }
+  // The trail has every device that holds a piece, or has one on its way.
+  claim every device in @devices {
+    every id, _ in device.holdings { @trail.has((id, device.id)) }
+  }
+  claim every envelope in @in_flight {
+    if envelope.message is :piece(recording, _) { @trail.has((recording.id, envelope.to)) }
+  }
+  // Each step of the trail is remembered by its sender, who is nearer the start.
+  claim every (id, holder), hop in @trail {
+    holder == id.origin
+      or (hop.from < @devices.size
+        and @devices[hop.from].has_sent(id, holder)
+        and @trail.get((id, hop.from)) is some(earlier)
+        and earlier.depth < hop.depth)
+  }
+  // Every receipt is true, wherever it has got to.
+  claim every device in @devices {
+    every item in device.news.items { is_true(item, @devices) }
+  }
+  claim every envelope in @in_flight {
+    every item in envelope.message.items() { is_true(item, @devices) }
+  }
+  // Nothing is undone: not a speaker's permissions, the trail, a withdrawal or its completion.
+  claim every method {
+    every id, recording in old @recordings { @recordings.get(id) == recording }
+  }
+  claim every method {
+    every key, _ in old @trail { @trail.has(key) }
+  }
+  claim every method {
+    @devices.size == old @devices.size
+      and every id, before in old @devices { remembers(@devices[id], before) }
+  }
+
+spec fn remembers(device: Device, before: Device) -> Bool {
+  (every id in before.news.withdrawn { device.knows_withdrawn(id) })
+    and every id, _ in before.complete_withdrawals { device.complete_withdrawals.has(id) }
+}
+
+spec fn is_true(item: Item, devices: [Device]) -> Bool {
+  if item is :deleted(receipt) {
+    receipt.device < devices.size and devices[receipt.device].stands_by(receipt)
+  } else {
+    true
+  }
+}
+
+// Once any device has declared a withdrawal complete, no device has any of that recording. Every
+// possible holder has confirmed and knows of the withdrawal, so a late piece would be refused.
+pub proof fn complete_means_gone(
+  network: Network,
+  at: DeviceId,
+  id: RecordingId,
+  device: DeviceId,
+) {
+  require at < network.devices.size and device < network.devices.size
+  require network.devices[at].complete_withdrawals.has(id)
+
+  claim not network.devices[device].holdings.has(id)
+  claim if network.trail.has((id, device)) {
+    network.devices[at].complete_withdrawals[id].has(device)
+      and network.devices[at].news.has_receipt(id, device)
+      and network.devices[device].knows_withdrawn(id)
+  }
+
+  if network.trail.has((id, device)) { trail_is_confirmed(network, at, id, device) }
+}
+
+// By induction along the trail: a sender that has confirmed names its recipient in its receipt.
+proof fn trail_is_confirmed(network: Network, at: DeviceId, id: RecordingId, holder: DeviceId) {
+  require at < network.devices.size and network.devices[at].complete_withdrawals.has(id)
+  require network.trail.has((id, holder))
+  decreases network.trail[(id, holder)].depth
+
+  claim network.devices[at].complete_withdrawals[id].has(holder)
+
+  if holder != id.origin {
+    trail_is_confirmed(network, at, id, network.trail[(id, holder)].from)
+  }
+}
 
 pub fn Network.new(device_count: Size, archive: DeviceId) -> Network {
   require archive < device_count
@@ -33,9 +120,15 @@ pub fn Network.new(device_count: Size, archive: DeviceId) -> Network {
 
 pub fn Network.record(edit self, recording: Recording) {
   require not @recordings.has(recording.id)
+  claim @recordings.get(recording.id) == recording
 
+  // allow(slow-guard): it reads one permitted list, once for each recording
   @devices[recording.id.origin].record(recording)
   @recordings[recording.id] = recording
+  _ = @trail.get_or_insert((recording.id, recording.id.origin), Hop {
+    from: recording.id.origin,
+    depth: 0,
+  })
 }
 
 pub fn Network.withdraw(edit self, id: RecordingId, at: DeviceId) {
@@ -55,7 +148,12 @@ pub fn Network.send_news(edit self, from: DeviceId, to: DeviceId) {
 
 // Asks `from` to send the next piece, and returns whether it did.
 pub fn Network.send_piece(edit self, id: RecordingId, from: DeviceId, to: DeviceId) -> Bool {
+  require from < @devices.size
+  claim if (old @devices)[from].knows_withdrawn(id) { identical(@in_flight, old @in_flight) }
+
   message = @devices[from].send_piece(id, to) else return false
+  depth = @trail[(id, from)].depth + 1
+  _ = @trail.get_or_insert((id, to), Hop { from, depth })
   @in_flight.push(Envelope { from, to, message })
   true
 }

@@ -21,6 +21,9 @@ pub type News {
   pub readonly withdrawn: Set<RecordingId> = Set(),
   pub readonly receipts: Map<(RecordingId, DeviceId), Receipt> = Map(),
 }
+  claim every key, receipt in @receipts {
+    key == (receipt.recording, receipt.device) and @items.has(:deleted(receipt))
+  }
 
 pub fn News.new() -> News { News {} }
 
@@ -52,8 +55,22 @@ pub fn News.add(edit self, item: Item) {
 // each one that they name. The trail stops at a device whose receipt hasn't arrived, so the list is
 // only known to be complete when everyone on it has confirmed.
 pub fn News.possible_holders(self, id: RecordingId) -> List<DeviceId> {
+  claim result.has(id.origin)
+  claim every holder in result {
+    if @receipts.get((id, holder)) is some(receipt) {
+      every recipient in receipt.recipients { result.has(recipient) }
+    }
+  }
+
   var holders: List<DeviceId> = [id.origin], followed = 0
   while followed < holders.size {
+    invariant 0 <= followed <= holders.size and holders.has(id.origin)
+    invariant every position in 0..followed {
+      if @receipts.get((id, holders[position])) is some(receipt) {
+        every recipient in receipt.recipients { holders.has(recipient) }
+      }
+    }
+
     if @receipts.get((id, holders[followed])) is some(receipt) {
       for recipient in receipt.recipients { holders.push_unique(recipient) }
     }
@@ -62,4 +79,12 @@ pub fn News.possible_holders(self, id: RecordingId) -> List<DeviceId> {
   }
 
   holders
+}
+
+// Each of `holders` has a receipt here, and no trail leads from the first device to anyone else.
+pub spec fn News.all_confirmed(self, id: RecordingId, holders: [DeviceId]) -> Bool {
+  holders.has(id.origin) and every holder in holders {
+    @receipts.get((id, holder)) is some(receipt)
+      and every recipient in receipt.recipients { holders.has(recipient) }
+  }
 }
