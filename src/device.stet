@@ -62,7 +62,7 @@ pub fn Device.new(id: DeviceId, archive: DeviceId) -> Device { Device { id, arch
 
 pub fn Device.sent_to(self, id: RecordingId) -> List<DeviceId> { @recipients.get(id) else [] }
 
-pub fn Device.has_sent(self, id: RecordingId, peer: DeviceId) -> Bool {
+pub spec fn Device.has_sent(self, id: RecordingId, peer: DeviceId) -> Bool {
   @recipients.get(id) is some(recipients) and recipients.has(peer)
 }
 

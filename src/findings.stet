@@ -31,13 +31,15 @@ pub fn awaited(network: Network, id: RecordingId, at: DeviceId) -> List<DeviceId
 // The possible holders whose receipts haven't reached any device where the speaker asked. It
 // includes those further down the trail, which those devices don't know of yet.
 pub fn unaccounted(network: Network, id: RecordingId, asked_at: [DeviceId]) -> List<DeviceId> {
-  var missing = List<DeviceId>()
-  for holder in 0..network.devices.size {
-    may_hold = holder == id.origin or network.devices.any(sender => sender.has_sent(id, holder))
-    if may_hold and not asked_at.any(at => network.devices[at].news.has_receipt(id, holder)) {
-      missing.push(holder)
-    }
+  // No copy that's still out there is left off the list.
+  claim every device in network.devices {
+    if device.holdings.has(id) { result.has(device.id) }
   }
 
-  missing
+  network.devices
+    .map(device => device.id)
+    .filter(
+      holder => network.trail.has((id, holder))
+        and not asked_at.any(at => network.devices[at].news.has_receipt(id, holder))
+    )
 }
