@@ -112,6 +112,8 @@ pub fn Device.withdraw(edit self, id: RecordingId) {
 pub fn Device.meet(edit self, peer: DeviceId) { @news.add(:met(@id, peer)) }
 
 pub fn Device.news_for(self, peer: DeviceId) -> Message {
+  claim result is :news(_)
+
   exchange = @exchanges.get(peer) else Exchange {}
   :news(Bulletin {
     items: @news.items[exchange.told..],
