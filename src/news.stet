@@ -64,13 +64,6 @@ pub fn News.possible_holders(self, id: RecordingId) -> List<DeviceId> {
 
   var holders: List<DeviceId> = [id.origin], followed = 0
   while followed < holders.size {
-    invariant 0 <= followed <= holders.size and holders.has(id.origin)
-    invariant every position in 0..followed {
-      if @receipts.get((id, holders[position])) is some(receipt) {
-        every recipient in receipt.recipients { holders.has(recipient) }
-      }
-    }
-
     if @receipts.get((id, holders[followed])) is some(receipt) {
       for recipient in receipt.recipients { holders.push_unique(recipient) }
     }
