@@ -21,3 +21,22 @@
    devices keep meeting, my withdrawal completes.
 5. The report hides nothing: every recording is in it, and so is every copy of a withdrawn
    recording that's still out there.
+
+## Other rules that a user would notice
+- A device that has met another once counts that link for good. It hands a copy to every permitted
+  peer with a chain that doesn't come back through itself, and not only to the one with the shortest.
+- A carrier keeps its copy after passing it on, until it's withdrawn. It stops passing it on when it
+  hears that the archive has it.
+- Only a whole copy is passed on. A cut transfer resumes at the next visit, and any carrier can
+  finish it. Part of a recording counts as a copy for a withdrawal.
+- A withdrawal is final, and applies to the archive too. A carrier that hasn't heard of it may still
+  deliver the recording, which the report then shows as delivered and withdrawn.
+- A speaker may ask at several devices, and each declares completion for itself. A copy is accounted
+  for once its receipt has reached any of them. Asking again at the same device changes nothing.
+- A recording is blocked if it doesn't permit the archive, or if no chain of its carriers has met in
+  the whole scenario. If one has, but hasn't got it through yet, it's on the way.
+- A delivery's route is the way that its last piece came.
+- Two devices know that they've met even if the visit's first message is lost. A cut that the visit
+  never reaches does nothing, and isn't counted.
+- Devices never lose what they've stored. A lost laptop is one that makes no more visits.
+- Names are compared exactly, so case matters. An unknown name is a mistake in the scenario.
