@@ -36,7 +36,8 @@ A withdrawal's row is what the device that was asked knows. The last section is 
 view, so it also has Cai, whom Ana won't know of until Ben's receipt arrives.
 
 The exit code is 0 after a report, 1 for a mistake in the scenario, 2 for a wrong option or a file
-that can't be read, and 3 if output was lost.
+that can't be read, and 3 if output was lost. No size is capped, so one that doesn't fit in memory
+ends the run with 102.
 
 ## Scenarios
 Events happen in the order of their lines. A word that starts with `#` begins a comment.
