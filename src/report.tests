@@ -68,6 +68,67 @@ test "a withdrawal that's complete at one device accounts for every copy" {
     """)
 }
 
+// The song can go from Ana to Ben, Cai, Dev and the vault, and each of them has heard so.
+fn report_along_chain(events: Str) -> Text {
+  report_on("""
+    archive vault
+    laptops ana ben cai dev
+    visit dev vault
+    visit cai dev
+    visit ben cai
+    record song on ana pieces 2 permit ana ben cai dev vault
+    {events}
+    """)
+}
+
+test "a possible holder with no copy is unaccounted for, however far along the trail it is" {
+  expect report_along_chain("""
+    visit ana ben
+    visit ben cai
+    visit cai dev
+    visit dev vault cut piece
+    withdraw song at ana
+    visit ana ben cut news 2
+    visit ben cai
+    """)
+    .ends_with("""
+      Withdrawals: 1
+        song  asked at ana on day 1  open, waiting for ben
+
+      Copies unaccounted for: 4
+        song  vault  got nothing from a cut transfer, but hasn't confirmed
+        song  ben    has no copy, and its receipt is on the way
+        song  cai    has no copy, and its receipt is on the way
+        song  dev    still has a whole copy
+
+      """)
+}
+
+test "an open withdrawal names every device that it's waiting for" {
+  events = """
+    visit ana ben
+    visit ana cai cut piece
+    visit ben dev
+    visit ana vault cut ack
+    withdraw song at ana
+    """
+  expect report_along_chain(events).contains("  open, waiting for ben, cai, vault\n")
+  expect report_along_chain("{events}\nvisit ana ben")
+    .contains("  open, waiting for cai, vault, dev\n")
+}
+
+test "a recording that the archive has part of is on the way" {
+  expect report_along_chain("visit ana dev\nvisit dev vault cut piece 2").contains("""
+    Delivered: none
+
+    Blocked: none
+
+    On the way: 1
+      song  held by vault (1 of 2 pieces), ana, dev
+
+    """)
+}
+
 test "a damaged scenario is reported on or refused, and never crashes" (
   position: u16,
   new_byte: u8?,
