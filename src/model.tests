@@ -1,0 +1,336 @@
+// A slow, plain version of the whole command, written from README.md and NOTES.md. It goes from a
+// valid scenario's text to its diary and report, knows everything by name, and calls none of the
+// program's code. Keep it that way, or one slip would change both.
+
+type Fact =
+  | met(Text, Text)
+  | delivered(Text)
+  | withdrawn(Text)
+  | receipt(recording: Text, device: Text)
+
+data Label { origin: Text, pieces: Int, permitted: List<Text> }
+data Request { recording: Text, at: Text, asked_on: Int, completed_on: Int? = none }
+
+type Laptop {
+  knows: Set<Fact> = Set(),
+  pieces: Map<Text, Int> = Map(),
+  acknowledged: Map<(Text, Text), Int> = Map(),  // By recording and peer.
+  routes: Map<Text, List<Text>> = Map(),
+}
+
+type World {
+  day: Int = 1,
+  laptops: Map<Text, Laptop> = Map(),  // The first is the archive.
+  labels: Map<Text, Label> = Map(),
+  sent: Set<(Text, Text, Text)> = Set(),  // A recording, its sender and its recipient.
+  meetings: Set<Fact> = Set(),
+  requests: List<Request> = [],
+  completed: List<(Text, Text)> = [],  // A recording, and the device that declared it.
+  delivered_on: Map<Text, Int> = Map(),
+  visits: Int = 0,
+  cuts: Int = 0,
+  // The kind of message that the visit under way is cut at, and how many more of them get through.
+  cut_kind: Text = "",
+  before_cut: Int = 0,
+  diary: Text = "",
+}
+
+pub data Printed { diary: Text, report: Text }
+
+pub fn printed_for(scenario: Str) -> Printed {
+  var world = World {}
+  for line in scenario.lines() { world.play(line.cut('#').0.words().map(word => "{word}")) }
+
+  Printed { diary: world.diary, report: world.report() }
+}
+
+fn number(word: Str) -> Int { word.to_int() else panic("the scenario should be valid") }
+
+fn World.archive(self) -> Text { @laptops.key_at(0) }
+
+fn World.knows(self, device: Text, fact: Fact) -> Bool { @laptops[device].knows.has(fact) }
+
+fn World.held(self, device: Text, name: Text) -> Int { @laptops[device].pieces.get(name) else 0 }
+
+fn World.play(edit self, words: [Text]) {
+  match words.first() else "" {
+    "archive" | "laptops" => for name in words[1..] { @laptops[name] = Laptop {} }
+    "day" => @day = number(words[1])
+    "record" => {
+      (name, origin) = (words[1], words[3])
+      (pieces, list) = if words[4] == "pieces" { (number(words[5]), 7) } else { (1, 5) }
+      @diary.add("Day {@day}: {origin} records {name}\n")
+      @labels[name] = Label { origin, pieces, permitted: words[list..] }
+      @store(origin, name, pieces, [])
+    }
+    "withdraw" => {
+      (name, at) = (words[1], words[3])
+      @diary.add("Day {@day}: {name} is withdrawn at {at}\n")
+      before = copy self
+      if not @requests.any(request => request.recording == name and request.at == at) {
+        @requests.push(Request { recording: name, at, asked_on: @day })
+      }
+
+      @learn(at, :withdrawn(name))
+      @complete_requests()
+      @tell_changes(before, [at])
+    }
+    "visit" => {
+      @cut_kind = words.get(4) else ""
+      @before_cut = number(words.get(5) else "1") - 1
+      @visit(words[1], words[2])
+    }
+    else => {}
+  }
+}
+
+fn World.store(edit self, device: Text, name: Text, pieces: Int, came_by: List<Text>) {
+  @laptops[device].pieces[name] = pieces
+  if pieces < @labels[name].pieces { return }
+  @laptops[device].routes[name] = came_by + [device]
+  if device == @archive() {
+    @delivered_on[name] = @day
+    @learn(device, :delivered(name))
+  }
+}
+
+fn World.learn(edit self, device: Text, fact: Fact) {
+  edit laptop = @laptops[device]
+  laptop.knows.add(fact)
+  if fact is :withdrawn(name) {
+    laptop.pieces.retain((held, _) => held != name)
+    laptop.knows.add(:receipt(name, device))
+  }
+}
+
+type Dropped {}
+
+fn World.carry(edit self, kind: Str) {
+  if kind != @cut_kind { return }
+  if @before_cut == 0 { fail Dropped {} }
+  @before_cut -= 1
+}
+
+fn World.visit(edit self, first: Text, second: Text) {
+  @diary.add("Day {@day}: {first} meets {second}\n")
+  @visits += 1
+  @meetings.add(:met(first, second))
+  for device in [first, second] { @learn(device, :met(first, second)) }
+  {
+    @swap_news(first, second)
+    for (from, to) in [(first, second), (second, first)] {
+      for name in @laptops[from].pieces.keys() { @hand_over(name, from, to) }
+    }
+  } catch Dropped {} {
+    @cuts += 1
+    @diary.add("  the link drops, and the last {@cut_kind} is lost\n")
+  }
+}
+
+// Each message has all that its sender knows.
+fn World.swap_news(edit self, first: Text, second: Text) {
+  before = copy self
+  for (from, to) in [(first, second), (second, first), (first, second)] {
+    @carry("news") catch dropped {
+      @tell_changes(before, [first, second])
+      fail dropped
+    }
+
+    for fact in @laptops[from].knows.keys() { @learn(to, fact) }
+    @complete_requests()
+  }
+
+  @tell_changes(before, [first, second])
+}
+
+fn World.tell_changes(edit self, before: World, devices: [Text]) {
+  for device in devices {
+    for fact in @laptops[device].knows.keys() {
+      if fact is :withdrawn(name) and not before.knows(device, fact) {
+        response = if before.held(device, name) > 0 { "deletes its copy" } else { "has no copy" }
+        @diary.add("  {device} learns that {name} is withdrawn, and {response}\n")
+      }
+    }
+  }
+
+  for device in devices {
+    for (name, at) in @completed[before.completed.size..] {
+      if at == device {
+        @diary.add("  {device} declares the withdrawal of {name} complete\n")
+      }
+    }
+  }
+}
+
+// The program's devices follow receipts to find the possible holders. The model just knows them.
+fn World.complete_requests(edit self) {
+  for index, Request { recording: name, at, completed_on, .. } in copy @requests {
+    if completed_on is none
+        and @possible_holders(name).all(holder => @knows(at, :receipt(name, holder))) {
+      @requests[index].completed_on = @day
+      @completed.push((name, at))
+    }
+  }
+}
+
+fn World.hand_over(edit self, name: Text, from: Text, to: Text) {
+  label = copy @labels[name]
+  others = label.permitted.filter(device => device != from)
+  if @held(from, name) < label.pieces
+      or @knows(from, :delivered(name))
+      or not is_linked(to, @archive(), others, @laptops[from].knows) {
+    return
+  }
+
+  var count = 0, is_dropped = false
+  {
+    while (@laptops[from].acknowledged.get((name, to)) else 0) < label.pieces {
+      index = @laptops[from].acknowledged.get((name, to)) else 0
+      count += 1
+      @sent.add((name, from, to))
+      @carry("piece")
+      if index == @held(to, name) { @store(to, name, index + 1, @laptops[from].routes[name]) }
+      @carry("ack")
+      @laptops[from].acknowledged[(name, to)] = @held(to, name)
+      if to == @archive() and @held(to, name) == label.pieces { @learn(from, :delivered(name)) }
+    }
+  } catch Dropped {} {
+    is_dropped = true
+  }
+
+  if count > 0 {
+    pieces = if count == 1 { "1 piece" } else { "{count} pieces" }
+    @diary.add("  {from} sends {pieces} of {name} to {to}, which has {@amount(to, name)}\n")
+  }
+
+  if is_dropped { fail Dropped {} }
+}
+
+fn is_linked(from: Text, to: Text, carriers: [Text], facts: Set<Fact>) -> Bool {
+  var reached = Set.of(carriers.filter(carrier => carrier == from))
+  for _ in carriers {
+    for fact in facts {
+      if fact is :met(a, b)
+          and carriers.has(a)
+          and carriers.has(b)
+          and (reached.has(a) or reached.has(b)) {
+        reached.extend([a, b])
+      }
+    }
+  }
+
+  reached.has(to)
+}
+
+fn World.amount(self, device: Text, name: Text) -> Text {
+  (held, all) = (@held(device, name), @labels[name].pieces)
+  if held == 0 {
+    "nothing"
+  } else if held == all {
+    "a whole copy"
+  } else {
+    "{held} of {all} pieces"
+  }
+}
+
+// The first device, and each one that a piece was ever sent to.
+fn World.possible_holders(self, name: Text) -> List<Text> {
+  @laptops.keys().filter(
+    device => device == @labels[name].origin
+      or @sent.any(((sent, _, to)) => sent == name and to == device)
+  )
+}
+
+// The first device, and then those that the receipts at `at` lead to, nearest first.
+fn World.known_holders(self, name: Text, at: Text) -> List<Text> {
+  var known: List<Text> = [@labels[name].origin]
+  for index in 0..@laptops.size {
+    for (sent, from, to) in @sent {
+      if sent == name and known.get(index) == from and @knows(at, :receipt(name, from)) {
+        known.push_unique(to)
+      }
+    }
+  }
+
+  known
+}
+
+fn World.report(self) -> Text {
+  var delivered = List<List<Text>>(), blocked = List<List<Text>>(), waiting = List<List<Text>>()
+  for name, label in @labels {
+    is_withdrawn = @requests.any(request => request.recording == name)
+    if @delivered_on.get(name) is some(day) {
+      route = @laptops[@archive()].routes[name].join(" > ")
+      delivered.push([name, "day {day}", route, if is_withdrawn { "(withdrawn)" } else { "" }])
+    } else if is_withdrawn {
+      continue
+    } else if not label.permitted.has(@archive()) {
+      blocked.push([name, "the archive isn't permitted", @held_by(name)])
+    } else if is_linked(label.origin, @archive(), label.permitted, @meetings) {
+      waiting.push([name, @held_by(name)])
+    } else {
+      blocked.push([name, "no chain of permitted carriers", @held_by(name)])
+    }
+  }
+
+  "After day {@day}: {@visits} visit{if @visits == 1 { "" } else { "s" }}, {@cuts} cut short.\n"
+    + section("Delivered", delivered)
+    + section("Blocked", blocked)
+    + section("On the way", waiting)
+    + section("Withdrawals", @requests.map(request => @request_row(request)))
+    + section("Copies unaccounted for", @labels.keys().flat_map(name => @unaccounted_rows(name)))
+}
+
+fn World.held_by(self, name: Text) -> Text {
+  holders = @laptops.keys().filter(device => @held(device, name) > 0).map(device => {
+    amount = @amount(device, name)
+    if amount == "a whole copy" { device } else { "{device} ({amount})" }
+  })
+
+  "held by {holders.join(", ")}"
+}
+
+fn World.request_row(self, request: Request) -> List<Text> {
+  Request { recording: name, at, asked_on, completed_on } = request
+  known = @known_holders(name, at)
+  progress = if completed_on is some(day) {
+    "complete on day {day}, confirmed by {known.join(", ")}"
+  } else {
+    "open, waiting for {known.filter(holder => not @knows(at, :receipt(name, holder))).join(", ")}"
+  }
+
+  [name, "asked at {at} on day {asked_on}", progress]
+}
+
+fn World.unaccounted_rows(self, name: Text) -> List<List<Text>> {
+  requests = @requests.filter(request => request.recording == name)
+  if requests.is_empty() { return [] }
+  @possible_holders(name)
+    .filter(holder => not requests.any(request => @knows(request.at, :receipt(name, holder))))
+    .map(holder => {
+      truth: Text = if @held(holder, name) > 0 {
+        "still has {@amount(holder, name)}"
+      } else if @knows(holder, :withdrawn(name)) {
+        "has no copy, and its receipt is on the way"
+      } else {
+        "got nothing from a cut transfer, but hasn't confirmed"
+      }
+
+      [name, holder, truth]
+    })
+}
+
+// It counts bytes, so it only lines up ASCII names.
+fn section(title: Str, rows: [List<Text>]) -> Text {
+  var text = if rows.is_empty() { "\n{title}: none\n" } else { "\n{title}: {rows.size}\n" }
+  for row in rows {
+    var line = ""
+    for column, cell in row {
+      line.add("  {cell.pad_end(rows.map(other => other[column].size).max() else 0)}")
+    }
+
+    text.add("{line.trim_end()}\n")
+  }
+
+  text
+}

@@ -1,0 +1,112 @@
+// Whole scenarios, whose diary and report have to be the plain model's, byte for byte.
+import random { Rng }
+import ./diary
+import ./invent { Sizes, invent }
+import ./model { Printed, printed_for }
+import ./report { report }
+import ./scenario { parse }
+import ./simulation { Simulation }
+
+const valley: [u8] = embed "../examples/valley.txt"
+
+// Some names begin with others, or are keywords, so that reading one for another would show.
+const devices: List<Text> = ["vault", "ana", "anabel", "Ana", "permit", "on", "cai"]
+
+fn expect_same_as_model(text: Str) {
+  story = parse(text)
+  var world = Simulation(story), entries = ""
+  for event in story.events { entries.add(diary.play_and_tell(edit world, story, event)) }
+
+  expected = printed_for(text)
+  expect Printed { diary: entries, report: report(story, world) } == expected
+  expect report(story, simulation.run(story)) == expected.report
+}
+
+// Unlike `invent`, this withdraws a recording several times, records at the archive, and permits a
+// device twice. It stops at any point, so it often leaves work half done.
+pub fn random_story(edit rng: Rng) -> Text {
+  var text = "archive {devices[0]}\nlaptops {devices[1..].join(" ")}\n", day = 1, recordings = 0
+
+  // Most stories begin with news of the whole line of devices, so that copies travel far.
+  if rng.chance(0.7) {
+    for index in 1..devices.size { text.add("visit {devices[index]} {devices[index - 1]}\n") }
+  }
+
+  chance_of_cut = [0.3, 0.7, 0.95][rng.below(3)]
+  for _ in 0..rng.below(70) {
+    match rng.below(20) {
+      0 | 1 => {
+        day += rng.below(3)
+        text.add("day {day}\n")
+      }
+      2 if recordings > 0 =>
+        text.add("withdraw song{rng.below(recordings)} at {devices[rng.below(devices.size)]}\n")
+      roll if recordings == 0 or roll == 3 => {
+        text.add(random_record("song{recordings}", edit rng))
+        recordings += 1
+      }
+      else => text.add(random_visit(chance_of_cut, edit rng))
+    }
+  }
+
+  text
+}
+
+fn random_record(name: Str, edit rng: Rng) -> Text {
+  origin = devices[rng.below(devices.size)]
+  var permitted = devices.filter(_ => rng.chance(0.85)) + [origin]
+  rng.shuffle(edit permitted)
+  pieces = if rng.chance(0.3) { "" } else { " pieces {rng.between(1, 5)}" }
+  "record {name} on {origin}{pieces} permit {permitted.join(" ")}\n"
+}
+
+// Neighbors in the list meet most often.
+fn random_visit(chance_of_cut: F64, edit rng: Rng) -> Text {
+  index = rng.between(1, devices.size - 1)
+  var pair = [devices[index], devices[if rng.chance(0.7) { index - 1 } else { rng.below(index) }]]
+  rng.shuffle(edit pair)
+  kind = ["news", "piece", "ack"][rng.below(3)]
+  cut = if rng.chance(chance_of_cut) { " cut {kind} {rng.between(1, 3)}" } else { "" }
+  "visit {pair[0]} {pair[1]}{cut}\n"
+}
+
+test "the example agrees with the model, wherever it's stopped" {
+  lines = valley.utf8_lossy().lines().map(line => "{line}")
+  for count in 2..=lines.size { expect_same_as_model(lines[..count].join("\n")) }
+}
+
+test "an invented scenario agrees with the model" (seed: Int) {
+  expect_same_as_model(invent(Sizes { laptops: 7, recordings: 12, days: 12 }, seed))
+}
+
+test "a random story agrees with the model" (seed: Int) {
+  var rng = random.new(seed)
+  expect_same_as_model(random_story(edit rng))
+}
+
+test "these stories agree with the model, and each hard case is in several of them" {
+  set_time_limit(120s)
+  var rng = random.new(1), reports = List<Text>()
+  for _ in 0..600 {
+    story = random_story(edit rng)
+    expect_same_as_model(story)
+    reports.push(printed_for(story).report)
+  }
+
+  for phrase in [
+    "(withdrawn)",
+    "the archive isn't permitted",
+    "no chain of permitted carriers",
+    "held by vault (",
+    "has no copy, and its receipt is on the way",
+    "got nothing from a cut transfer",
+    " pieces\n",
+  ] {
+    expect reports.count(text => text.contains(phrase)) >= 5
+  }
+
+  rows = reports.flat_map(text => text.lines().map(line => "{line}"))
+  expect rows.count(row => row.contains("open, waiting for") and row.count(", ") >= 2) >= 5
+  expect rows.count(row => row.contains("confirmed by") and row.count(", ") >= 4) >= 5
+  expect rows.count(row => row.count(" > ") >= 3) >= 5
+}
