@@ -28,12 +28,28 @@ pub fn awaited(network: Network, id: RecordingId, at: DeviceId) -> List<DeviceId
   news.possible_holders(id).filter(holder => not news.has_receipt(id, holder))
 }
 
+pub spec fn is_unaccounted(
+  network: Network,
+  id: RecordingId,
+  asked_at: [DeviceId],
+  holder: DeviceId,
+) -> Bool {
+  holder < network.devices.size and network.may_have_held(id, holder) and every at in asked_at {
+    not (at < network.devices.size and network.devices[at].news.receipts.has((id, holder)))
+  }
+}
+
 // The possible holders whose receipts haven't reached any device where the speaker asked. It
 // includes those further down the trail, which those devices don't know of yet.
 pub fn unaccounted(network: Network, id: RecordingId, asked_at: [DeviceId]) -> List<DeviceId> {
   // No copy that's still out there is left off the list.
   claim every device in network.devices {
     if device.holdings.has(id) { result.has(device.id) }
+  }
+
+  // A possible holder is listed until its receipt arrives, whether or not it has a copy now.
+  claim every holder: DeviceId {
+    result.has(holder) == is_unaccounted(network, id, asked_at, holder)
   }
 
   network.devices

@@ -46,6 +46,19 @@ pub type Network {
         and @trail.get((id, hop.from)) is some(earlier)
         and earlier.depth < hop.depth)
   }
+  // The trail leaves out no first device, and no device that a sender has noted.
+  claim every id, _ in @recordings { @trail.has((id, id.origin)) }
+  claim every device in @devices {
+    every id: RecordingId {
+      every peer: DeviceId {
+        if device.has_sent(id, peer) { @trail.has((id, peer)) }
+      }
+    }
+  }
+  // Only a permitted device is ever a possible holder.
+  claim every (id, holder), _ in @trail {
+    @recordings.get(id) is some(recording) and recording.permitted.has(holder)
+  }
   // Every receipt is true, wherever it has got to.
   claim every device in @devices {
     every item in device.news.items { is_true(item, @devices) }
@@ -64,6 +77,16 @@ pub type Network {
     @devices.size == old @devices.size
       and every id, before in old @devices { remembers(@devices[id], before) }
   }
+
+// A possible holder is the device that a recording was made on, or one that was sent a piece of it.
+pub spec fn Network.may_have_held(self, id: RecordingId, holder: DeviceId) -> Bool {
+  (@recordings.has(id) and holder == id.origin)
+    or any sender in @devices { sender.has_sent(id, holder) }
+}
+
+pub proof fn trail_is_exact(network: Network, id: RecordingId, holder: DeviceId) {
+  claim network.trail.has((id, holder)) == network.may_have_held(id, holder)
+}
 
 spec fn remembers(device: Device, before: Device) -> Bool {
   (every id in before.news.withdrawn { device.knows_withdrawn(id) })
