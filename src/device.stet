@@ -73,7 +73,7 @@ pub fn Device.knows_withdrawn(self, id: RecordingId) -> Bool { @news.withdrawn.h
 // The receipt is this device's, and what it says is so.
 pub spec fn Device.stands_by(self, receipt: Receipt) -> Bool {
   receipt.device == @id and @knows_withdrawn(receipt.recording) and every peer: DeviceId {
-    if @has_sent(receipt.recording, peer) { receipt.recipients.has(peer) }
+    receipt.recipients.has(peer) == @has_sent(receipt.recording, peer)
   }
 }
 

@@ -24,6 +24,20 @@ pub fn status_of(recording: Recording, simulation: Simulation) -> Status {
 
 // The possible holders whose receipts the device `at` knows that it's missing.
 pub fn awaited(network: Network, id: RecordingId, at: DeviceId) -> List<DeviceId> {
+  require at < network.devices.size
+
+  // It has each device on the known trail that hasn't confirmed, and no other.
+  spec heard = network.devices[at].news
+  claim every holder: DeviceId {
+    result.has(holder)
+      == (heard.possible_holders(id).has(holder) and not heard.receipts.has((id, holder)))
+  }
+
+  // Nobody is awaited who can't have had a copy.
+  claim if network.recordings.has(id) {
+    every holder in result { network.may_have_held(id, holder) }
+  }
+
   news = network.devices[at].news
   news.possible_holders(id).filter(holder => not news.has_receipt(id, holder))
 }

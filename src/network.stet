@@ -119,6 +119,11 @@ pub proof fn complete_means_gone(
       and network.devices[device].knows_withdrawn(id)
   }
 
+  // Nobody else is said to have confirmed.
+  claim if network.devices[at].complete_withdrawals[id].has(device) {
+    device == id.origin or network.may_have_held(id, device)
+  }
+
   if network.trail.has((id, device)) { trail_is_confirmed(network, at, id, device) }
 }
 

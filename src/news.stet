@@ -62,6 +62,12 @@ pub fn News.possible_holders(self, id: RecordingId) -> List<DeviceId> {
     }
   }
 
+  // It lists nobody else, and nobody twice.
+  claim every position, holder in result {
+    not result[..position].has(holder)
+      and (holder == id.origin or any sender in result[..position] { @names(id, sender, holder) })
+  }
+
   var holders: List<DeviceId> = [id.origin], followed = 0
   while followed < holders.size {
     if @receipts.get((id, holders[followed])) is some(receipt) {
@@ -74,10 +80,16 @@ pub fn News.possible_holders(self, id: RecordingId) -> List<DeviceId> {
   holders
 }
 
-// Each of `holders` has a receipt here, and no trail leads from the first device to anyone else.
+// The receipt of `sender` is here, and says that it sent a piece to `recipient`.
+pub spec fn News.names(self, id: RecordingId, sender: DeviceId, recipient: DeviceId) -> Bool {
+  @receipts.get((id, sender)) is some(receipt) and receipt.recipients.has(recipient)
+}
+
+// Each of `holders` has a receipt here, and they're the first device and all that those name.
 pub spec fn News.all_confirmed(self, id: RecordingId, holders: [DeviceId]) -> Bool {
   holders.has(id.origin) and every holder in holders {
     @receipts.get((id, holder)) is some(receipt)
-      and every recipient in receipt.recipients { holders.has(recipient) }
+      and (every recipient in receipt.recipients { holders.has(recipient) })
+      and (holder == id.origin or any sender in holders { @names(id, sender, holder) })
   }
 }
