@@ -53,6 +53,12 @@ pub type Device {
       }
     }
   }
+  // A speaker's request is never dropped.
+  claim every method {
+    every id: RecordingId {
+      if (old self).was_asked(id) { @was_asked(id) }
+    }
+  }
   // A withdrawal is never forgotten.
   claim every method {
     @id == old @id and every id in old @news.withdrawn { @news.withdrawn.has(id) }
@@ -84,6 +90,16 @@ pub spec fn Device.invents_no_receipt(self, known: [Item], heard: [Item]) -> Boo
   }
 }
 
+// A speaker has asked here, and the withdrawal is either open or complete.
+pub spec fn Device.was_asked(self, id: RecordingId) -> Bool {
+  @open_withdrawals.has(id) or @complete_withdrawals.has(id)
+}
+
+// No withdrawal is left open once its last receipt is in.
+pub spec fn Device.is_prompt(self) -> Bool {
+  every id in @open_withdrawals { @news.lacks_receipt(id) }
+}
+
 pub spec fn Message.items(self) -> [Item] {
   if self is :news(bulletin) { bulletin.items } else { [] }
 }
@@ -101,7 +117,7 @@ pub fn Device.record(edit self, recording: Recording) {
 
 // Takes a speaker's request. This device needn't hold the recording, or be permitted to.
 pub fn Device.withdraw(edit self, id: RecordingId) {
-  claim @knows_withdrawn(id)
+  claim @knows_withdrawn(id) and @was_asked(id) and @is_prompt()
   claim @invents_no_receipt(old @news.items, [])
 
   @obey_withdrawal(id)
@@ -175,6 +191,8 @@ pub fn Device.receive(edit self, from: DeviceId, message: Message) -> Message? {
 
   claim @invents_no_receipt(old @news.items, message.items())
 
+  claim if (old self).is_prompt() { @is_prompt() }
+
   // A reply is never a piece.
   claim result is none or result is some(:ack(_, _))
 
@@ -203,6 +221,7 @@ fn Device.read_bulletin(edit self, from: DeviceId, bulletin: Bulletin) {
   claim every id, holding in @holdings { (old @holdings).get(id) == holding }
 
   claim @invents_no_receipt(old @news.items, bulletin.items)
+  claim @is_prompt()
 
   for position, item in bulletin.items {
     invariant @invents_no_receipt(old @news.items, bulletin.items)
@@ -234,6 +253,8 @@ fn Device.obey_withdrawal(edit self, id: RecordingId) {
 
 // Declares each open withdrawal complete if all of its possible holders have confirmed.
 fn Device.declare_complete(edit self) {
+  claim @is_prompt()
+
   for id in replace(edit @open_withdrawals, []) {
     holders = @news.possible_holders(id)
     if holders.all(holder => @news.has_receipt(id, holder)) {

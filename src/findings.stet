@@ -1,5 +1,5 @@
 // Where each recording and each withdrawn copy stands when a simulation ends.
-import ./network { Network }
+import ./network { Network, confirmed_means_complete, receipts_are_exact }
 import ./recording { DeviceId, Recording, RecordingId }
 import ./scenario { archive }
 import ./simulation { Delivery, Simulation }
@@ -38,8 +38,16 @@ pub fn awaited(network: Network, id: RecordingId, at: DeviceId) -> List<DeviceId
     every holder in result { network.may_have_held(id, holder) }
   }
 
+  // A withdrawal is never open with nobody to wait for.
+  spec asked = network.devices[at]
+  claim if asked.was_asked(id) and not asked.complete_withdrawals.has(id) { not result.is_empty() }
+
   news = network.devices[at].news
-  news.possible_holders(id).filter(holder => not news.has_receipt(id, holder))
+  holders = news.possible_holders(id)
+  prove if holders.all(holder => news.has_receipt(id, holder)) { news.all_confirmed(id, holders) }
+  proof receipts_are_exact(network, at, id)
+  proof confirmed_means_complete(network, at, id, holders)
+  holders.filter(holder => not news.has_receipt(id, holder))
 }
 
 pub spec fn is_unaccounted(

@@ -66,6 +66,8 @@ pub type Network {
   claim every envelope in @in_flight {
     every item in envelope.message.items() { is_true(item, @devices) }
   }
+  // A device declares a withdrawal complete as soon as it can.
+  claim every device in @devices { device.is_prompt() }
   // Nothing is undone: not a speaker's permissions, the trail, a withdrawal or its completion.
   claim every method {
     every id, recording in old @recordings { @recordings.get(id) == recording }
@@ -90,7 +92,10 @@ pub proof fn trail_is_exact(network: Network, id: RecordingId, holder: DeviceId)
 
 spec fn remembers(device: Device, before: Device) -> Bool {
   (every id in before.news.withdrawn { device.knows_withdrawn(id) })
-    and every id, _ in before.complete_withdrawals { device.complete_withdrawals.has(id) }
+    and (every id, _ in before.complete_withdrawals { device.complete_withdrawals.has(id) })
+    and every id: RecordingId {
+      if before.was_asked(id) { device.was_asked(id) }
+    }
 }
 
 spec fn is_true(item: Item, devices: [Device]) -> Bool {
@@ -124,19 +129,65 @@ pub proof fn complete_means_gone(
     device == id.origin or network.may_have_held(id, device)
   }
 
-  if network.trail.has((id, device)) { trail_is_confirmed(network, at, id, device) }
+  if network.trail.has((id, device)) {
+    trail_is_confirmed(network, at, id, network.devices[at].complete_withdrawals[id], device)
+  }
+}
+
+// A receipt names only possible holders.
+pub proof fn receipts_are_exact(network: Network, at: DeviceId, id: RecordingId) {
+  require at < network.devices.size
+
+  claim every sender: DeviceId {
+    every recipient: DeviceId {
+      if network.devices[at].news.names(id, sender, recipient) {
+        network.may_have_held(id, recipient)
+      }
+    }
+  }
+}
+
+// A device that was asked doesn't stay waiting once everyone that it knows of has confirmed.
+pub proof fn confirmed_means_complete(
+  network: Network,
+  at: DeviceId,
+  id: RecordingId,
+  holders: [DeviceId],
+) {
+  require at < network.devices.size
+
+  spec asked = network.devices[at]
+  claim if asked.was_asked(id) and asked.news.all_confirmed(id, holders) {
+    asked.complete_withdrawals.has(id)
+  }
+
+  if asked.news.all_confirmed(id, holders) {
+    prove every sender: DeviceId {
+      every recipient: DeviceId {
+        if asked.news.names(id, sender, recipient) { holders.has(recipient) }
+      }
+    } by {
+      trail_is_confirmed(network, at, id, holders, recipient)
+    }
+  }
 }
 
 // By induction along the trail: a sender that has confirmed names its recipient in its receipt.
-proof fn trail_is_confirmed(network: Network, at: DeviceId, id: RecordingId, holder: DeviceId) {
-  require at < network.devices.size and network.devices[at].complete_withdrawals.has(id)
+proof fn trail_is_confirmed(
+  network: Network,
+  at: DeviceId,
+  id: RecordingId,
+  holders: [DeviceId],
+  holder: DeviceId,
+) {
+  require at < network.devices.size and network.devices[at].news.all_confirmed(id, holders)
   require network.trail.has((id, holder))
   decreases network.trail[(id, holder)].depth
 
-  claim network.devices[at].complete_withdrawals[id].has(holder)
+  claim holders.has(holder)
 
   if holder != id.origin {
-    trail_is_confirmed(network, at, id, network.trail[(id, holder)].from)
+    trail_is_confirmed(network, at, id, holders, network.trail[(id, holder)].from)
   }
 }
 
@@ -161,6 +212,7 @@ pub fn Network.record(edit self, recording: Recording) {
 
 pub fn Network.withdraw(edit self, id: RecordingId, at: DeviceId) {
   require @recordings.has(id)
+  claim at < @devices.size and @devices[at].was_asked(id)
 
   @devices[at].withdraw(id)
 }

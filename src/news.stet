@@ -85,6 +85,15 @@ pub spec fn News.names(self, id: RecordingId, sender: DeviceId, recipient: Devic
   @receipts.get((id, sender)) is some(receipt) and receipt.recipients.has(recipient)
 }
 
+// The first device's receipt is missing, or that of a device that another receipt names.
+pub spec fn News.lacks_receipt(self, id: RecordingId) -> Bool {
+  not @receipts.has((id, id.origin)) or any sender: DeviceId {
+    any recipient: DeviceId {
+      @names(id, sender, recipient) and not @receipts.has((id, recipient))
+    }
+  }
+}
+
 // Each of `holders` has a receipt here, and they're the first device and all that those name.
 pub spec fn News.all_confirmed(self, id: RecordingId, holders: [DeviceId]) -> Bool {
   holders.has(id.origin) and every holder in holders {
