@@ -1,5 +1,4 @@
 // Who meets whom, and the search for a chain of carriers.
-import graph
 import ./recording { DeviceId }
 
 pub type Contacts { neighbors: Map<DeviceId, List<DeviceId>> = Map() }
@@ -11,17 +10,137 @@ pub fn Contacts.have_met(self, a: DeviceId, b: DeviceId) -> Bool {
 }
 
 pub fn Contacts.add(edit self, a: DeviceId, b: DeviceId) {
+  // It adds this meeting, both ways round, and changes no other.
+  claim every x: DeviceId {
+    every y: DeviceId {
+      @have_met(x, y) == ((old self).have_met(x, y) or (x == a and y == b) or (x == b and y == a))
+    }
+  }
+
   @neighbors.get_or_insert(a, []).push_unique(b)
   @neighbors.get_or_insert(b, []).push_unique(a)
 }
 
+// Carriers, each of which has met the next.
+pub spec data Chain { devices: List<DeviceId> }
+
+pub spec fn Contacts.is_chain(
+  self,
+  chain: Chain,
+  from: DeviceId,
+  to: DeviceId,
+  carriers: [DeviceId],
+) -> Bool {
+  chain.devices.first() == from
+    and chain.devices.last() == to
+    and (every device in chain.devices { carriers.has(device) })
+    and every step in 1..chain.devices.size {
+      @have_met(chain.devices[step - 1], chain.devices[step])
+    }
+}
+
+pub spec fn Contacts.links(self, from: DeviceId, to: DeviceId, carriers: [DeviceId]) -> Bool {
+  any chain: Chain { @is_chain(chain, from, to, carriers) }
+}
+
 // Whether past meetings link `from` to `to` through carriers alone. Both ends have to be carriers.
 pub fn Contacts.has_chain(self, from: DeviceId, to: DeviceId, carriers: [DeviceId]) -> Bool {
+  claim result == @links(from, to, carriers)
+
   if not carriers.has(from) or not carriers.has(to) { return false }
-  found = graph.first_reachable(
-    [from],
-    device => device == to,
-    device => (@neighbors.get(device) else []).filter(next => carriers.has(next)),
-  )
-  found is not none
+  var reached = Set.of([from]), followed = 0
+  proof links_itself(self, from, carriers)
+  while followed < reached.size {
+    invariant followed <= reached.size and reached.has(from)
+    invariant every device in reached { @links(from, device, carriers) }
+    invariant every device in reached.keys()[..followed] {
+      device != to and @leads_only_to(device, reached.keys(), carriers)
+    }
+
+    device = reached.key_at(followed)
+    if device == to { return true }
+    spec before = reached.keys()
+    met = @neighbors.get(device) else []
+    for position, next in met {
+      invariant before.is_prefix_of(reached.keys())
+      invariant every earlier in met[..position] {
+        reached.has(earlier) or not carriers.has(earlier)
+      }
+
+      invariant every other in reached { @links(from, other, carriers) }
+
+      if reached.has(next) or not carriers.has(next) { continue }
+      proof link_goes_on(self, from, device, next, carriers)
+      reached.add(next)
+    }
+
+    prove @leads_only_to(device, reached.keys(), carriers)
+    prove every other in before { reached.keys().has(other) }
+    prove reached.keys()[..followed + 1] == before[..followed] + [device]
+    followed += 1
+  }
+
+  prove every chain: Chain {
+    if @is_chain(chain, from, to, carriers) { reached.has(to) }
+  } by {
+    chain_stays_within(self, chain, from, to, carriers, reached.keys(), chain.devices.size - 1)
+  }
+
+  false
+}
+
+spec fn Contacts.leads_only_to(
+  self,
+  device: DeviceId,
+  reached: [DeviceId],
+  carriers: [DeviceId],
+) -> Bool {
+  every next in carriers {
+    if @have_met(device, next) { reached.has(next) }
+  }
+}
+
+pub proof fn links_itself(contacts: Contacts, device: DeviceId, carriers: [DeviceId]) {
+  require carriers.has(device)
+  claim contacts.links(device, device, carriers)
+
+  prove contacts.is_chain(Chain { devices: [device] }, device, device, carriers)
+}
+
+pub proof fn link_goes_on(
+  contacts: Contacts,
+  from: DeviceId,
+  last: DeviceId,
+  to: DeviceId,
+  carriers: [DeviceId],
+) {
+  require contacts.links(from, last, carriers) and contacts.have_met(last, to) and carriers.has(to)
+  claim contacts.links(from, to, carriers)
+
+  prove every chain: Chain {
+    if contacts.is_chain(chain, from, last, carriers) { contacts.links(from, to, carriers) }
+  } by {
+    prove contacts.is_chain(Chain { devices: chain.devices + [to] }, from, to, carriers)
+  }
+}
+
+// By induction along the chain: a search that has every step from each device has all of it.
+proof fn chain_stays_within(
+  contacts: Contacts,
+  chain: Chain,
+  from: DeviceId,
+  to: DeviceId,
+  carriers: [DeviceId],
+  reached: [DeviceId],
+  step: Int,
+) {
+  require contacts.is_chain(chain, from, to, carriers) and 0 <= step < chain.devices.size
+  require reached.has(from)
+    and every device in reached { contacts.leads_only_to(device, reached, carriers) }
+  decreases step
+  claim reached.has(chain.devices[step])
+
+  if step > 0 {
+    chain_stays_within(contacts, chain, from, to, carriers, reached, step - 1)
+  }
 }
