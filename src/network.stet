@@ -90,6 +90,13 @@ pub proof fn trail_is_exact(network: Network, id: RecordingId, holder: DeviceId)
   claim network.trail.has((id, holder)) == network.may_have_held(id, holder)
 }
 
+// What has happened since `before` has made no recording, and undone nothing.
+pub spec fn Network.follows(self, before: Network) -> Bool {
+  identical(@recordings, before.recordings)
+    and @devices.size == before.devices.size
+    and every id, earlier in before.devices { remembers(@devices[id], earlier) }
+}
+
 spec fn remembers(device: Device, before: Device) -> Bool {
   (every id in before.news.withdrawn { device.knows_withdrawn(id) })
     and (every id, _ in before.complete_withdrawals { device.complete_withdrawals.has(id) })

@@ -19,15 +19,41 @@ pub type Simulation {
   pub readonly withdrawals: Map<(RecordingId, DeviceId), Withdrawal> = Map(),
   // The way that each whole copy's last piece came.
   routes: Map<(RecordingId, DeviceId), List<DeviceId>> = Map(),
+  pub readonly played: ProofOnly<List<Event>> = proof_only([]),
 }
+  // Each event has had its effect. So a recording's permitted list is the one that's enforced.
+  claim every event in @played {
+    match event.action {
+      :record(recording) => @network.recordings.get(recording.id) == recording
+      :visit(visit) => @contacts.have_met(visit.first, visit.second)
+        and @contacts.have_met(visit.second, visit.first)
+      :withdraw(id, at) => @withdrawals.has((id, at))
+    }
+  }
+  // A withdrawal has a day of completion exactly when its device has declared it complete.
+  claim every (id, at), withdrawal in @withdrawals {
+    at < @network.devices.size
+      and @network.recordings.has(id)
+      and @network.devices[at].was_asked(id)
+      and (withdrawal.completed_on is not none) == @network.devices[at].complete_withdrawals.has(id)
+  }
 
 pub fn Simulation.new(scenario: Scenario) -> Simulation {
+  claim result.played.is_empty()
+
   Simulation { network: Network(scenario.device_names.size, archive) }
 }
 
 pub fn run(scenario: Scenario) -> Simulation {
+  claim result.played == scenario.events
+
   var simulation = Simulation(scenario)
-  for event in scenario.events { _ = simulation.play(event) }
+  for position, event in scenario.events {
+    invariant simulation.played == scenario.events[..position]
+
+    _ = simulation.play(event)
+  }
+
   simulation
 }
 
@@ -38,41 +64,77 @@ pub fn Simulation.asked_at(self, id: RecordingId) -> List<DeviceId> {
 
 // Returns what was transferred, which is nothing unless the event is a visit.
 pub fn Simulation.play(edit self, event: Event) -> Outcome {
+  claim @played == old @played + [event]
+
+  // A withdrawal's dates never change, and it's complete on the day of the event that completes it.
+  claim every key, withdrawal in @withdrawals {
+    withdrawal.asked_on == ((old @withdrawals).get(key)?.asked_on else event.day)
+      and if (old @withdrawals).get(key) is some(before) and before.completed_on is not none {
+        withdrawal.completed_on == before.completed_on
+      } else {
+        withdrawal.completed_on is none or withdrawal.completed_on == event.day
+      }
+  }
+
   var outcome = Outcome {}
   match event.action {
-    :record(recording) => {
-      @network.record(recording)
-      @note_whole_copy(recording.id, [], recording.id.origin, event.day)
+    :record(recording) => @network.record(recording)
+    :visit(visit) => {
+      outcome = visit.run(edit @network)
+      @contacts.add(visit.first, visit.second)
+      @visit_count += 1
+      if outcome.lost is not none { @cut_count += 1 }
     }
-    :visit(visit) => outcome = @play_visit(visit, event.day)
     :withdraw(id, at) => {
       @network.withdraw(id, at)
       _ = @withdrawals.get_or_insert((id, at), Withdrawal { asked_on: event.day })
     }
   }
 
-  for (id, at), edit withdrawal in @withdrawals {
-    if withdrawal.completed_on is none and @network.devices[at].complete_withdrawals.has(id) {
-      withdrawal.completed_on = event.day
-    }
-  }
-
+  @played = proof_only(@played + [event])
+  date_completions(edit @withdrawals, @network, event.day)
+  @note_routes(event, outcome)
   outcome
 }
 
-fn Simulation.play_visit(edit self, visit: Visit, day: Int) -> Outcome {
-  outcome = visit.run(edit @network)
-  @contacts.add(visit.first, visit.second)
-  @visit_count += 1
-  if outcome.lost is not none { @cut_count += 1 }
+fn date_completions(
+  edit withdrawals: Map<(RecordingId, DeviceId), Withdrawal>,
+  network: Network,
+  day: Int,
+) {
+  claim withdrawals.keys() == (old withdrawals).keys()
+  claim every (id, at), before in old withdrawals {
+    withdrawals.get((id, at)) == before.dated(
+      at < network.devices.size and network.devices[at].complete_withdrawals.has(id),
+      day,
+    )
+  }
+
+  for (id, at), edit withdrawal in withdrawals {
+    if withdrawal.completed_on is none and network.devices[at].complete_withdrawals.has(id) {
+      withdrawal.completed_on = day
+    }
+  }
+}
+
+spec fn Withdrawal.dated(self, is_complete: Bool, day: Int) -> Withdrawal {
+  if is_complete and @completed_on is none {
+    Withdrawal { ..self, completed_on: day }
+  } else {
+    self
+  }
+}
+
+fn Simulation.note_routes(edit self, event: Event, outcome: Outcome) {
+  if event.action is :record(recording) {
+    @note_whole_copy(recording.id, [], recording.id.origin, event.day)
+  }
 
   for Transfer { recording: id, from, to, .. } in outcome.transfers {
     if @network.devices[to].holdings.get(id) is some(holding) and holding.is_whole() {
-      @note_whole_copy(id, @routes[(id, from)], to, day)
+      @note_whole_copy(id, @routes[(id, from)], to, event.day)
     }
   }
-
-  outcome
 }
 
 fn Simulation.note_whole_copy(

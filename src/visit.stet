@@ -30,6 +30,7 @@ fn kind_of(message: Message) -> Kind {
 
 pub fn Visit.run(self, edit network: Network) -> Outcome {
   require network.in_flight.is_empty()
+  claim network.follows(old network)
 
   var link = Link { cut: @cut }
   network.introduce(@first, @second)
@@ -40,21 +41,33 @@ pub fn Visit.run(self, edit network: Network) -> Outcome {
 // News goes first, so that neither sends a recording that the other knows to be withdrawn. The
 // third message carries the receipts that `first` wrote on reading the second.
 fn Link.converse(edit self, edit network: Network, first: DeviceId, second: DeviceId) {
+  claim network.follows(old network)
+
   for (from, to) in [(first, second), (second, first), (first, second)] {
+    invariant network.follows(old network)
+
     network.send_news(from, to)
     @carry_messages(edit network)
   }
 
   for (from, to) in [(first, second), (second, first)] {
+    invariant network.follows(old network)
+
     for id in network.devices[from].recordings_for(to) {
+      invariant network.follows(old network)
+
       @hand_over(edit network, Transfer { recording: id, from, to })
     }
   }
 }
 
 fn Link.hand_over(edit self, edit network: Network, transfer: Transfer) {
+  claim network.follows(old network)
+
   position = @outcome.transfers.size
   while network.send_piece(transfer.recording, transfer.from, transfer.to) {
+    invariant network.follows(old network)
+
     if @outcome.transfers.size == position { @outcome.transfers.push(transfer) }
     @outcome.transfers[position].pieces_sent += 1
     @carry_messages(edit network)
@@ -63,7 +76,11 @@ fn Link.hand_over(edit self, edit network: Network, transfer: Transfer) {
 
 // Delivers the message that was just sent, and then its reply.
 fn Link.carry_messages(edit self, edit network: Network) {
+  claim network.follows(old network)
+
   while not network.in_flight.is_empty() {
+    invariant network.follows(old network)
+
     if @cut is some(cut) and cut.kind == kind_of(network.in_flight[0].message) {
       @counted += 1
       if @counted == cut.nth {
