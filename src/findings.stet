@@ -2,7 +2,7 @@
 import ./network { Network, confirmed_means_complete, receipts_are_exact }
 import ./recording { DeviceId, Recording, RecordingId }
 import ./scenario { archive }
-import ./simulation { Delivery, Simulation }
+import ./simulation { Delivery, Simulation, trail_is_a_chain }
 
 pub type Status =
   | delivered(Delivery)  // It may have been withdrawn as well.
@@ -11,7 +11,36 @@ pub type Status =
   | no_chain
   | waiting  // A chain has met, but not yet in an order that got the recording through.
 
+// Whether `status` is true of the recording. Exactly one is.
+pub spec fn is_status(status: Status, recording: Recording, simulation: Simulation) -> Bool {
+  is_delivered = simulation.deliveries.has(recording.id)
+  is_pending = not is_delivered and not simulation.is_withdrawn(recording.id)
+  has_chain = simulation.contacts.links(recording.id.origin, archive, recording.permitted)
+  match status {
+    :delivered(delivery) => simulation.deliveries.get(recording.id) == delivery
+    :withdrawn => not is_delivered and simulation.is_withdrawn(recording.id)
+    :archive_not_permitted => is_pending and not recording.permitted.has(archive)
+    :no_chain => is_pending and recording.permitted.has(archive) and not has_chain
+    :waiting => is_pending and has_chain
+  }
+}
+
 pub fn status_of(recording: Recording, simulation: Simulation) -> Status {
+  // A recording that the archive has any of, or was ever sent any of, is never called blocked.
+  claim if simulation.network.recordings.get(recording.id) == recording
+      and (simulation.network.trail.has((recording.id, archive))
+        or any device in simulation.network.devices {
+          device.id == archive and device.holdings.has(recording.id)
+        }) {
+    result is not :archive_not_permitted | :no_chain
+  }
+
+  claim is_status(result, recording, simulation)
+
+  proof if simulation.network.trail.has((recording.id, archive)) {
+    trail_is_a_chain(simulation, recording.id, archive)
+  }
+
   if simulation.deliveries.get(recording.id) is some(delivery) { return :delivered(delivery) }
   if not simulation.asked_at(recording.id).is_empty() { return :withdrawn }
   if not recording.permitted.has(archive) { return :archive_not_permitted }

@@ -97,6 +97,15 @@ pub spec fn Network.follows(self, before: Network) -> Bool {
     and every id, earlier in before.devices { remembers(@devices[id], earlier) }
 }
 
+// Besides that, the trail has only grown by steps between `a` and `b`.
+pub spec fn Network.follows_visit(self, before: Network, a: DeviceId, b: DeviceId) -> Bool {
+  @follows(before) and every (id, holder), hop in @trail {
+    before.trail.get((id, holder)) == hop
+      or (hop.from == a and holder == b)
+      or (hop.from == b and holder == a)
+  }
+}
+
 spec fn remembers(device: Device, before: Device) -> Bool {
   (every id in before.news.withdrawn { device.knows_withdrawn(id) })
     and (every id, _ in before.complete_withdrawals { device.complete_withdrawals.has(id) })

@@ -2,7 +2,7 @@
 // sees everything, so nothing here is fed back to one.
 import ./network { Network }
 import ./recording { DeviceId, RecordingId }
-import ./routes { Contacts }
+import ./routes { Contacts, link_goes_on, links_itself }
 import ./scenario { Event, Scenario, archive }
 import ./visit { Outcome, Transfer, Visit }
 
@@ -30,6 +30,26 @@ pub type Simulation {
       :withdraw(id, at) => @withdrawals.has((id, at))
     }
   }
+  // Nothing has happened without an event.
+  claim every _, recording in @network.recordings {
+    any event in @played { event.action is :record(recorded) and recorded == recording }
+  }
+  claim every a: DeviceId {
+    every b: DeviceId {
+      if @contacts.have_met(a, b) {
+        any event in @played { event.action is :visit(visit) and visit.joins(a, b) }
+      }
+    }
+  }
+  claim every (id, at), withdrawal in @withdrawals {
+    any event in @played {
+      event.action == :withdraw(id, at) and event.day == withdrawal.asked_on
+    }
+  }
+  // A piece only passes between devices that have met.
+  claim every (id, holder), hop in @network.trail {
+    holder == id.origin or @contacts.have_met(hop.from, holder)
+  }
   // A withdrawal has a day of completion exactly when its device has declared it complete.
   claim every (id, at), withdrawal in @withdrawals {
     at < @network.devices.size
@@ -37,6 +57,24 @@ pub type Simulation {
       and @network.devices[at].was_asked(id)
       and (withdrawal.completed_on is not none) == @network.devices[at].complete_withdrawals.has(id)
   }
+
+// By induction along the trail: a recording's own way so far is a chain of its permitted carriers.
+pub proof fn trail_is_a_chain(simulation: Simulation, id: RecordingId, holder: DeviceId) {
+  require simulation.network.trail.has((id, holder))
+  decreases simulation.network.trail[(id, holder)].depth
+
+  claim simulation.network.recordings.get(id) is some(recording)
+    and simulation.contacts.links(id.origin, holder, recording.permitted)
+
+  permitted = simulation.network.recordings[id].permitted
+  if holder == id.origin {
+    links_itself(simulation.contacts, holder, permitted)
+  } else {
+    sender = simulation.network.trail[(id, holder)].from
+    trail_is_a_chain(simulation, id, sender)
+    link_goes_on(simulation.contacts, id.origin, sender, holder, permitted)
+  }
+}
 
 pub fn Simulation.new(scenario: Scenario) -> Simulation {
   claim result.played.is_empty()
@@ -57,8 +95,14 @@ pub fn run(scenario: Scenario) -> Simulation {
   simulation
 }
 
+pub spec fn Simulation.is_withdrawn(self, id: RecordingId) -> Bool {
+  any at: DeviceId { @withdrawals.has((id, at)) }
+}
+
 // The devices where a speaker has asked to withdraw this recording.
 pub fn Simulation.asked_at(self, id: RecordingId) -> List<DeviceId> {
+  claim every at: DeviceId { result.has(at) == @withdrawals.has((id, at)) }
+
   @withdrawals.filter_map(((withdrawn, at), _) => if withdrawn == id { at } else { none })
 }
 

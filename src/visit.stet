@@ -20,6 +20,10 @@ pub data Outcome { transfers: List<Transfer> = [], lost: Kind? = none }
 type Link { cut: Cut?, counted: Int = 0, outcome: Outcome = Outcome {} }
 type Dropped {}
 
+pub spec fn Visit.joins(self, a: DeviceId, b: DeviceId) -> Bool {
+  (a == @first and b == @second) or (a == @second and b == @first)
+}
+
 fn kind_of(message: Message) -> Kind {
   match message {
     :news(_) => :news
@@ -30,7 +34,7 @@ fn kind_of(message: Message) -> Kind {
 
 pub fn Visit.run(self, edit network: Network) -> Outcome {
   require network.in_flight.is_empty()
-  claim network.follows(old network)
+  claim network.follows_visit(old network, @first, @second)
 
   var link = Link { cut: @cut }
   network.introduce(@first, @second)
@@ -41,20 +45,20 @@ pub fn Visit.run(self, edit network: Network) -> Outcome {
 // News goes first, so that neither sends a recording that the other knows to be withdrawn. The
 // third message carries the receipts that `first` wrote on reading the second.
 fn Link.converse(edit self, edit network: Network, first: DeviceId, second: DeviceId) {
-  claim network.follows(old network)
+  claim network.follows_visit(old network, first, second)
 
   for (from, to) in [(first, second), (second, first), (first, second)] {
-    invariant network.follows(old network)
+    invariant network.follows_visit(old network, first, second)
 
     network.send_news(from, to)
     @carry_messages(edit network)
   }
 
   for (from, to) in [(first, second), (second, first)] {
-    invariant network.follows(old network)
+    invariant network.follows_visit(old network, first, second)
 
     for id in network.devices[from].recordings_for(to) {
-      invariant network.follows(old network)
+      invariant network.follows_visit(old network, first, second)
 
       @hand_over(edit network, Transfer { recording: id, from, to })
     }
@@ -62,11 +66,11 @@ fn Link.converse(edit self, edit network: Network, first: DeviceId, second: Devi
 }
 
 fn Link.hand_over(edit self, edit network: Network, transfer: Transfer) {
-  claim network.follows(old network)
+  claim network.follows_visit(old network, transfer.from, transfer.to)
 
   position = @outcome.transfers.size
   while network.send_piece(transfer.recording, transfer.from, transfer.to) {
-    invariant network.follows(old network)
+    invariant network.follows_visit(old network, transfer.from, transfer.to)
 
     if @outcome.transfers.size == position { @outcome.transfers.push(transfer) }
     @outcome.transfers[position].pieces_sent += 1
@@ -76,10 +80,10 @@ fn Link.hand_over(edit self, edit network: Network, transfer: Transfer) {
 
 // Delivers the message that was just sent, and then its reply.
 fn Link.carry_messages(edit self, edit network: Network) {
-  claim network.follows(old network)
+  claim network.follows(old network) and identical(network.trail, old network.trail)
 
   while not network.in_flight.is_empty() {
-    invariant network.follows(old network)
+    invariant network.follows(old network) and identical(network.trail, old network.trail)
 
     if @cut is some(cut) and cut.kind == kind_of(network.in_flight[0].message) {
       @counted += 1
