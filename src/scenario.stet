@@ -12,6 +12,16 @@ pub type Scenario {
   pub readonly events: List<Event> = [],
   pub readonly last_day: Int = 1,
 }
+  // Each recording is numbered by its position, and has an event with the same permitted list.
+  claim every number, recording in @recordings.values() {
+    recording.id.number == number
+      and any event in @events { event.action is :record(recorded) and recorded == recording }
+  }
+  claim every event in @events {
+    if event.action is :record(recording) {
+      @recordings.values().get(recording.id.number) == recording
+    }
+  }
 
 // The archive is declared first.
 pub const archive: DeviceId = 0
@@ -28,11 +38,86 @@ pub fn Scenario.list_devices(self, ids: [DeviceId], separator: Str = ", ") -> Te
 
 pub fn Scenario.recording_name(self, id: RecordingId) -> Str { @recordings.key_at(id.number) }
 
+pub spec fn Scenario.is_named(self, device: DeviceId, name: Str) -> Bool {
+  @device_names.keys().get(device) is some(known) and known == name
+}
+
+// The names that follow `permit` on a `record` line.
+pub spec fn permit_list(words: [Str]) -> [Str] {
+  if words.size < 6 {
+    []
+  } else if words[4] == "permit" {
+    words[5..]
+  } else {
+    words[min(7, words.size)..]
+  }
+}
+
+// `devices` has each device that's named, and no other.
+pub spec fn Scenario.are_named(self, devices: [DeviceId], names: [Str]) -> Bool {
+  (every device in devices {
+    any name in names { @is_named(device, name) }
+  })
+    and every name in names {
+      any device in devices { @is_named(device, name) }
+    }
+}
+
+// If these words are a speaker's `record` or `withdraw` line, the scenario has what they say.
+pub spec fn Scenario.has_line(self, words: [Str]) -> Bool {
+  if words.first() == "record" {
+    words.size >= 6
+      and @recordings.get(words[1]) is some(recording)
+      and @is_named(recording.id.origin, words[3])
+      and @are_named(recording.permitted, permit_list(words))
+  } else if words.first() == "withdraw" {
+    words.size == 4 and @recordings.get(words[1]) is some(recording) and any event in @events {
+      event.action is :withdraw(id, at) and id == recording.id and @is_named(at, words[3])
+    }
+  } else {
+    true
+  }
+}
+
+// Reading on only adds names, recordings and events.
+spec fn Scenario.extends(self, before: Scenario) -> Bool {
+  before.device_names.keys().is_prefix_of(@device_names.keys())
+    and before.events.is_prefix_of(@events)
+    and every name, recording in before.recordings { @recordings.get(name) == recording }
+}
+
+proof fn line_is_kept(before: Scenario, after: Scenario, words: [Str]) {
+  require after.extends(before) and before.has_line(words)
+  claim after.has_line(words)
+
+  prove every device: DeviceId {
+    if device < before.device_names.size {
+      after.device_names.keys().get(device) == before.device_names.keys().get(device)
+    }
+  }
+
+  prove every event in before.events { after.events.has(event) }
+}
+
+fn lines_of(text: Str) -> List<Str> { text.trim_prefix("\u{feff}").lines() }
+
 pub fn parse(text: Str) -> Scenario {
+  claim if succeeds {
+    every line in lines_of(text) { result.has_line(words_of(line)) }
+  }
+
   var scenario = Scenario {}
-  for index, line in text.trim_prefix("\u{feff}").lines() {
+  lines = lines_of(text)
+  for index, line in lines {
+    invariant every earlier in lines[..index] { scenario.has_line(words_of(earlier)) }
+
+    spec before = scenario
     scenario.read_line(words_of(line)) catch BadLine(bad) {
       fail Mistake { line_number: index + 1, message: bad.message }
+    }
+
+    prove every earlier in lines[..index] { scenario.has_line(words_of(earlier)) } by {
+      line_is_kept(before, scenario, words_of(earlier))
     }
   }
 
@@ -50,6 +135,9 @@ fn words_of(line: Str) -> List<Str> {
 const archive_first = "a scenario has to begin with `archive NAME`"
 
 fn Scenario.read_line(edit self, words: [Str]) {
+  claim @extends(old self)
+  claim if succeeds { @has_line(words) }
+
   keyword = words.first() else return
   if words.any(word => word.chars.any(char => char.is_unsafe_to_print())) {
     fail BadLine { message: "the line has a control character" }
@@ -90,6 +178,9 @@ fn Scenario.read_day(edit self, words: [Str]) {
 }
 
 fn Scenario.read_record(edit self, words: [Str]) {
+  claim @extends(old self)
+  claim if succeeds and words.first() == "record" { @has_line(words) }
+
   (pieces, first_permitted) = match words {
     [_, _, "on", _, "permit", _, ..] => (1, 5)
     [_, _, "on", _, "pieces", number, "permit", _, ..] => (count_from(number), 7)
@@ -102,15 +193,14 @@ fn Scenario.read_record(edit self, words: [Str]) {
   }
 
   origin = @device(words[3])
-  var permitted = List<DeviceId>()
-  for word in words[first_permitted..] { permitted.push_unique(@device(word)) }
+  permitted = @devices(words[first_permitted..])
   if not permitted.has(origin) {
     fail BadLine { message: "`{name}` is recorded on `{words[3]}`, which it doesn't permit" }
   }
 
   recording = Recording { id: RecordingId { origin, number: @recordings.size }, permitted, pieces }
   @recordings[name] = recording
-  @add_event(:record(recording))
+  @events.push(Event { day: @last_day, action: :record(recording) })
 }
 
 fn Scenario.read_visit(edit self, words: [Str]) {
@@ -127,6 +217,9 @@ fn Scenario.read_visit(edit self, words: [Str]) {
 }
 
 fn Scenario.read_withdraw(edit self, words: [Str]) {
+  claim @extends(old self)
+  claim if succeeds and words.first() == "withdraw" { @has_line(words) }
+
   [_, name, "at", device] = words else fail expected("withdraw RECORDING at DEVICE")
   recording = @recordings.get(name) else fail BadLine { message: "`{name}` hasn't been recorded" }
   @add_event(:withdraw(recording.id, @device(device)))
@@ -139,10 +232,27 @@ fn Scenario.add_device(edit self, name: Str) {
 }
 
 fn Scenario.add_event(edit self, take action: Action) {
+  proved require action is not :record(_)
+
   @events.push(Event { day: @last_day, action })
 }
 
+fn Scenario.devices(self, names: [Str]) -> List<DeviceId> {
+  claim if succeeds { @are_named(result, names) }
+
+  var devices = List<DeviceId>()
+  for position, name in names {
+    invariant @are_named(devices, names[..position])
+
+    devices.push_unique(@device(name))
+  }
+
+  devices
+}
+
 fn Scenario.device(self, name: Str) -> DeviceId {
+  claim if succeeds { @is_named(result, name) }
+
   @device_names.position(name) else fail BadLine { message: "there's no device named `{name}`" }
 }
 

@@ -3,7 +3,7 @@
 import ./network { Network }
 import ./recording { DeviceId, RecordingId }
 import ./routes { Contacts, link_goes_on, links_itself }
-import ./scenario { Event, Scenario, archive }
+import ./scenario { Event, Scenario, archive, permit_list }
 import ./visit { Outcome, Transfer, Visit }
 
 pub data Delivery { day: Int, route: List<DeviceId> }
@@ -57,6 +57,25 @@ pub type Simulation {
       and @network.devices[at].was_asked(id)
       and (withdrawal.completed_on is not none) == @network.devices[at].complete_withdrawals.has(id)
   }
+
+// From a `record` line to the network: a device that isn't named after `permit` holds none of that
+// recording, and has never been sent any.
+pub proof fn only_named_devices_get_it(
+  scenario: Scenario,
+  simulation: Simulation,
+  words: [Str],
+  device: DeviceId,
+) {
+  require simulation.played == scenario.events and device < simulation.network.devices.size
+  require words.first() == "record" and scenario.has_line(words)
+  require every name in permit_list(words) { not scenario.is_named(device, name) }
+
+  spec id = scenario.recordings[words[1]].id
+  claim not simulation.network.devices[device].holdings.has(id)
+  claim not simulation.network.may_have_held(id, device)
+
+  prove simulation.network.recordings.get(id) == scenario.recordings[words[1]]
+}
 
 // By induction along the trail: a recording's own way so far is a chain of its permitted carriers.
 pub proof fn trail_is_a_chain(simulation: Simulation, id: RecordingId, holder: DeviceId) {
