@@ -10,6 +10,8 @@ type Snapshot { device: DeviceId, held: List<RecordingId>, withdrawn: Size, comp
 
 // Plays one event, and returns its entry in the diary.
 pub fn play_and_tell(edit simulation: Simulation, scenario: Scenario, event: Event) -> Text {
+  claim simulation.played == old simulation.played + [event]
+
   snapshots = participants(event.action).map(device => snapshot(simulation.network, device))
   outcome = simulation.play(event)
 

@@ -50,7 +50,12 @@ fn run(options: Run) {
   if not options.diary { return print(report(story, simulation.run(story))) }
 
   var world = Simulation(story), entries = ""
-  for event in story.events { entries.add(diary.play_and_tell(edit world, story, event)) }
+  for position, event in story.events {
+    invariant world.played == story.events[..position]
+
+    entries.add(diary.play_and_tell(edit world, story, event))
+  }
+
   print("{entries}\n{report(story, world)}")
 }
 

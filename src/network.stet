@@ -150,6 +150,44 @@ pub proof fn complete_means_gone(
   }
 }
 
+// A withdrawal is complete exactly when every possible holder's receipt is in, and those are the
+// devices that it lists.
+pub proof fn completion_is_exact(network: Network, at: DeviceId, id: RecordingId) {
+  require at < network.devices.size and network.recordings.has(id)
+  require network.devices[at].was_asked(id)
+
+  spec asked = network.devices[at]
+  claim asked.complete_withdrawals.has(id) == every holder: DeviceId {
+    if network.may_have_held(id, holder) { asked.news.receipts.has((id, holder)) }
+  }
+
+  claim if asked.complete_withdrawals.get(id) is some(confirmed) {
+    (every holder: DeviceId { confirmed.has(holder) == network.may_have_held(id, holder) })
+      and every device in network.devices { not device.holdings.has(id) }
+  }
+
+  receipts_are_exact(network, at, id)
+  if asked.complete_withdrawals.get(id) is some(confirmed) {
+    prove every holder: DeviceId {
+      if network.trail.has((id, holder)) { confirmed.has(holder) }
+    } by {
+      trail_is_confirmed(network, at, id, confirmed, holder)
+    }
+
+    prove every holder: DeviceId {
+      network.trail.has((id, holder)) == network.may_have_held(id, holder)
+    } by {
+      trail_is_exact(network, id, holder)
+    }
+
+    prove every position in 0..network.devices.size {
+      not network.devices[position].holdings.has(id)
+    } by {
+      complete_means_gone(network, at, id, position)
+    }
+  }
+}
+
 // A receipt names only possible holders.
 pub proof fn receipts_are_exact(network: Network, at: DeviceId, id: RecordingId) {
   require at < network.devices.size

@@ -2,6 +2,7 @@
 import unicode
 import ./device { Device }
 import ./findings { awaited, status_of, unaccounted }
+import ./network { completion_is_exact }
 import ./recording { DeviceId, RecordingId }
 import ./scenario { Scenario }
 import ./simulation { Simulation }
@@ -9,6 +10,8 @@ import ./simulation { Simulation }
 type Row = List<Text>
 
 pub fn report(scenario: Scenario, simulation: Simulation) -> Text {
+  proved require simulation.played == scenario.events
+
   visits = simulation.visit_count.with_noun("visit", "visits")
   "After day {scenario.last_day}: {visits}, {simulation.cut_count.with_commas()} cut short.\n"
     + recording_sections(scenario, simulation)
@@ -54,20 +57,54 @@ fn holders(scenario: Scenario, simulation: Simulation, id: RecordingId) -> Text 
 }
 
 fn withdrawal_rows(scenario: Scenario, simulation: Simulation) -> List<Row> {
-  var rows = List<Row>()
-  for (id, at), withdrawal in simulation.withdrawals {
-    progress = if withdrawal.completed_on is some(day) {
-      confirmed = simulation.network.devices[at].complete_withdrawals[id]
-      "complete on day {day}, confirmed by {scenario.list_devices(confirmed)}"
-    } else {
-      "open, waiting for {scenario.list_devices(awaited(simulation.network, id, at))}"
-    }
-
-    asked = "asked at {scenario.device_name(at)} on day {withdrawal.asked_on}"
-    rows.push([scenario.recording_name(id), asked, progress])
+  // Each request has a row of its own, which is true.
+  claim result.size == simulation.withdrawals.size
+  claim every position, (id, at) in simulation.withdrawals.keys() {
+    row = result[position]
+    withdrawal = simulation.withdrawals[(id, at)]
+    row.size == 3
+      and row[0] == scenario.recording_name(id)
+      and row[1] == "asked at {scenario.device_name(at)} on day {withdrawal.asked_on}"
+      and row[2] == progress(scenario, simulation, id, at)
   }
 
-  rows
+  simulation.withdrawals.keys().map(((id, at)) => [
+    scenario.recording_name(id),
+    "asked at {scenario.device_name(at)} on day {simulation.withdrawals[(id, at)].asked_on}",
+    progress(scenario, simulation, id, at),
+  ])
+}
+
+fn progress(scenario: Scenario, simulation: Simulation, id: RecordingId, at: DeviceId) -> Text {
+  require simulation.withdrawals.has((id, at))
+
+  // A speaker reads "complete" exactly when every possible holder's receipt has reached the device
+  // that was asked. No device has any of the recording then.
+  spec network = simulation.network
+  claim result.starts_with("complete") == every holder: DeviceId {
+    if network.may_have_held(id, holder) { network.devices[at].news.receipts.has((id, holder)) }
+  }
+
+  claim if result.starts_with("complete") {
+    every device in network.devices { not device.holdings.has(id) }
+  }
+
+  // The row names exactly the possible holders, or else exactly those that are awaited.
+  claim if simulation.withdrawals[(id, at)].completed_on is some(day) {
+    network.devices[at].complete_withdrawals.get(id) is some(confirmed)
+      and result == "complete on day {day}, confirmed by {scenario.list_devices(confirmed)}"
+      and every holder: DeviceId { confirmed.has(holder) == network.may_have_held(id, holder) }
+  } else {
+    result == "open, waiting for {scenario.list_devices(awaited(network, id, at))}"
+  }
+
+  proof completion_is_exact(network, at, id)
+  if simulation.withdrawals[(id, at)].completed_on is some(day) {
+    confirmed = simulation.network.devices[at].complete_withdrawals[id]
+    "complete on day {day}, confirmed by {scenario.list_devices(confirmed)}"
+  } else {
+    "open, waiting for {scenario.list_devices(awaited(simulation.network, id, at))}"
+  }
 }
 
 fn unaccounted_rows(scenario: Scenario, simulation: Simulation) -> List<Row> {

@@ -30,13 +30,26 @@ pub data Mistake { line_number: Int, message: Text }
 
 type BadLine { message: Text }
 
-pub fn Scenario.device_name(self, id: DeviceId) -> Str { @device_names.key_at(id) }
+pub fn Scenario.device_name(self, id: DeviceId) -> Str {
+  claim @is_named(id, result)
+
+  @device_names.key_at(id)
+}
 
 pub fn Scenario.list_devices(self, ids: [DeviceId], separator: Str = ", ") -> Text {
+  // Every one of them is named, in order.
+  claim result == ids.map(id => @device_names.keys().get(id) else "").join(separator)
+
   ids.map(id => @device_name(id)).join(separator)
 }
 
-pub fn Scenario.recording_name(self, id: RecordingId) -> Str { @recordings.key_at(id.number) }
+pub fn Scenario.recording_name(self, id: RecordingId) -> Str {
+  claim every name, recording in @recordings {
+    if recording.id == id { result == name }
+  }
+
+  @recordings.key_at(id.number)
+}
 
 pub spec fn Scenario.is_named(self, device: DeviceId, name: Str) -> Bool {
   @device_names.keys().get(device) is some(known) and known == name
