@@ -266,7 +266,7 @@ pub fn Network.record(edit self, recording: Recording) {
 
 pub fn Network.withdraw(edit self, id: RecordingId, at: DeviceId) {
   require @recordings.has(id)
-  claim at < @devices.size and @devices[at].was_asked(id)
+  claim at < @devices.size and @devices[at].was_asked(id) and @devices[at].knows_withdrawn(id)
 
   @devices[at].withdraw(id)
 }

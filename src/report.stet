@@ -1,20 +1,23 @@
 // The report, in words.
 import unicode
 import ./device { Device }
-import ./findings { awaited, status_of, unaccounted }
+import ./findings { awaited, is_status, status_of, unaccounted }
 import ./network { completion_is_exact }
-import ./recording { DeviceId, RecordingId }
-import ./scenario { Scenario }
-import ./simulation { Simulation }
+import ./recording { DeviceId, Recording, RecordingId }
+import ./scenario { Scenario, archive }
+import ./simulation { Simulation, trail_is_a_chain }
 
 type Row = List<Text>
 
 pub fn report(scenario: Scenario, simulation: Simulation) -> Text {
   proved require simulation.played == scenario.events
 
+  recordings = recording_rows(scenario, simulation)
   visits = simulation.visit_count.with_noun("visit", "visits")
   "After day {scenario.last_day}: {visits}, {simulation.cut_count.with_commas()} cut short.\n"
-    + recording_sections(scenario, simulation)
+    + section("Delivered", recordings.delivered)
+    + section("Blocked", recordings.blocked)
+    + section("On the way", recordings.waiting)
     + section("Withdrawals", withdrawal_rows(scenario, simulation))
     + section("Copies unaccounted for", unaccounted_rows(scenario, simulation))
 }
@@ -25,24 +28,94 @@ fn section(title: Str, rows: [Row]) -> Text {
   text
 }
 
-fn recording_sections(scenario: Scenario, simulation: Simulation) -> Text {
-  var delivered = List<Row>(), blocked = List<Row>(), waiting = List<Row>()
-  for name, recording in scenario.recordings {
-    held = "held by {holders(scenario, simulation, recording.id)}"
-    match status_of(recording, simulation) {
-      :delivered(delivery) => {
-        var row: Row = [name, "day {delivery.day}", scenario.list_devices(delivery.route, " > ")]
-        if not simulation.asked_at(recording.id).is_empty() { row.push("(withdrawn)") }
-        delivered.push(row)
-      }
-      :withdrawn => {}  // It has a row under Withdrawals.
-      :archive_not_permitted => blocked.push([name, "the archive isn't permitted", held])
-      :no_chain => blocked.push([name, "no chain of permitted carriers", held])
-      :waiting => waiting.push([name, held])
-    }
+data RecordingRows { delivered: List<Row> = [], blocked: List<Row> = [], waiting: List<Row> = [] }
+
+fn recording_rows(scenario: Scenario, simulation: Simulation) -> RecordingRows {
+  proved require simulation.played == scenario.events
+
+  // Each recording is under the heading that's true of it, and under no other.
+  claim every name, recording in scenario.recordings {
+    result.has_placed(name, recording, simulation)
   }
 
-  section("Delivered", delivered) + section("Blocked", blocked) + section("On the way", waiting)
+  // A recording that the archive has any of is never under Blocked.
+  claim every name, recording in scenario.recordings {
+    if simulation.network.devices.get(archive) is some(device)
+        and device.holdings.has(recording.id) {
+      not lists(result.blocked, name)
+    }
+  } by {
+    prove simulation.network.recordings.get(recording.id) == recording
+    trail_is_a_chain(simulation, recording.id, archive)
+  }
+
+  var rows = RecordingRows {}
+  for name, recording in scenario.recordings {
+    invariant every other, earlier in scenario.recordings {
+      if _rest.has(other) {
+        not lists(rows.delivered, other)
+          and not lists(rows.blocked, other)
+          and not lists(rows.waiting, other)
+      } else {
+        rows.has_placed(other, earlier, simulation)
+      }
+    }
+
+    rows.add(scenario, simulation, name, recording)
+  }
+
+  rows
+}
+
+fn RecordingRows.add(
+  edit self,
+  scenario: Scenario,
+  simulation: Simulation,
+  name: Text,
+  recording: Recording,
+) {
+  claim if not lists(old @delivered, name)
+      and not lists(old @blocked, name)
+      and not lists(old @waiting, name) {
+    @has_placed(name, recording, simulation)
+  }
+
+  claim every other: Text {
+    other == name
+      or (lists(@delivered, other) == lists(old @delivered, other)
+        and lists(@blocked, other) == lists(old @blocked, other)
+        and lists(@waiting, other) == lists(old @waiting, other))
+  }
+
+  held = "held by {holders(scenario, simulation, recording.id)}"
+  match status_of(recording, simulation) {
+    :delivered(delivery) => {
+      var row: Row = [name, "day {delivery.day}", scenario.list_devices(delivery.route, " > ")]
+      if not simulation.asked_at(recording.id).is_empty() { row.push("(withdrawn)") }
+      @delivered.push(row)
+    }
+    :withdrawn => {}  // It has a row under Withdrawals.
+    :archive_not_permitted => @blocked.push([name, "the archive isn't permitted", held])
+    :no_chain => @blocked.push([name, "no chain of permitted carriers", held])
+    :waiting => @waiting.push([name, held])
+  }
+}
+
+spec fn RecordingRows.has_placed(
+  self,
+  name: Str,
+  recording: Recording,
+  simulation: Simulation,
+) -> Bool {
+  lists(@delivered, name) == simulation.deliveries.has(recording.id)
+    and lists(@waiting, name) == is_status(:waiting, recording, simulation)
+    and lists(@blocked, name)
+      == (is_status(:no_chain, recording, simulation)
+        or is_status(:archive_not_permitted, recording, simulation))
+}
+
+spec fn lists(rows: [Row], name: Str) -> Bool {
+  any row in rows { row.size > 0 and row[0] == name }
 }
 
 fn holders(scenario: Scenario, simulation: Simulation, id: RecordingId) -> Text {
@@ -108,17 +181,75 @@ fn progress(scenario: Scenario, simulation: Simulation, id: RecordingId, at: Dev
 }
 
 fn unaccounted_rows(scenario: Scenario, simulation: Simulation) -> List<Row> {
-  var rows = List<Row>()
-  for name, recording in scenario.recordings {
-    asked_at = simulation.asked_at(recording.id)
-    if asked_at.is_empty() { continue }
-    for holder in unaccounted(simulation.network, recording.id, asked_at) {
-      truth = what_it_has(simulation.network.devices[holder], recording.id)
-      rows.push([name, scenario.device_name(holder), truth])
+  // No possible holder of a withdrawn recording is left out while its receipt is missing.
+  claim every name, recording in scenario.recordings {
+    every holder: DeviceId {
+      if is_owed(simulation, recording.id, holder) {
+        any row in result { is_about(row, scenario, name, holder) }
+      }
     }
   }
 
+  // There's no other row.
+  claim every row in result {
+    any name, recording in scenario.recordings {
+      any holder: DeviceId {
+        is_owed(simulation, recording.id, holder) and is_about(row, scenario, name, holder)
+      }
+    }
+  }
+
+  var rows = List<Row>()
+  for name, recording in scenario.recordings {
+    rows.append(unaccounted_rows_for(scenario, simulation, name, recording.id))
+  }
+
   rows
+}
+
+fn unaccounted_rows_for(
+  scenario: Scenario,
+  simulation: Simulation,
+  name: Str,
+  id: RecordingId,
+) -> List<Row> {
+  claim every holder: DeviceId {
+    if is_owed(simulation, id, holder) {
+      any row in result { is_about(row, scenario, name, holder) }
+    }
+  }
+
+  claim every row in result {
+    any holder: DeviceId {
+      is_owed(simulation, id, holder) and is_about(row, scenario, name, holder)
+    }
+  }
+
+  asked_at = simulation.asked_at(id)
+  if asked_at.is_empty() { return [] }
+  holders = unaccounted(simulation.network, id, asked_at)
+  prove every holder: DeviceId { holders.has(holder) == is_owed(simulation, id, holder) }
+  holders.map(holder => [
+    name,
+    scenario.device_name(holder),
+    what_it_has(simulation.network.devices[holder], id),
+  ])
+}
+
+// The recording is withdrawn, and this possible holder's receipt hasn't reached any device where
+// that was asked.
+spec fn is_owed(simulation: Simulation, id: RecordingId, holder: DeviceId) -> Bool {
+  network = simulation.network
+  simulation.is_withdrawn(id)
+    and holder < network.devices.size
+    and network.may_have_held(id, holder)
+    and every at, device in network.devices {
+      not (simulation.withdrawals.has((id, at)) and device.news.receipts.has((id, holder)))
+    }
+}
+
+spec fn is_about(row: Row, scenario: Scenario, name: Str, holder: DeviceId) -> Bool {
+  row.size == 3 and row[0] == name and scenario.is_named(holder, row[1])
 }
 
 // Only the simulation can see this. To the device that's waiting, all of these look the same.

@@ -50,11 +50,13 @@ pub type Simulation {
   claim every (id, holder), hop in @network.trail {
     holder == id.origin or @contacts.have_met(hop.from, holder)
   }
-  // A withdrawal has a day of completion exactly when its device has declared it complete.
+  // A withdrawal has reached its device, and has a day of completion exactly when that device has
+  // declared it complete.
   claim every (id, at), withdrawal in @withdrawals {
     at < @network.devices.size
       and @network.recordings.has(id)
       and @network.devices[at].was_asked(id)
+      and @network.devices[at].knows_withdrawn(id)
       and (withdrawal.completed_on is not none) == @network.devices[at].complete_withdrawals.has(id)
   }
 
