@@ -1,5 +1,6 @@
 // These tests run the real main on a simulated machine.
 import server/scenarios { CommandResult, run_command, start_command }
+import ./model { printed_for }
 
 const valley: [u8] = embed "../examples/valley.txt"
 
@@ -82,6 +83,16 @@ test "what's invented can be run" with scenarios {
       and invented.count("record ") == 4
     expect run_command("run -", input: invented).stdout.starts_with("After day 9: ")
     expect run_command("invent {each("--laptops 0", "--days 0", "--recordings -1")}").exit_code == 2
+  })
+}
+
+test "the command prints what the model does, with and without a diary" (seed: u32) with scenarios {
+  with_tool(() => {
+    input = run_command("invent --seed {seed}").stdout
+    expected = printed_for(input)
+    expect run_command("run -", input: input) == CommandResult { stdout: expected.report }
+    expect run_command("run - --diary", input: input)
+      == CommandResult { stdout: "{expected.diary}\n{expected.report}" }
   })
 }
 

@@ -24,7 +24,7 @@ fn expect_same_as_model(text: Str) {
 
 // Unlike `invent`, this withdraws a recording several times, records at the archive, and permits a
 // device twice. It stops at any point, so it often leaves work half done.
-pub fn random_story(edit rng: Rng) -> Text {
+fn random_story(edit rng: Rng) -> Text {
   var text = "archive {devices[0]}\nlaptops {devices[1..].join(" ")}\n", day = 1, recordings = 0
 
   // Most stories begin with news of the whole line of devices, so that copies travel far.

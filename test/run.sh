@@ -31,3 +31,9 @@ expect_text err 'no such file or folder'
 
 expect_exit 0 "$PROGRAM" --help
 expect_text out usage
+
+# A report that didn't reach its reader mustn't look like one that did.
+if [ -w /dev/full ]; then
+  expect_exit 3 sh -c '"$PROGRAM" run in > /dev/full'
+  expect_text err 'the output is incomplete'
+fi
