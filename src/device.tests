@@ -56,6 +56,12 @@ test "a piece whose ack was lost is sent again, and counted once" {
   expect sender.send_piece(song, ben) is some(:piece(_, 1))
 }
 
+test "a piece that skips ahead isn't counted" {
+  var receiver = laptop(ben)
+  expect receiver.receive(ana, :piece(song_for([ana, ben]), 1)) == :ack(song, 0)
+  expect receiver.holdings.is_empty()
+}
+
 test "a late ack doesn't restart a transfer" {
   var sender = ana_with_song([ana, ben]), receiver = laptop(ben)
   pass_song(edit sender, edit receiver)

@@ -273,7 +273,8 @@ fn World.report(self) -> Text {
     }
   }
 
-  "After day {@day}: {@visits} visit{if @visits == 1 { "" } else { "s" }}, {@cuts} cut short.\n"
+  visits = "{@visits.with_commas()} visit{if @visits == 1 { "" } else { "s" }}"
+  "After day {@day}: {visits}, {@cuts.with_commas()} cut short.\n"
     + section("Delivered", delivered)
     + section("Blocked", blocked)
     + section("On the way", waiting)

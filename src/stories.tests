@@ -79,6 +79,11 @@ test "an invented scenario agrees with the model" (seed: Int) {
   expect_same_as_model(invent(Sizes { laptops: 7, recordings: 12, days: 12 }, seed))
 }
 
+test "a scenario with long lists and long sections agrees with the model" {
+  set_time_limit(120s)
+  expect_same_as_model(invent(Sizes { laptops: 60, recordings: 300, days: 50 }, 1))
+}
+
 test "a random story agrees with the model" (seed: Int) {
   var rng = random.new(seed)
   expect_same_as_model(random_story(edit rng))
