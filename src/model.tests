@@ -66,7 +66,7 @@ fn World.play(edit self, words: [Text]) {
     "withdraw" => {
       (name, at) = (words[1], words[3])
       @diary.add("Day {@day}: {name} is withdrawn at {at}\n")
-      before = copy self
+      before = @snapshot([at])
       if not @requests.any(request => request.recording == name and request.at == at) {
         @requests.push(Request { recording: name, at, asked_on: @day })
       }
@@ -129,7 +129,7 @@ fn World.visit(edit self, first: Text, second: Text) {
 
 // Each message has all that its sender knows.
 fn World.swap_news(edit self, first: Text, second: Text) {
-  before = copy self
+  before = @snapshot([first, second])
   for (from, to) in [(first, second), (second, first), (first, second)] {
     @carry("news") catch dropped {
       @tell_changes(before, [first, second])
@@ -141,6 +141,10 @@ fn World.swap_news(edit self, first: Text, second: Text) {
   }
 
   @tell_changes(before, [first, second])
+}
+
+fn World.snapshot(self, devices: [Text]) -> World {
+  World { laptops: Map.of(devices, device => (device, @laptops[device])), completed: @completed }
 }
 
 fn World.tell_changes(edit self, before: World, devices: [Text]) {
@@ -207,8 +211,9 @@ fn World.hand_over(edit self, name: Text, from: Text, to: Text) {
 }
 
 fn is_linked(from: Text, to: Text, carriers: [Text], facts: Set<Fact>) -> Bool {
-  var reached = Set.of(carriers.filter(carrier => carrier == from))
-  for _ in carriers {
+  var reached = Set.of(carriers.filter(carrier => carrier == from)), size_before = 0
+  while reached.size > size_before {
+    size_before = reached.size
     for fact in facts {
       if fact is :met(a, b)
           and carriers.has(a)
