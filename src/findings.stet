@@ -73,7 +73,6 @@ pub fn awaited(network: Network, id: RecordingId, at: DeviceId) -> List<DeviceId
 
   news = network.devices[at].news
   holders = news.possible_holders(id)
-  prove if holders.all(holder => news.has_receipt(id, holder)) { news.all_confirmed(id, holders) }
   proof receipts_are_exact(network, at, id)
   proof confirmed_means_complete(network, at, id, holders)
   holders.filter(holder => not news.has_receipt(id, holder))

@@ -50,12 +50,7 @@ fn run(options: Run) {
   if not options.diary { return print(report(story, simulation.run(story))) }
 
   var world = Simulation(story), entries = ""
-  for position, event in story.events {
-    invariant world.played == story.events[..position]
-
-    entries.add(diary.play_and_tell(edit world, story, event))
-  }
-
+  for event in story.events { entries.add(diary.play_and_tell(edit world, story, event)) }
   print("{entries}\n{report(story, world)}")
 }
 

@@ -86,6 +86,7 @@ pub spec fn Network.may_have_held(self, id: RecordingId, holder: DeviceId) -> Bo
     or any sender in @devices { sender.has_sent(id, holder) }
 }
 
+// The simulation's trail and the senders' own notes have the same possible holders.
 pub proof fn trail_is_exact(network: Network, id: RecordingId, holder: DeviceId) {
   claim network.trail.has((id, holder)) == network.may_have_held(id, holder)
 }
@@ -172,12 +173,6 @@ pub proof fn completion_is_exact(network: Network, at: DeviceId, id: RecordingId
       if network.trail.has((id, holder)) { confirmed.has(holder) }
     } by {
       trail_is_confirmed(network, at, id, confirmed, holder)
-    }
-
-    prove every holder: DeviceId {
-      network.trail.has((id, holder)) == network.may_have_held(id, holder)
-    } by {
-      trail_is_exact(network, id, holder)
     }
 
     prove every position in 0..network.devices.size {

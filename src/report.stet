@@ -45,7 +45,6 @@ fn recording_rows(scenario: Scenario, simulation: Simulation) -> RecordingRows {
       not lists(result.blocked, name)
     }
   } by {
-    prove simulation.network.recordings.get(recording.id) == recording
     trail_is_a_chain(simulation, recording.id, archive)
   }
 

@@ -107,6 +107,7 @@ pub proof fn links_itself(contacts: Contacts, device: DeviceId, carriers: [Devic
   prove contacts.is_chain(Chain { devices: [device] }, device, device, carriers)
 }
 
+// A chain goes on to any carrier that its last device has met.
 pub proof fn link_goes_on(
   contacts: Contacts,
   from: DeviceId,

@@ -102,14 +102,6 @@ spec fn Scenario.extends(self, before: Scenario) -> Bool {
 proof fn line_is_kept(before: Scenario, after: Scenario, words: [Str]) {
   require after.extends(before) and before.has_line(words)
   claim after.has_line(words)
-
-  prove every device: DeviceId {
-    if device < before.device_names.size {
-      after.device_names.keys().get(device) == before.device_names.keys().get(device)
-    }
-  }
-
-  prove every event in before.events { after.events.has(event) }
 }
 
 fn lines_of(text: Str) -> List<Str> { text.trim_prefix("\u{feff}").lines() }
@@ -122,8 +114,6 @@ pub fn parse(text: Str) -> Scenario {
   var scenario = Scenario {}
   lines = lines_of(text)
   for index, line in lines {
-    invariant every earlier in lines[..index] { scenario.has_line(words_of(earlier)) }
-
     spec before = scenario
     scenario.read_line(words_of(line)) catch BadLine(bad) {
       fail Mistake { line_number: index + 1, message: bad.message }
@@ -254,12 +244,7 @@ fn Scenario.devices(self, names: [Str]) -> List<DeviceId> {
   claim if succeeds { @are_named(result, names) }
 
   var devices = List<DeviceId>()
-  for position, name in names {
-    invariant @are_named(devices, names[..position])
-
-    devices.push_unique(@device(name))
-  }
-
+  for name in names { devices.push_unique(@device(name)) }
   devices
 }
 

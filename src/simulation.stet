@@ -19,6 +19,7 @@ pub type Simulation {
   pub readonly withdrawals: Map<(RecordingId, DeviceId), Withdrawal> = Map(),
   // The way that each whole copy's last piece came.
   routes: Map<(RecordingId, DeviceId), List<DeviceId>> = Map(),
+  // The events so far. Only claims read it, and it isn't stored.
   pub readonly played: ProofOnly<List<Event>> = proof_only([]),
 }
   // Each event has had its effect. So a recording's permitted list is the one that's enforced.
@@ -107,12 +108,7 @@ pub fn run(scenario: Scenario) -> Simulation {
   claim result.played == scenario.events
 
   var simulation = Simulation(scenario)
-  for position, event in scenario.events {
-    invariant simulation.played == scenario.events[..position]
-
-    _ = simulation.play(event)
-  }
-
+  for event in scenario.events { _ = simulation.play(event) }
   simulation
 }
 

@@ -48,8 +48,6 @@ fn Link.converse(edit self, edit network: Network, first: DeviceId, second: Devi
   claim network.follows_visit(old network, first, second)
 
   for (from, to) in [(first, second), (second, first), (first, second)] {
-    invariant network.follows_visit(old network, first, second)
-
     network.send_news(from, to)
     @carry_messages(edit network)
   }
@@ -58,8 +56,6 @@ fn Link.converse(edit self, edit network: Network, first: DeviceId, second: Devi
     invariant network.follows_visit(old network, first, second)
 
     for id in network.devices[from].recordings_for(to) {
-      invariant network.follows_visit(old network, first, second)
-
       @hand_over(edit network, Transfer { recording: id, from, to })
     }
   }
