@@ -19,8 +19,9 @@
    confirmed, even one whose transfer was never acknowledged. From then on no device has any of it.
 4. If a chain of carriers that I permit keeps meeting, my recording reaches the archive. If the
    devices keep meeting, my withdrawal completes.
-5. The report hides nothing: every recording is in it, and so is every copy of a withdrawn
-   recording that's still out there.
+5. The report hides nothing: every recording is in it, and so is every device that may have a copy
+   of a withdrawn recording and whose receipt hasn't arrived, even if it has no copy now.
+6. I'm never told that my recording is blocked when the archive has part of it.
 
 ## Other rules that a user would notice
 - A device that has met another once counts that link for good. It hands a copy to every permitted
@@ -33,6 +34,8 @@
   deliver the recording, which the report then shows as delivered and withdrawn.
 - A speaker may ask at several devices, and each declares completion for itself. A copy is accounted
   for once its receipt has reached any of them. Asking again at the same device changes nothing.
+- An open withdrawal names each device that it's waiting for, as far as the receipts lead from the
+  first device. One that's named only by a receipt from further on isn't listed yet.
 - A recording is blocked if it doesn't permit the archive, or if no chain of its carriers has met in
   the whole scenario. If one has, but hasn't got it through yet, it's on the way.
 - A delivery's route is the way that its last piece came.

@@ -73,13 +73,38 @@ repeated, delayed or reordered:
 - When a device has declared a withdrawal complete, it has a receipt from the recording's first
   device and from every device that a piece was ever sent to, acknowledged or not. From then on, no
   device holds any of it.
-- The list of copies unaccounted for has every device that still holds any of that recording.
 
-These are only tested:
-- A recording arrives if a permitted chain keeps meeting, and a withdrawal completes if the devices
-  keep meeting.
-- Reading a scenario, including its permitted lists, and where a cut falls.
-- Turning the results into the report and the diary, with their days, routes and reasons.
+A *possible holder* is a recording's first device, or one that a sender has noted as a recipient.
+These are proved for every scenario, from its words to the rows of the report:
+- **Permissions.** A recording's permitted list is exactly the devices named after `permit`. No
+  other device holds any of it, or is ever sent any.
+- **Withdrawals.** Each `withdraw` line reaches its device, and that request has a row. The row says
+  "complete" exactly when that device has a receipt from every possible holder, and no device has
+  any of the recording then. It gives the day of the event that completed it, and "confirmed by"
+  names exactly the possible holders.
+- **Waiting.** "Open, waiting for" names every device that hasn't confirmed, among those that the
+  receipts lead to from the first device. It names at least one, and only possible holders.
+- **Copies unaccounted for** has exactly the possible holders of a withdrawn recording whose
+  receipts haven't reached a device that was asked, whether or not they have a copy now. That
+  includes every device that still holds any of it.
+- **Blocked.** A recording that's neither delivered nor withdrawn is under Blocked exactly when it
+  doesn't permit the archive, or no chain of its carriers has met. Otherwise it's under On the way.
+  One that the archive has any of is never under Blocked.
+
+The proofs don't rule out a crash, and they stop short of these, which are only tested:
+- A recording arrives if a permitted chain keeps meeting, and receipts come back if the devices
+  keep meeting. A sender notes nobody that it didn't send to.
+- Splitting a scenario into lines and words, reading its `day` and `visit` lines and its numbers of
+  pieces, accepting every valid scenario, and where a cut falls.
+- Which recordings count as delivered, with their days and routes.
+- The rest of each row: the reason for a block, "held by", "(withdrawn)", and what an unaccounted
+  device has.
+- Putting the rows under their headings and printing them, the counts, and all of the diary.
+
+src/model.tests is a plain version of the whole command that shares no code with it. The diary and
+the report have to match it byte for byte, on the example, on random stories and on invented
+scenarios of up to 60 laptops. src/network.tests has the devices act at once on a network that
+loses, repeats and reorders messages, and test/large.sh checks a year of 100 laptops.
 
 Every device keeps every receipt, so memory grows with withdrawals times the square of the devices.
 An invented year of 30 laptops and 300 recordings takes 0.1 s and 20 MB. With 100 and 1,000 it takes
