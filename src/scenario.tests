@@ -88,3 +88,10 @@ test "numbers are checked where they come in" {
 test "a # inside a name doesn't begin a comment" {
   expect parse("archive lab#1 #lab#2").device_names.keys() == ["lab#1"]
 }
+
+test "a line break that isn't LF can't hide a line" {
+  message = "the line has a line break in it that isn't LF or CR LF"
+  expect mistake_in("# She has changed her mind.\rwithdraw song at ana") == message
+  expect mistake_in("laptops cai\rwithdraw song at dev") == message
+  expect parse("archive vault  # in town\rlaptops ana\r") fails Mistake { line_number: 1, .. }
+}
