@@ -95,3 +95,39 @@ test "a line break that isn't LF can't hide a line" {
   expect mistake_in("laptops cai\rwithdraw song at dev") == message
   expect parse("archive vault  # in town\rlaptops ana\r") fails Mistake { line_number: 1, .. }
 }
+
+// Everything that Unicode counts as the end of a line, and what a botched conversion leaves.
+const line_breaks: List<Text> = [
+  "\n",
+  "\r\n",
+  "\r",
+  "\u{b}",
+  "\u{c}",
+  "\u{85}",
+  "\u{2028}",
+  "\u{2029}",
+  "\r\r\n",
+  "\n\r",
+]
+
+test "whatever ends a line, the scenario is either read in full or refused at that line" {
+  lines: List<Text> = [
+    "archive vault  # in town",
+    "laptops ana ben",
+    "day 2",
+    "# Recordings",
+    "record song on ana permit ana vault",
+    "laptops cai",
+    "withdraw song at vault",
+    "visit ana ben  # at the market",
+    "withdraw song at ben",
+  ]
+  (count, line_break) = (each(1..lines.size), line_breaks[each(0..line_breaks.size)])
+  text = "{lines[..count].join("\n")}{line_break}{lines[count..].join("\n")}"
+  scenario = parse(text) catch mistake {
+    expect not line_break.has('\n') and mistake.line_number == count
+    return
+  }
+
+  expect scenario == parse(lines.join("\n"))
+}
