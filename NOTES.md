@@ -43,3 +43,4 @@
   never reaches does nothing, and isn't counted.
 - Devices never lose what they've stored. A lost laptop is one that makes no more visits.
 - Names are compared exactly, so case matters. An unknown name is a mistake in the scenario.
+- A line ends with LF or CR LF. Any other line break within a line is a mistake, even in a comment.

@@ -114,6 +114,10 @@ pub fn parse(text: Str) -> Scenario {
   var scenario = Scenario {}
   lines = lines_of(text)
   for index, line in lines {
+    if has_stray_break(line) {
+      fail Mistake { line_number: index + 1, message: stray_break }
+    }
+
     spec before = scenario
     scenario.read_line(words_of(line)) catch BadLine(bad) {
       fail Mistake { line_number: index + 1, message: bad.message }
@@ -126,6 +130,15 @@ pub fn parse(text: Str) -> Scenario {
 
   if scenario.device_names.is_empty() { fail Mistake { line_number: 1, message: archive_first } }
   scenario
+}
+
+const stray_break = "the line has a line break in it that isn't LF or CR LF"
+
+// An editor may show what follows one of these as a line of its own. Here it would be lost in a
+// comment, or read as more names.
+fn has_stray_break(line: Str) -> Bool {
+  line.trim().chars
+    .any(char => char is '\r' | '\u{b}' | '\u{c}' | '\u{85}' | '\u{2028}' | '\u{2029}')
 }
 
 // A word that starts with # begins a comment. A # inside a word is part of that name.
