@@ -6,9 +6,9 @@ set -eu
 cpu_seconds=20
 
 # Prints a scenario in which any laptop may meet any other, and 7 in 10 may hold each recording.
-# The archive has one visit, at the start.
+# The archive is visited `often`, `once` at the start, or `never`.
 scenario() {
-  awk -v laptops="$1" -v recordings="$2" -v visits="$3" '
+  awk -v laptops="$1" -v recordings="$2" -v visits="$3" -v archive="$4" '
     function below(n) { return int(rand() * n) }
 
     function record(number,   origin, line, laptop) {
@@ -28,11 +28,11 @@ scenario() {
       srand(1)
       print "archive d" laptops
       for (laptop = 0; laptop < laptops; laptop++) print "laptops d" laptop
-      print "visit d0 d" laptops
+      if (archive == "once") print "visit d0 d" laptops
 
       for (step = 1; step <= visits; step++) {
         while (made < recordings * step / visits) record(made++)
-        visit(laptops)
+        visit(archive == "often" ? laptops + 1 : laptops)
       }
     }'
 }
@@ -44,4 +44,9 @@ expect_quick() {
   grep -q "^Copies unaccounted for: " out
 }
 
-expect_quick 40 1200 6000
+# Many laptops or many recordings, however far behind the deliveries are.
+for archive in often once never; do
+  expect_quick 40 1200 6000 $archive
+  expect_quick 120 150 6000 $archive
+  expect_quick 10 12000 3000 $archive
+done
