@@ -140,13 +140,22 @@ pub fn Device.news_for(self, peer: DeviceId) -> Message {
 
 // The recordings that are worth sending to `peer`, in the order that this device got them.
 pub fn Device.recordings_for(self, peer: DeviceId) -> List<RecordingId> {
-  @holdings.keys().filter(id => @is_way_forward(@holdings[id].recording, peer))
+  @holdings.keys().filter(id => {
+    recording = @holdings[id].recording
+    @may_be_needed(recording, peer) and @is_way_forward(recording, peer)
+  })
+}
+
+// This is asked first, since a search costs much more.
+fn Device.may_be_needed(self, recording: Recording, peer: DeviceId) -> Bool {
+  not @news.delivered.has(recording.id)
+    and recording.permitted.has(peer)
+    and @acknowledged.get((recording.id, peer)) != recording.pieces
 }
 
 // A peer is a way forward if permitted carriers link it to the archive without coming back through
 // this device. Its chain needn't be the shortest, since a pair that met once may never meet again.
 fn Device.is_way_forward(self, recording: Recording, peer: DeviceId) -> Bool {
-  if @news.delivered.has(recording.id) { return false }
   @news.contacts.has_chain(peer, @archive, recording.permitted.filter(carrier => carrier != @id))
 }
 

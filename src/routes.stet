@@ -48,45 +48,59 @@ pub fn Contacts.has_chain(self, from: DeviceId, to: DeviceId, carriers: [DeviceI
   claim result == @links(from, to, carriers)
 
   if not carriers.has(from) or not carriers.has(to) { return false }
-  var reached = Set.of([from]), followed = 0
+
+  // This runs for many recordings at each visit, so a device is looked up by its index.
+  var is_unreached = List.filled((carriers.max() else from) + 1, false)
+  for carrier in carriers { is_unreached[carrier] = carrier != from }
+
+  var reached: List<DeviceId> = [from], followed = 0
   proof links_itself(self, from, carriers)
   while followed < reached.size {
     invariant followed <= reached.size and reached.has(from)
+    invariant marks_the_rest(is_unreached, reached, carriers)
     invariant every device in reached { @links(from, device, carriers) }
-    invariant every device in reached.keys()[..followed] {
-      device != to and @leads_only_to(device, reached.keys(), carriers)
+    invariant every device in reached[..followed] {
+      device != to and @leads_only_to(device, reached, carriers)
     }
 
-    device = reached.key_at(followed)
-    if device == to { return true }
-    spec before = reached.keys()
+    if not is_unreached[to] { return true }
+    device = reached[followed]
+    spec before = reached
     met = @neighbors.get(device) else []
     for position, next in met {
-      invariant before.is_prefix_of(reached.keys())
+      invariant before.is_prefix_of(reached)
+      invariant marks_the_rest(is_unreached, reached, carriers)
       invariant every earlier in met[..position] {
         reached.has(earlier) or not carriers.has(earlier)
       }
 
       invariant every other in reached { @links(from, other, carriers) }
 
-      if reached.has(next) or not carriers.has(next) { continue }
+      if is_unreached.get(next) != true { continue }
       proof link_goes_on(self, from, device, next, carriers)
-      reached.add(next)
+      is_unreached[next] = false
+      reached.push(next)
     }
 
-    prove @leads_only_to(device, reached.keys(), carriers)
-    prove every other in before { reached.keys().has(other) }
-    prove reached.keys()[..followed + 1] == before[..followed] + [device]
+    prove @leads_only_to(device, reached, carriers)
+    prove every other in before { reached.has(other) }
+    prove reached[..followed + 1] == before[..followed] + [device]
     followed += 1
   }
 
   prove every chain: Chain {
     if @is_chain(chain, from, to, carriers) { reached.has(to) }
   } by {
-    chain_stays_within(self, chain, from, to, carriers, reached.keys(), chain.devices.size - 1)
+    chain_stays_within(self, chain, from, to, carriers, reached, chain.devices.size - 1)
   }
 
   false
+}
+
+spec fn marks_the_rest(marks: [Bool], reached: [DeviceId], carriers: [DeviceId]) -> Bool {
+  (every carrier in carriers { carrier < marks.size }) and every device in 0..marks.size {
+    marks[device] == (carriers.has(device) and not reached.has(device))
+  }
 }
 
 spec fn Contacts.leads_only_to(
