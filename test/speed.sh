@@ -50,3 +50,7 @@ for archive in often once never; do
   expect_quick 120 150 6000 $archive
   expect_quick 10 12000 3000 $archive
 done
+
+"$PROGRAM" invent --laptops 10 --recordings 100000 --days 365 > scenario
+(ulimit -t $cpu_seconds; exec "$PROGRAM" run scenario > out) ||
+  { echo "100,000 recordings: no report after $cpu_seconds s of work"; exit 1; }
