@@ -1,23 +1,27 @@
 #!/bin/sh
-# Gives the built program, $PROGRAM, scenarios of other shapes than `invent` makes. Each takes a few
-# seconds at most, so the limit leaves room for a slower machine, and none for a slower method.
+# Gives the built program, $PROGRAM, large scenarios of many shapes. Each takes a few seconds at
+# most, so the limit leaves room for a slower machine, and none for a slower method.
 set -eu
 
 cpu_seconds=20
 
 # Prints a scenario in which any laptop may meet any other, and 7 in 10 may hold each recording.
-# The archive is visited `often`, `once` at the start, or `never`.
+# The archive is visited `often`, `once` at the start, or `never`. The withdrawals are `none`, one
+# for every third recording `as_it_goes`, or one for each `at_the_end`, when nobody hears of them.
 scenario() {
-  awk -v laptops="$1" -v recordings="$2" -v visits="$3" -v archive="$4" '
+  awk -v laptops="$1" -v recordings="$2" -v visits="$3" -v archive="$4" -v withdrawals="$5" '
     function below(n) { return int(rand() * n) }
 
-    function record(number,   origin, line, laptop) {
-      origin = below(laptops)
-      line = "record r" number " on d" origin " permit d" laptops
+    function record(number,   line, laptop) {
+      origin[number] = below(laptops)
+      line = "record r" number " on d" origin[number] " permit d" laptops
       for (laptop = 0; laptop < laptops; laptop++)
-        if (laptop == origin || rand() < 0.7) line = line " d" laptop
+        if (laptop == origin[number] || rand() < 0.7) line = line " d" laptop
       print line
+      if (withdrawals == "as_it_goes" && number % 3 == 0) withdraw(below(number + 1))
     }
+
+    function withdraw(number) { print "withdraw r" number " at d" origin[number] }
 
     function visit(devices,   first) {
       first = below(devices)
@@ -34,23 +38,31 @@ scenario() {
         while (made < recordings * step / visits) record(made++)
         visit(archive == "often" ? laptops + 1 : laptops)
       }
+
+      if (withdrawals == "at_the_end") for (number = 0; number < made; number++) withdraw(number)
     }'
 }
 
+# Runs the scenario on standard input. The diary is asked for since that does the most work.
 expect_quick() {
-  scenario "$@" > scenario
-  (ulimit -t $cpu_seconds; exec "$PROGRAM" run scenario > out) ||
-    { echo "scenario $*: no report after $cpu_seconds s of work"; exit 1; }
+  (ulimit -t $cpu_seconds; exec "$PROGRAM" run - --diary > out) ||
+    { echo "$1: no report within $cpu_seconds s of work"; exit 1; }
   grep -q "^Copies unaccounted for: " out
 }
 
+try() { scenario "$@" | expect_quick "scenario $*"; }
+
 # Many laptops or many recordings, however far behind the deliveries are.
 for archive in often once never; do
-  expect_quick 40 1200 6000 $archive
-  expect_quick 120 150 6000 $archive
-  expect_quick 10 12000 3000 $archive
+  try 40 1200 6000 $archive none
+  try 120 150 6000 $archive none
+  try 10 12000 3000 $archive none
 done
 
-"$PROGRAM" invent --laptops 10 --recordings 100000 --days 365 > scenario
-(ulimit -t $cpu_seconds; exec "$PROGRAM" run scenario > out) ||
-  { echo "100,000 recordings: no report after $cpu_seconds s of work"; exit 1; }
+# A large collection, delivered or piling up, with withdrawals that complete or stay open.
+for withdrawals in none as_it_goes at_the_end; do
+  try 3 100000 30000 often $withdrawals
+  try 3 100000 100 never $withdrawals
+done
+
+"$PROGRAM" invent --laptops 10 --recordings 100000 --days 365 | expect_quick "100,000 recordings"
