@@ -22,6 +22,11 @@ pub type Device {
   pub readonly id: DeviceId,
   archive: DeviceId,
   pub readonly holdings: Map<RecordingId, Holding> = Map(),
+  // What it holds and hasn't heard was delivered, in the order that it got them. Others linger here
+  // until the next bulletin.
+  outbox: List<RecordingId> = [],
+  // The withdrawn recordings that it had a copy of.
+  pub readonly deleted: Set<RecordingId> = Set(),
   // Every device that was ever sent a piece, whether or not it answered.
   pub readonly recipients: Map<RecordingId, List<DeviceId>> = Map(),
   // How many pieces each recipient has acknowledged, which is where a transfer resumes.
@@ -29,7 +34,7 @@ pub type Device {
   pub readonly news: News = News(),
   exchanges: Map<DeviceId, Exchange> = Map(),
   // The withdrawals that speakers asked for here. A complete one lists the devices that confirmed.
-  open_withdrawals: List<RecordingId> = [],
+  open_withdrawals: Set<RecordingId> = Set(),
   pub readonly complete_withdrawals: Map<RecordingId, List<DeviceId>> = Map(),
 }
   // A device holds only what its label permits, and nothing that it knows to be withdrawn.
@@ -38,6 +43,9 @@ pub type Device {
       and holding.recording.permitted.has(@id)
       and not @news.withdrawn.has(id)
   }
+  // No recording drops out of the outbox while it still has to be passed on.
+  claim every id, _ in @holdings { @outbox.has(id) or @news.delivered.has(id) }
+  claim every id in @open_withdrawals { @news.withdrawn.has(id) }
   claim every id, holders in @complete_withdrawals { @news.all_confirmed(id, holders) }
   // A complete withdrawal stays complete.
   claim every method {
@@ -117,12 +125,12 @@ pub fn Device.record(edit self, recording: Recording) {
 
 // Takes a speaker's request. This device needn't hold the recording, or be permitted to.
 pub fn Device.withdraw(edit self, id: RecordingId) {
-  claim @knows_withdrawn(id) and @was_asked(id) and @is_prompt()
+  claim @knows_withdrawn(id) and @was_asked(id)
+  claim if (old self).is_prompt() { @is_prompt() }
   claim @invents_no_receipt(old @news.items, [])
 
   @obey_withdrawal(id)
-  @open_withdrawals.push_unique(id)
-  @declare_complete()
+  @review_withdrawal(id)
 }
 
 pub fn Device.meet(edit self, peer: DeviceId) { @news.add(:met(@id, peer)) }
@@ -140,10 +148,11 @@ pub fn Device.news_for(self, peer: DeviceId) -> Message {
 
 // The recordings that are worth sending to `peer`, in the order that this device got them.
 pub fn Device.recordings_for(self, peer: DeviceId) -> List<RecordingId> {
-  @holdings.keys().filter(id => {
-    recording = @holdings[id].recording
-    @may_be_needed(recording, peer) and @is_way_forward(recording, peer)
-  })
+  @outbox.filter(
+    id => @holdings.get(id) is some(holding)
+      and @may_be_needed(holding.recording, peer)
+      and @is_way_forward(holding.recording, peer)
+  )
 }
 
 // This is asked first, since a search costs much more.
@@ -244,6 +253,7 @@ fn Device.read_bulletin(edit self, from: DeviceId, bulletin: Bulletin) {
   }
 
   @declare_complete()
+  @outbox.retain(id => @holdings.has(id) and not @news.delivered.has(id))
 
   // An old bulletin may arrive after a newer one.
   edit exchange = @exchanges.get_or_insert(from, Exchange {})
@@ -255,7 +265,7 @@ fn Device.read_bulletin(edit self, from: DeviceId, bulletin: Bulletin) {
 // was sent to it and lost, or is still on its way.
 fn Device.obey_withdrawal(edit self, id: RecordingId) {
   if @knows_withdrawn(id) { return }
-  @holdings.retain((held, _) => held != id)
+  if @holdings.swap_remove(id) is not none { @deleted.add(id) }
   @news.add(:withdrawn(id))
   @news.add(:deleted(Receipt { recording: id, device: @id, recipients: @sent_to(id) }))
 }
@@ -264,13 +274,17 @@ fn Device.obey_withdrawal(edit self, id: RecordingId) {
 fn Device.declare_complete(edit self) {
   claim @is_prompt()
 
-  for id in replace(edit @open_withdrawals, []) {
-    holders = @news.possible_holders(id)
-    if holders.all(holder => @news.has_receipt(id, holder)) {
-      @complete_withdrawals[id] = holders
-    } else {
-      @open_withdrawals.push(id)
-    }
+  for id in replace(edit @open_withdrawals, Set()) { @review_withdrawal(id) }
+}
+
+fn Device.review_withdrawal(edit self, id: RecordingId) {
+  proved require @knows_withdrawn(id)
+
+  holders = @news.possible_holders(id)
+  if holders.all(holder => @news.has_receipt(id, holder)) {
+    @complete_withdrawals[id] = holders
+  } else {
+    @open_withdrawals.add(id)
   }
 }
 
@@ -284,6 +298,7 @@ fn Device.store_piece(edit self, recording: Recording, index: Size) {
 fn Device.store(edit self, holding: Holding) {
   proved require @may_hold(holding.recording)
 
+  if not @holdings.has(holding.recording.id) { @outbox.push(holding.recording.id) }
   @holdings[holding.recording.id] = holding
   if @id == @archive and holding.is_whole() { @news.add(:delivered(holding.recording.id)) }
 }

@@ -1,12 +1,12 @@
 // Tells what each event did, by comparing the devices before and after it.
 import ./network { Network }
-import ./recording { DeviceId, RecordingId }
+import ./recording { DeviceId }
 import ./scenario { Action, Event, Scenario }
 import ./simulation { Simulation }
 import ./visit { Transfer }
 
 // What a device had before an event. Its withdrawals are only added to, so counts will do.
-type Snapshot { device: DeviceId, held: List<RecordingId>, withdrawn: Size, complete: Size }
+type Snapshot { device: DeviceId, withdrawn: Size, complete: Size }
 
 // Plays one event, and returns its entry in the diary.
 pub fn play_and_tell(edit simulation: Simulation, scenario: Scenario, event: Event) -> Text {
@@ -49,7 +49,6 @@ fn snapshot(network: Network, id: DeviceId) -> Snapshot {
   device = network.devices[id]
   Snapshot {
     device: id,
-    held: device.holdings.keys(),
     withdrawn: device.news.withdrawn.size,
     complete: device.complete_withdrawals.size,
   }
@@ -67,16 +66,21 @@ fn headline(scenario: Scenario, action: Action) -> Text {
 
 fn deletions(scenario: Scenario, network: Network, before: Snapshot) -> List<Text> {
   name = scenario.device_name(before.device)
-  network.devices[before.device].news.withdrawn.keys()[before.withdrawn..].map(id => {
-    response = if before.held.has(id) { "deletes its copy" } else { "has no copy" }
+  device = network.devices[before.device]
+  List.filled_by(device.news.withdrawn.size - before.withdrawn, index => {
+    id = device.news.withdrawn.key_at(before.withdrawn + index)
+    response = if device.deleted.has(id) { "deletes its copy" } else { "has no copy" }
     "{name} learns that {scenario.recording_name(id)} is withdrawn, and {response}"
   })
 }
 
 fn completions(scenario: Scenario, network: Network, before: Snapshot) -> List<Text> {
   name = scenario.device_name(before.device)
-  completed = network.devices[before.device].complete_withdrawals.keys()[before.complete..]
-  completed.map(id => "{name} declares the withdrawal of {scenario.recording_name(id)} complete")
+  completed = network.devices[before.device].complete_withdrawals
+  List.filled_by(completed.size - before.complete, index => {
+    id = completed.key_at(before.complete + index)
+    "{name} declares the withdrawal of {scenario.recording_name(id)} complete"
+  })
 }
 
 fn transfer_line(scenario: Scenario, network: Network, transfer: Transfer) -> Text {

@@ -249,6 +249,14 @@ pub fn Network.new(device_count: Size, archive: DeviceId) -> Network {
 pub fn Network.record(edit self, recording: Recording) {
   require not @recordings.has(recording.id)
   claim @recordings.get(recording.id) == recording
+  claim every (id, holder), hop in @trail {
+    holder == id.origin or (old @trail).get((id, holder)) == hop
+  }
+
+  // It completes no withdrawal.
+  claim every at, before in old @devices {
+    identical(@devices[at].complete_withdrawals, before.complete_withdrawals)
+  }
 
   // allow(slow-guard): it reads one permitted list, once for each recording
   @devices[recording.id.origin].record(recording)
@@ -262,6 +270,13 @@ pub fn Network.record(edit self, recording: Recording) {
 pub fn Network.withdraw(edit self, id: RecordingId, at: DeviceId) {
   require @recordings.has(id)
   claim at < @devices.size and @devices[at].was_asked(id) and @devices[at].knows_withdrawn(id)
+
+  // It completes no withdrawal but this one.
+  claim every device, before in old @devices {
+    every other, _ in @devices[device].complete_withdrawals {
+      before.complete_withdrawals.has(other) or (other == id and device == at)
+    }
+  }
 
   @devices[at].withdraw(id)
 }

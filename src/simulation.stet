@@ -1,5 +1,6 @@
 // Plays a scenario's events on the network, and notes when things happened. Unlike a device, it
 // sees everything, so nothing here is fed back to one.
+import ./device { Device }
 import ./network { Network }
 import ./recording { DeviceId, RecordingId }
 import ./routes { Contacts, link_goes_on, links_itself }
@@ -120,7 +121,7 @@ pub spec fn Simulation.is_withdrawn(self, id: RecordingId) -> Bool {
 pub fn Simulation.asked_at(self, id: RecordingId) -> List<DeviceId> {
   claim every at: DeviceId { result.has(at) == @withdrawals.has((id, at)) }
 
-  @withdrawals.filter_map(((withdrawn, at), _) => if withdrawn == id { at } else { none })
+  @network.devices.map(device => device.id).filter(at => @withdrawals.has((id, at)))
 }
 
 // Returns what was transferred, which is nothing unless the event is a visit.
@@ -145,15 +146,16 @@ pub fn Simulation.play(edit self, event: Event) -> Outcome {
       @contacts.add(visit.first, visit.second)
       @visit_count += 1
       if outcome.lost is not none { @cut_count += 1 }
+      date_completions(edit @withdrawals, @network, event.day)
     }
     :withdraw(id, at) => {
       @network.withdraw(id, at)
-      _ = @withdrawals.get_or_insert((id, at), Withdrawal { asked_on: event.day })
+      edit withdrawal = @withdrawals.get_or_insert((id, at), Withdrawal { asked_on: event.day })
+      withdrawal.date_if_complete(id, @network.devices[at], event.day)
     }
   }
 
   @played = proof_only(@played + [event])
-  date_completions(edit @withdrawals, @network, event.day)
   @note_routes(event, outcome)
   outcome
 }
@@ -172,10 +174,12 @@ fn date_completions(
   }
 
   for (id, at), edit withdrawal in withdrawals {
-    if withdrawal.completed_on is none and network.devices[at].complete_withdrawals.has(id) {
-      withdrawal.completed_on = day
-    }
+    withdrawal.date_if_complete(id, network.devices[at], day)
   }
+}
+
+fn Withdrawal.date_if_complete(edit self, id: RecordingId, asked: Device, day: Int) {
+  if @completed_on is none and asked.complete_withdrawals.has(id) { @completed_on = day }
 }
 
 spec fn Withdrawal.dated(self, is_complete: Bool, day: Int) -> Withdrawal {
