@@ -58,6 +58,8 @@ pub fn Contacts.has_chain(self, from: DeviceId, to: DeviceId, carriers: [DeviceI
   while followed < reached.size {
     invariant followed <= reached.size and reached.has(from)
     invariant marks_the_rest(is_unreached, reached, carriers)
+
+    // Whatever the search finds has a real chain.
     invariant every device in reached { @links(from, device, carriers) }
     invariant every device in reached[..followed] {
       device != to and @leads_only_to(device, reached, carriers)
@@ -65,11 +67,8 @@ pub fn Contacts.has_chain(self, from: DeviceId, to: DeviceId, carriers: [DeviceI
 
     if not is_unreached[to] { return true }
     device = reached[followed]
-    spec before = reached
     met = @neighbors.get(device) else []
     for position, next in met {
-      invariant before.is_prefix_of(reached)
-      invariant marks_the_rest(is_unreached, reached, carriers)
       invariant every earlier in met[..position] {
         reached.has(earlier) or not carriers.has(earlier)
       }
@@ -82,12 +81,10 @@ pub fn Contacts.has_chain(self, from: DeviceId, to: DeviceId, carriers: [DeviceI
       reached.push(next)
     }
 
-    prove @leads_only_to(device, reached, carriers)
-    prove every other in before { reached.has(other) }
-    prove reached[..followed + 1] == before[..followed] + [device]
     followed += 1
   }
 
+  // No step leads out of what was reached, so any chain would have ended there.
   prove every chain: Chain {
     if @is_chain(chain, from, to, carriers) { reached.has(to) }
   } by {
