@@ -10,6 +10,20 @@
   reported as unaccounted for. There's no timeout and no override.
 - **Are the archive and the first laptop permitted without being listed?** Assumed not. A recording
   that doesn't list the archive is blocked, and one that doesn't list its first laptop is refused.
+- **Should a transfer get on if every ack is lost?** Assumed not. If each visit is `cut ack`, the
+  sender repeats the same piece for ever, and its other recordings wait behind that one. So in rule
+  4, "keeps meeting" means with visits that get the news, a piece and its ack through. The
+  alternative is for a peer to say what it has at the start of a visit.
+- **Should an open withdrawal name every holder that the device knows of?** Assumed not. It names
+  those that the receipts lead to from the first device. So if Ben got Ana's recording and gave it
+  to Cai, a withdrawal at Ben is "waiting for ana", and Cai is only under Copies unaccounted for.
+  The alternative is to name everyone on any receipt that the device has, including its own.
+- **Is a recording on the way if its carriers have stopped meeting?** Assumed yes. One meeting counts
+  for good, even if it was cut at once or came before the recording was made. The alternative is
+  to let a link lapse after some days, and call the recording blocked.
+- **Must every device confirm every withdrawal?** Assumed yes, permitted or not, and all keep every
+  receipt for good. That limits a scenario to a few hundred laptops (README.md has the figures).
+  The alternative is to confirm only when named, which would make withdrawals take more visits.
 
 ## Rules that must always hold
 1. My recording, or any piece of it, never reaches a device that I didn't permit.
@@ -33,9 +47,8 @@
 - A withdrawal is final, and applies to the archive too. A carrier that hasn't heard of it may still
   deliver the recording, which the report then shows as delivered and withdrawn.
 - A speaker may ask at several devices, and each declares completion for itself. A copy is accounted
-  for once its receipt has reached any of them. Asking again at the same device changes nothing.
-- An open withdrawal names each device that it's waiting for, as far as the receipts lead from the
-  first device. One that's named only by a receipt from further on isn't listed yet.
+  for once its receipt has reached any of them, so all may be open with no copy unaccounted for.
+  Asking again at the same device changes nothing.
 - A recording is blocked if it doesn't permit the archive, or if no chain of its carriers has met in
   the whole scenario. If one has, but hasn't got it through yet, it's on the way.
 - A delivery's route is the way that its last piece came.

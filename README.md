@@ -32,8 +32,9 @@ The example's report is:
       lament  ben  still has a whole copy
       lament  cai  still has 2 of 3 pieces
 
-A withdrawal's row is what the device that was asked knows. The last section is the simulation's own
-view, so it also has Cai, whom Ana won't know of until Ben's receipt arrives.
+"Waiting for" follows the receipts from the recording's first device, and stops at each one that's
+missing, so it may not name every holder. The last section is the simulation's own view, so it also
+has Cai, whom Ana won't know of until Ben's receipt arrives.
 
 The exit code is 0 after a report, 1 for a mistake in the scenario, 2 for a wrong option or a file
 that can't be read, and 3 if output was lost. No size is capped, so one that doesn't fit in memory
@@ -93,7 +94,7 @@ These are proved for every scenario, from its words to the rows of the report:
 
 The proofs don't rule out a crash, and they stop short of these, which are only tested:
 - A recording arrives if a permitted chain keeps meeting, and receipts come back if the devices
-  keep meeting. A sender notes nobody that it didn't send to.
+  keep meeting, with visits that aren't cut. A sender notes nobody that it didn't send to.
 - Splitting a scenario into lines and words, reading its `day` and `visit` lines and its numbers of
   pieces, accepting every valid scenario, and where a cut falls.
 - Which recordings count as delivered, with their days and routes.
@@ -104,8 +105,10 @@ The proofs don't rule out a crash, and they stop short of these, which are only 
 src/model.tests is a plain version of the whole command that shares no code with it. The diary and
 the report have to match it byte for byte, on the example, on random stories and on invented
 scenarios of up to 60 laptops. src/network.tests has the devices act at once on a network that
-loses, repeats and reorders messages, and test/large.sh checks a year of 100 laptops.
+loses, repeats and reorders messages. test/large.sh checks a year of 100 laptops, and test/speed.sh
+limits the time for large scenarios of other shapes.
 
 Every device keeps every receipt, so memory grows with withdrawals times the square of the devices.
 An invented year of 30 laptops and 300 recordings takes 0.1 s and 20 MB. With 100 and 1,000 it takes
-1 s and 630 MB, and with 200 and 2,000 it takes 9 s and 4.3 GB.
+1 s and 630 MB, and with 200 and 2,000 it takes 9 s and 4.3 GB. With 10 and 100,000 it takes 3 s
+and 1 GB.
