@@ -69,6 +69,8 @@ pub fn Contacts.has_chain(self, from: DeviceId, to: DeviceId, carriers: [DeviceI
     device = reached[followed]
     met = @neighbors.get(device) else []
     for position, next in met {
+      // Without this, the proof needs a long search.
+      invariant marks_the_rest(is_unreached, reached, carriers)
       invariant every earlier in met[..position] {
         reached.has(earlier) or not carriers.has(earlier)
       }
