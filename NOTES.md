@@ -1,56 +1,66 @@
 # Notes
 
 ## Open questions about the spec
-- **May a laptop that can't hold a recording carry news of it?** Assumed yes, since a withdrawal
-  then travels by the fastest way. News identifies a recording by its first laptop and a number, and
-  says who was sent a copy. It never has the recording or its permitted list.
-- **Who may withdraw a recording, and where?** Assumed that the speaker can ask at any device, and
-  that devices are honest. Nothing is signed, so a receipt is only as good as the device's word.
-- **What if a possible holder is lost for good?** The withdrawal stays open, and that device is
-  reported as unaccounted for. There's no timeout and no override.
-- **Are the archive and the first laptop permitted without being listed?** Assumed not. A recording
-  that doesn't list the archive is blocked, and one that doesn't list its first laptop is refused.
-- **Should a transfer get on if every ack is lost?** Assumed not. If each visit is `cut ack`, the
-  sender repeats the same piece for ever, and its other recordings wait behind that one. So in rule
-  4, "keeps meeting" means with visits that get the news, a piece and its ack through. The
-  alternative is for a peer to say what it has at the start of a visit.
-- **Should an open withdrawal name every holder that the device knows of?** Assumed not. It names
-  those that the receipts lead to from the first device. So if Ben got Ana's recording and gave it
-  to Cai, a withdrawal at Ben is "waiting for ana", and Cai is only under Copies unaccounted for.
-  The alternative is to name everyone on any receipt that the device has, including its own.
-- **Is a recording on the way if its carriers have stopped meeting?** Assumed yes. One meeting counts
-  for good, even if it was cut at once or came before the recording was made. The alternative is
-  to let a link lapse after some days, and call the recording blocked.
-- **Must every device confirm every withdrawal?** Assumed yes, permitted or not, and all keep every
-  receipt for good. That limits a scenario to a few hundred laptops (README.md has the figures).
-  The alternative is to confirm only when named, which would make withdrawals take more visits.
+- **Is a dropped holder of a withdrawn recording accounted for once either request has its
+  receipt?** Assumed not. It's listed until the receipt has reached both a device that was asked to
+  drop it and one that was asked to withdraw. So it can be listed beside a complete withdrawal.
+- **How does "could go via" join three or more names?** Assumed with "or" between each, as in
+  "ben or cai or dev".
 
 ## Rules that must always hold
-1. My recording, or any piece of it, never reaches a device that I didn't permit.
+1. My recording, or any piece of it, only ever reaches devices that I had listed or allowed by then.
 2. A device that knows I've withdrawn my recording has deleted it, never passes it on and never
-   takes it back.
+   takes it back, whatever I allow.
 3. I'm told that my withdrawal is complete only when every device that may have a copy has
-   confirmed, even one whose transfer was never acknowledged. From then on no device has any of it.
-4. If a chain of carriers that I permit keeps meeting, my recording reaches the archive. If the
-   devices keep meeting, my withdrawal completes.
+   confirmed, even one that I allowed later or dropped, or whose transfer was never acknowledged.
+   From then on no device has any of it.
+4. If a chain of carriers that I permit keeps meeting, and they've heard whom I've allowed, my
+   recording reaches the archive. If the devices keep meeting, my withdrawals and drops complete.
+   That takes visits that get the news, a piece and its ack through.
 5. The report hides nothing: every recording is in it, and so is every device that may have a copy
-   of a withdrawn recording and whose receipt hasn't arrived, even if it has no copy now.
+   that I've withdrawn or dropped it from, and whose receipt hasn't arrived, even if it has no copy
+   now.
 6. I'm never told that my recording is blocked when the archive has part of it.
+7. A device that knows I've dropped a carrier never sends it that recording. Once the drop is
+   complete, that carrier has none of it, and never will again.
 
 ## Other rules that a user would notice
-- A device that has met another once counts that link for good. It hands a copy to every permitted
-  peer with a chain that doesn't come back through itself, and not only to the one with the shortest.
-- A carrier keeps its copy after passing it on, until it's withdrawn. It stops passing it on when it
-  hears that the archive has it.
+- Any device carries news of any recording. News identifies it by its first laptop and a number, and
+  says who was sent a copy, allowed or dropped. It never has the recording or its original list.
+- A speaker may ask at any device, and devices are honest. Nothing is signed.
+- The archive and the first laptop aren't permitted without being listed. A recording that doesn't
+  list its first laptop is refused.
+- Each device goes by the list as it has heard it: the original, plus allows, less drops. A drop is
+  final, and beats an allow in whichever order they're heard. Allowing a listed device is harmless.
+- A carrier that hears it's dropped deletes what it has, and writes a receipt even if it never had a
+  copy. Until then it carries on, and may even deliver the recording. Copies that it passed on stay.
+- A device writes one receipt for a recording, which serves for drops and withdrawals, earlier or
+  later. A drop is complete once the device that was asked has that carrier's receipt.
+- A dropped possible holder is unaccounted for until its receipt has reached a device that was asked
+  to drop it. Nobody is listed twice for one recording.
+- It's a mistake to drop the archive, the first device or a device that no earlier line permitted or
+  allowed, and to allow one that an earlier line dropped.
+- Every device confirms every withdrawal, permitted or not, and all keep every receipt for good.
+- If a device is lost for good, whatever waits for it stays open. There's no timeout or override.
+- An open withdrawal names only the holders that the receipts lead to from the first device.
+- One meeting counts as a link for good, even if it was cut at once or came before the recording.
+- A device hands a copy to every permitted peer with a chain that doesn't come back through itself,
+  and not only to the one with the shortest.
+- A carrier keeps its copy after passing it on, until it hears of a withdrawal or that it's dropped.
+  It stops passing it on when it hears that the archive has it.
 - Only a whole copy is passed on. A cut transfer resumes at the next visit, and any carrier can
-  finish it. Part of a recording counts as a copy for a withdrawal.
+  finish it. Part of a recording counts as a copy for a withdrawal or a drop.
+- If every ack is lost, the sender repeats the same piece, and its other recordings wait behind it.
 - A withdrawal is final, and applies to the archive too. A carrier that hasn't heard of it may still
   deliver the recording, which the report then shows as delivered and withdrawn.
 - A speaker may ask at several devices, and each declares completion for itself. A copy is accounted
   for once its receipt has reached any of them, so all may be open with no copy unaccounted for.
-  Asking again at the same device changes nothing.
-- A recording is blocked if it doesn't permit the archive, or if no chain of its carriers has met in
-  the whole scenario. If one has, but hasn't got it through yet, it's on the way.
+  Asking again at the same device changes nothing. All of that goes for a drop too.
+- Blocked goes by the final list, with every change, heard or not. A recording is blocked if that
+  list lacks the archive, or if no listed device with a whole copy has a chain to the archive.
+  Otherwise it's on the way, as it always is if the archive has part of it.
+- "Could go via" names each device that would alone unblock a recording with no chain, in the order
+  declared, except those dropped from it.
 - A delivery's route is the way that its last piece came.
 - Two devices know that they've met even if the visit's first message is lost. A cut that the visit
   never reaches does nothing, and isn't counted.
