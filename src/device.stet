@@ -37,10 +37,11 @@ pub type Device {
   open_withdrawals: Set<RecordingId> = Set(),
   pub readonly complete_withdrawals: Map<RecordingId, List<DeviceId>> = Map(),
 }
-  // A device holds only what its label permits, and nothing that it knows to be withdrawn.
+  // A device holds only what its list permits, as it has heard it, and nothing that it knows to be
+  // withdrawn.
   claim every id, holding in @holdings {
     holding.recording.id == id
-      and holding.recording.permitted.has(@id)
+      and @news.changes.permits(holding.recording, @id)
       and not @news.withdrawn.has(id)
   }
   // No recording drops out of the outbox while it still has to be passed on.
@@ -91,10 +92,14 @@ pub spec fn Device.stands_by(self, receipt: Receipt) -> Bool {
   }
 }
 
-// Each receipt that it has is one of its own, or is in `known` or `heard`.
-pub spec fn Device.invents_no_receipt(self, known: [Item], heard: [Item]) -> Bool {
+// Each allow that it has is in `known` or `heard`, and so is each receipt but its own.
+pub spec fn Device.invents_nothing(self, known: [Item], heard: [Item]) -> Bool {
   every item in @news.items {
-    if item is :deleted(receipt) { known.has(item) or heard.has(item) or @stands_by(receipt) }
+    known.has(item) or heard.has(item) or match item {
+      :allowed(_, _) => false
+      :deleted(receipt) => @stands_by(receipt)
+      else => true
+    }
   }
 }
 
@@ -113,7 +118,7 @@ pub spec fn Message.items(self) -> [Item] {
 }
 
 fn Device.may_hold(self, recording: Recording) -> Bool {
-  recording.permitted.has(@id) and not @knows_withdrawn(recording.id)
+  @news.changes.permits(recording, @id) and not @knows_withdrawn(recording.id)
 }
 
 // Stores a recording that was made on this device.
@@ -127,10 +132,18 @@ pub fn Device.record(edit self, recording: Recording) {
 pub fn Device.withdraw(edit self, id: RecordingId) {
   claim @knows_withdrawn(id) and @was_asked(id)
   claim if (old self).is_prompt() { @is_prompt() }
-  claim @invents_no_receipt(old @news.items, [])
+  claim @invents_nothing(old @news.items, [])
 
   @obey_withdrawal(id)
   @review_withdrawal(id)
+}
+
+// Takes a speaker's request to add a carrier to the list.
+pub fn Device.allow(edit self, id: RecordingId, carrier: DeviceId) {
+  claim @news.changes.is_allowed(id, carrier)
+  claim @invents_nothing(old @news.items, [:allowed(id, carrier)])
+
+  @news.add(:allowed(id, carrier))
 }
 
 pub fn Device.meet(edit self, peer: DeviceId) { @news.add(:met(@id, peer)) }
@@ -158,14 +171,16 @@ pub fn Device.recordings_for(self, peer: DeviceId) -> List<RecordingId> {
 // This is asked first, since a search costs much more.
 fn Device.may_be_needed(self, recording: Recording, peer: DeviceId) -> Bool {
   not @news.delivered.has(recording.id)
-    and recording.permitted.has(peer)
+    and @news.changes.permits(recording, peer)
     and @acknowledged.get((recording.id, peer)) != recording.pieces
 }
 
 // A peer is a way forward if permitted carriers link it to the archive without coming back through
 // this device. Its chain needn't be the shortest, since a pair that met once may never meet again.
 fn Device.is_way_forward(self, recording: Recording, peer: DeviceId) -> Bool {
-  @news.contacts.has_chain(peer, @archive, recording.permitted.filter(carrier => carrier != @id))
+  var others = @news.changes.carriers(recording)
+  others.retain(carrier => carrier != @id)
+  @news.contacts.has_chain(peer, @archive, others)
 }
 
 // Returns the next piece that `peer` lacks, or none if it has them all or mustn't be sent any.
@@ -174,16 +189,16 @@ pub fn Device.send_piece(edit self, id: RecordingId, peer: DeviceId) -> Message?
   // A device that knows of a withdrawal never passes that recording on.
   claim if old @knows_withdrawn(id) { result is none }
 
-  // A piece goes only to a permitted device, which is remembered.
+  // A piece goes only to a device that was listed or allowed, which is remembered.
   claim if result is some(message) {
     message is :piece(recording, _)
       and (old @holdings).get(id)?.recording == recording
-      and recording.permitted.has(peer)
+      and (recording.permitted.has(peer) or @news.changes.is_allowed(id, peer))
       and @has_sent(id, peer)
   }
 
   holding = try @holdings.get(id)
-  if not holding.is_whole() or not holding.recording.permitted.has(peer) { return none }
+  if not holding.is_whole() or not @news.changes.permits(holding.recording, peer) { return none }
   index = @acknowledged.get((id, peer)) else 0
   if index >= holding.pieces { return none }
 
@@ -207,7 +222,7 @@ pub fn Device.receive(edit self, from: DeviceId, message: Message) -> Message? {
       or (message is :piece(recording, _) and holding.recording == recording)
   }
 
-  claim @invents_no_receipt(old @news.items, message.items())
+  claim @invents_nothing(old @news.items, message.items())
 
   claim if (old self).is_prompt() { @is_prompt() }
 
@@ -238,11 +253,11 @@ fn Device.read_bulletin(edit self, from: DeviceId, bulletin: Bulletin) {
 
   claim every id, holding in @holdings { (old @holdings).get(id) == holding }
 
-  claim @invents_no_receipt(old @news.items, bulletin.items)
+  claim @invents_nothing(old @news.items, bulletin.items)
   claim @is_prompt()
 
   for position, item in bulletin.items {
-    invariant @invents_no_receipt(old @news.items, bulletin.items)
+    invariant @invents_nothing(old @news.items, bulletin.items)
     invariant every earlier in bulletin.items[..position] {
       if earlier is :withdrawn(id) { @knows_withdrawn(id) }
     }

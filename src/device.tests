@@ -198,3 +198,23 @@ test "a withdrawal leaves other recordings alone" {
   device.withdraw(RecordingId { origin: ana, number: 1 })
   expect device.send_piece(song, ben) is not none
 }
+
+test "an allowed carrier is sent the recording once the sender has heard, and not before" {
+  var sender = ana_with_song([ana, archive]), carrier = laptop(ben)
+  carrier.meet(archive)
+  tell(carrier, edit sender)
+  carrier.allow(song, ben)
+  expect sender.recordings_for(ben).is_empty() and sender.send_piece(song, ben) is none
+
+  tell(carrier, edit sender)
+  expect sender.recordings_for(ben) == [song]
+  pass_song(edit sender, edit carrier)
+  expect carrier.pieces_held(song) == 2
+}
+
+test "no allow revives a withdrawn recording" {
+  var device = laptop(ben)
+  device.withdraw(song)
+  device.allow(song, ben)
+  expect device.receive(ana, :piece(song_for([ana]), 0)) is none and device.holdings.is_empty()
+}

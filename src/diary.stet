@@ -1,12 +1,13 @@
 // Tells what each event did, by comparing the devices before and after it.
 import ./network { Network }
-import ./recording { DeviceId }
+import ./recording { DeviceId, RecordingId }
 import ./scenario { Action, Event, Scenario }
 import ./simulation { Simulation }
 import ./visit { Transfer }
 
-// What a device had before an event. Its withdrawals are only added to, so counts will do.
-type Snapshot { device: DeviceId, withdrawn: Size, complete: Size }
+// What a device had before an event. Its news and its withdrawals are only added to, so counts will
+// do.
+type Snapshot { device: DeviceId, heard: Size, complete: Size }
 
 // Plays one event, and returns its entry in the diary.
 pub fn play_and_tell(edit simulation: Simulation, scenario: Scenario, event: Event) -> Text {
@@ -17,7 +18,7 @@ pub fn play_and_tell(edit simulation: Simulation, scenario: Scenario, event: Eve
 
   var lines = List<Text>()
   for before in snapshots {
-    lines.append(deletions(scenario, simulation.network, before))
+    lines.append(discoveries(scenario, simulation.network, before))
   }
 
   for before in snapshots {
@@ -41,17 +42,13 @@ fn participants(action: Action) -> List<DeviceId> {
   match action {
     :record(_) => []
     :visit(visit) => [visit.first, visit.second]
-    :withdraw(_, at) => [at]
+    :withdraw(_, at) | :allow(_, _, at) => [at]
   }
 }
 
 fn snapshot(network: Network, id: DeviceId) -> Snapshot {
   device = network.devices[id]
-  Snapshot {
-    device: id,
-    withdrawn: device.news.withdrawn.size,
-    complete: device.complete_withdrawals.size,
-  }
+  Snapshot { device: id, heard: device.news.items.size, complete: device.complete_withdrawals.size }
 }
 
 fn headline(scenario: Scenario, action: Action) -> Text {
@@ -61,17 +58,31 @@ fn headline(scenario: Scenario, action: Action) -> Text {
     :visit(visit) =>
       "{scenario.device_name(visit.first)} meets {scenario.device_name(visit.second)}"
     :withdraw(id, at) => "{scenario.recording_name(id)} is withdrawn at {scenario.device_name(at)}"
+    :allow(id, carrier, at) => "{allowed(scenario, id, carrier)} at {scenario.device_name(at)}"
   }
 }
 
-fn deletions(scenario: Scenario, network: Network, before: Snapshot) -> List<Text> {
+fn allowed(scenario: Scenario, id: RecordingId, carrier: DeviceId) -> Text {
+  "{scenario.device_name(carrier)} is allowed for {scenario.recording_name(id)}"
+}
+
+// What the device has heard of speakers' requests, and what it did about them.
+fn discoveries(scenario: Scenario, network: Network, before: Snapshot) -> List<Text> {
   name = scenario.device_name(before.device)
   device = network.devices[before.device]
-  List.filled_by(device.news.withdrawn.size - before.withdrawn, index => {
-    id = device.news.withdrawn.key_at(before.withdrawn + index)
-    response = if device.deleted.has(id) { "deletes its copy" } else { "has no copy" }
-    "{name} learns that {scenario.recording_name(id)} is withdrawn, and {response}"
-  })
+  var lines = List<Text>()
+  for item in device.news.items[before.heard..] {
+    match item {
+      :withdrawn(id) => {
+        response = if device.deleted.has(id) { "deletes its copy" } else { "has no copy" }
+        lines.push("{name} learns that {scenario.recording_name(id)} is withdrawn, and {response}")
+      }
+      :allowed(id, carrier) => lines.push("{name} learns that {allowed(scenario, id, carrier)}")
+      else => {}
+    }
+  }
+
+  lines
 }
 
 fn completions(scenario: Scenario, network: Network, before: Snapshot) -> List<Text> {

@@ -15,12 +15,13 @@ pub type Status =
 pub spec fn is_status(status: Status, recording: Recording, simulation: Simulation) -> Bool {
   is_delivered = simulation.deliveries.has(recording.id)
   is_pending = not is_delivered and not simulation.is_withdrawn(recording.id)
-  has_chain = simulation.contacts.links(recording.id.origin, archive, recording.permitted)
+  carriers = simulation.network.changes.carriers(recording)
+  has_chain = simulation.contacts.links(recording.id.origin, archive, carriers)
   match status {
     :delivered(delivery) => simulation.deliveries.get(recording.id) == delivery
     :withdrawn => not is_delivered and simulation.is_withdrawn(recording.id)
-    :archive_not_permitted => is_pending and not recording.permitted.has(archive)
-    :no_chain => is_pending and recording.permitted.has(archive) and not has_chain
+    :archive_not_permitted => is_pending and not carriers.has(archive)
+    :no_chain => is_pending and carriers.has(archive) and not has_chain
     :waiting => is_pending and has_chain
   }
 }
@@ -43,8 +44,11 @@ pub fn status_of(recording: Recording, simulation: Simulation) -> Status {
 
   if simulation.deliveries.get(recording.id) is some(delivery) { return :delivered(delivery) }
   if not simulation.asked_at(recording.id).is_empty() { return :withdrawn }
-  if not recording.permitted.has(archive) { return :archive_not_permitted }
-  if simulation.contacts.has_chain(recording.id.origin, archive, recording.permitted) {
+
+  // This is the final list, with every change, heard or not.
+  carriers = simulation.network.changes.carriers(recording)
+  if not carriers.has(archive) { return :archive_not_permitted }
+  if simulation.contacts.has_chain(recording.id.origin, archive, carriers) {
     :waiting
   } else {
     :no_chain

@@ -6,6 +6,7 @@ type Fact =
   | met(Text, Text)
   | delivered(Text)
   | withdrawn(Text)
+  | allowed(recording: Text, carrier: Text)
   | receipt(recording: Text, device: Text)
 
 data Label { origin: Text, pieces: Int, permitted: List<Text> }
@@ -24,6 +25,7 @@ type World {
   labels: Map<Text, Label> = Map(),
   sent: Set<(Text, Text, Text)> = Set(),  // A recording, its sender and its recipient.
   meetings: Set<Fact> = Set(),
+  changes: Set<Fact> = Set(),
   requests: List<Request> = [],
   completed: List<(Text, Text)> = [],  // A recording, and the device that declared it.
   delivered_on: Map<Text, Int> = Map(),
@@ -52,6 +54,12 @@ fn World.knows(self, device: Text, fact: Fact) -> Bool { @laptops[device].knows.
 
 fn World.held(self, device: Text, name: Text) -> Int { @laptops[device].pieces.get(name) else 0 }
 
+// A recording's list, for someone who knows these facts.
+fn World.list(self, name: Text, facts: Set<Fact>) -> List<Text> {
+  @laptops.keys()
+    .filter(device => @labels[name].permitted.has(device) or facts.has(:allowed(name, device)))
+}
+
 fn World.play(edit self, words: [Text]) {
   match words.first() else "" {
     "archive" | "laptops" => for name in words[1..] { @laptops[name] = Laptop {} }
@@ -73,6 +81,14 @@ fn World.play(edit self, words: [Text]) {
 
       @learn(at, :withdrawn(name))
       @complete_requests()
+      @tell_changes(before, [at])
+    }
+    "allow" => {
+      (carrier, name, at) = (words[1], words[3], words[5])
+      @diary.add("Day {@day}: {carrier} is allowed for {name} at {at}\n")
+      before = @snapshot([at])
+      @changes.add(:allowed(name, carrier))
+      @learn(at, :allowed(name, carrier))
       @tell_changes(before, [at])
     }
     "visit" => {
@@ -150,7 +166,10 @@ fn World.snapshot(self, devices: [Text]) -> World {
 fn World.tell_changes(edit self, before: World, devices: [Text]) {
   for device in devices {
     for fact in @laptops[device].knows.keys() {
-      if fact is :withdrawn(name) and not before.knows(device, fact) {
+      if before.knows(device, fact) { continue }
+      if fact is :allowed(name, carrier) {
+        @diary.add("  {device} learns that {carrier} is allowed for {name}\n")
+      } else if fact is :withdrawn(name) {
         response = if before.held(device, name) > 0 { "deletes its copy" } else { "has no copy" }
         @diary.add("  {device} learns that {name} is withdrawn, and {response}\n")
       }
@@ -179,7 +198,7 @@ fn World.complete_requests(edit self) {
 
 fn World.hand_over(edit self, name: Text, from: Text, to: Text) {
   label = copy @labels[name]
-  others = label.permitted.filter(device => device != from)
+  others = @list(name, @laptops[from].knows).filter(device => device != from)
   if @held(from, name) < label.pieces
       or @knows(from, :delivered(name))
       or not is_linked(to, @archive(), others, @laptops[from].knows) {
@@ -269,9 +288,9 @@ fn World.report(self) -> Text {
       delivered.push([name, "day {day}", route, if is_withdrawn { "(withdrawn)" } else { "" }])
     } else if is_withdrawn {
       continue
-    } else if not label.permitted.has(@archive()) {
+    } else if not @list(name, @changes).has(@archive()) {
       blocked.push([name, "the archive isn't permitted", @held_by(name)])
-    } else if is_linked(label.origin, @archive(), label.permitted, @meetings) {
+    } else if is_linked(label.origin, @archive(), @list(name, @changes), @meetings) {
       waiting.push([name, @held_by(name)])
     } else {
       blocked.push([name, "no chain of permitted carriers", @held_by(name)])

@@ -1,5 +1,6 @@
 // The simulated world: every device, and the messages on their way between them. It decides
 // nothing. Its caller chooses who speaks, and which messages arrive and in what order.
+import ./changes { Changes }
 import ./device { Device, Message }
 import ./news { Item }
 import ./recording { DeviceId, Recording, RecordingId }
@@ -13,22 +14,25 @@ pub type Network {
   pub readonly devices: List<Device>,
   // Each recording, with the permissions that its speaker gave. No device can see this.
   pub readonly recordings: Map<RecordingId, Recording> = Map(),
+  // Every change that a speaker has asked for, whoever has heard of it.
+  pub readonly changes: Changes = Changes(),
   pub readonly in_flight: List<Envelope> = [],
   // Every possible holder of each recording: the device that it was made on, and each one that a
   // piece was ever addressed to, whatever became of that piece.
   pub readonly trail: Map<(RecordingId, DeviceId), Hop> = Map(),
 }
   claim every id, device in @devices { device.id == id }
-  // No device holds any of a recording unless its speaker permitted that device.
+  // No device holds any of a recording unless its speaker has listed or allowed that device.
   claim every device in @devices {
     every id, holding in device.holdings {
-      @recordings.get(id) == holding.recording and holding.recording.permitted.has(device.id)
+      @recordings.get(id) == holding.recording
+        and was_permitted(holding.recording, device.id, @changes)
     }
   }
-  // No piece is even on its way to a device that the speaker didn't permit.
+  // No piece is even on its way to any other device.
   claim every envelope in @in_flight {
     if envelope.message is :piece(recording, _) {
-      @recordings.get(recording.id) == recording and recording.permitted.has(envelope.to)
+      @recordings.get(recording.id) == recording and was_permitted(recording, envelope.to, @changes)
     }
   }
   // The trail has every device that holds a piece, or has one on its way.
@@ -55,16 +59,16 @@ pub type Network {
       }
     }
   }
-  // Only a permitted device is ever a possible holder.
+  // Only a device that was listed or allowed is ever a possible holder.
   claim every (id, holder), _ in @trail {
-    @recordings.get(id) is some(recording) and recording.permitted.has(holder)
+    @recordings.get(id) is some(recording) and was_permitted(recording, holder, @changes)
   }
-  // Every receipt is true, wherever it has got to.
+  // Every allow and every receipt is true, wherever it has got to.
   claim every device in @devices {
-    every item in device.news.items { is_true(item, @devices) }
+    every item in device.news.items { is_true(item, @devices, @changes) }
   }
   claim every envelope in @in_flight {
-    every item in envelope.message.items() { is_true(item, @devices) }
+    every item in envelope.message.items() { is_true(item, @devices, @changes) }
   }
   // A device declares a withdrawal complete as soon as it can.
   claim every device in @devices { device.is_prompt() }
@@ -80,6 +84,11 @@ pub type Network {
       and every id, before in old @devices { remembers(@devices[id], before) }
   }
 
+// The speaker has listed or allowed this device.
+pub spec fn was_permitted(recording: Recording, device: DeviceId, changes: Changes) -> Bool {
+  recording.permitted.has(device) or changes.is_allowed(recording.id, device)
+}
+
 // A possible holder is the device that a recording was made on, or one that was sent a piece of it.
 pub spec fn Network.may_have_held(self, id: RecordingId, holder: DeviceId) -> Bool {
   (@recordings.has(id) and holder == id.origin)
@@ -91,9 +100,10 @@ pub proof fn trail_is_exact(network: Network, id: RecordingId, holder: DeviceId)
   claim network.trail.has((id, holder)) == network.may_have_held(id, holder)
 }
 
-// What has happened since `before` has made no recording, and undone nothing.
+// What has happened since `before` has made no recording, changed no list, and undone nothing.
 pub spec fn Network.follows(self, before: Network) -> Bool {
   identical(@recordings, before.recordings)
+    and identical(@changes, before.changes)
     and @devices.size == before.devices.size
     and every id, earlier in before.devices { remembers(@devices[id], earlier) }
 }
@@ -115,11 +125,12 @@ spec fn remembers(device: Device, before: Device) -> Bool {
     }
 }
 
-spec fn is_true(item: Item, devices: [Device]) -> Bool {
-  if item is :deleted(receipt) {
-    receipt.device < devices.size and devices[receipt.device].stands_by(receipt)
-  } else {
-    true
+spec fn is_true(item: Item, devices: [Device], changes: Changes) -> Bool {
+  match item {
+    :allowed(id, carrier) => changes.is_allowed(id, carrier)
+    :deleted(receipt) =>
+      receipt.device < devices.size and devices[receipt.device].stands_by(receipt)
+    else => true
   }
 }
 
@@ -279,6 +290,19 @@ pub fn Network.withdraw(edit self, id: RecordingId, at: DeviceId) {
   }
 
   @devices[at].withdraw(id)
+}
+
+pub fn Network.allow(edit self, id: RecordingId, carrier: DeviceId, at: DeviceId) {
+  require @recordings.has(id)
+  claim at < @devices.size and @devices[at].news.changes.is_allowed(id, carrier)
+
+  // It completes no withdrawal.
+  claim every device, before in old @devices {
+    identical(@devices[device].complete_withdrawals, before.complete_withdrawals)
+  }
+
+  @changes.allow(id, carrier)
+  @devices[at].allow(id, carrier)
 }
 
 pub fn Network.introduce(edit self, a: DeviceId, b: DeviceId) {

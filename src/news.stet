@@ -1,4 +1,5 @@
 // What a device has heard. News passes through every device, so it never holds a recording.
+import ./changes { Changes }
 import ./recording { DeviceId, RecordingId }
 import ./routes { Contacts }
 
@@ -10,6 +11,7 @@ pub type Item =
   | met(DeviceId, DeviceId)
   | delivered(RecordingId)  // The archive has received all of it.
   | withdrawn(RecordingId)
+  | allowed(RecordingId, carrier: DeviceId)
   | deleted(Receipt)
 
 // Items are only ever added, so a count says how much of them a peer has heard. The other fields
@@ -19,10 +21,16 @@ pub type News {
   pub readonly contacts: Contacts = Contacts(),
   pub readonly delivered: Set<RecordingId> = Set(),
   pub readonly withdrawn: Set<RecordingId> = Set(),
+  pub readonly changes: Changes = Changes(),
   pub readonly receipts: Map<(RecordingId, DeviceId), Receipt> = Map(),
 }
   claim every key, receipt in @receipts {
     key == (receipt.recording, receipt.device) and @items.has(:deleted(receipt))
+  }
+  claim every id: RecordingId {
+    every carrier: DeviceId {
+      if @changes.is_allowed(id, carrier) { @items.has(:allowed(id, carrier)) }
+    }
   }
 
 pub fn News.new() -> News { News {} }
@@ -36,6 +44,7 @@ fn News.has(self, item: Item) -> Bool {
     :met(a, b) => @contacts.have_met(a, b)
     :delivered(id) => @delivered.has(id)
     :withdrawn(id) => @withdrawn.has(id)
+    :allowed(id, carrier) => @changes.is_allowed(id, carrier)
     :deleted(receipt) => @has_receipt(receipt.recording, receipt.device)
   }
 }
@@ -47,6 +56,7 @@ pub fn News.add(edit self, item: Item) {
     :met(a, b) => @contacts.add(a, b)
     :delivered(id) => @delivered.add(id)
     :withdrawn(id) => @withdrawn.add(id)
+    :allowed(id, carrier) => @changes.allow(id, carrier)
     :deleted(receipt) => @receipts[(receipt.recording, receipt.device)] = receipt
   }
 }

@@ -140,3 +140,45 @@ test "a damaged scenario is reported on or refused, and never crashes" (
     expect 1 <= mistake.line_number <= input.count(byte => byte == '\n') + 1
   }
 }
+
+test "an allow opens a way once it's heard, and revives nothing" {
+  scenario = """
+    archive vault
+    laptops ana ben cai
+    visit ben vault
+    record song on ana permit ana vault
+    record ceremony on ana permit ana ben
+    record tale on ana permit ana vault
+    record gossip on ana permit ana vault
+    withdraw gossip at ana
+    visit ana ben
+    day 2
+    allow ben for song at vault  # Ana hears of it through Ben.
+    allow vault for ceremony at ana
+    allow ben for tale at cai  # Cai meets nobody, so Ana never hears.
+    allow ben for gossip at ana
+    visit ben vault
+    day 3
+    visit ana ben
+    day 4
+    visit ben vault
+    """
+  expect report_on(scenario) == """
+    After day 4: 5 visits, 0 cut short.
+
+    Delivered: 2
+      song      day 4  ana > ben > vault
+      ceremony  day 4  ana > ben > vault
+
+    Blocked: none
+
+    On the way: 1
+      tale  held by ana
+
+    Withdrawals: 1
+      gossip  asked at ana on day 1  complete on day 1, confirmed by ana
+
+    Copies unaccounted for: none
+
+    """
+}

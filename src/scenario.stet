@@ -3,7 +3,12 @@
 import ./recording { DeviceId, Recording, RecordingId }
 import ./visit { Cut, Kind, Visit }
 
-pub type Action = record(Recording) | visit(Visit) | withdraw(RecordingId, at: DeviceId)
+pub type Action =
+  | record(Recording)
+  | visit(Visit)
+  | withdraw(RecordingId, at: DeviceId)
+  | allow(RecordingId, carrier: DeviceId, at: DeviceId)
+
 pub data Event { day: Int, action: Action }
 
 pub type Scenario {
@@ -22,6 +27,10 @@ pub type Scenario {
       @recordings.values().get(recording.id.number) == recording
     }
   }
+
+pub spec fn Event.allows(self, id: RecordingId, device: DeviceId) -> Bool {
+  @action is :allow(recording, carrier, _) and recording == id and carrier == device
+}
 
 // The archive is declared first.
 pub const archive: DeviceId = 0
@@ -76,7 +85,7 @@ pub spec fn Scenario.are_named(self, devices: [DeviceId], names: [Str]) -> Bool 
     }
 }
 
-// If these words are a speaker's `record` or `withdraw` line, the scenario has what they say.
+// If these words are one of a speaker's lines, the scenario has what they say.
 pub spec fn Scenario.has_line(self, words: [Str]) -> Bool {
   if words.first() == "record" {
     words.size >= 6
@@ -87,9 +96,27 @@ pub spec fn Scenario.has_line(self, words: [Str]) -> Bool {
     words.size == 4 and @recordings.get(words[1]) is some(recording) and any event in @events {
       event.action is :withdraw(id, at) and id == recording.id and @is_named(at, words[3])
     }
+  } else if words.first() == "allow" {
+    any event in @events {
+      event.action is :allow(id, carrier, at) and @names_change(words, id, carrier, at)
+    }
   } else {
     true
   }
+}
+
+// The words of an `allow` line name this recording, this carrier and the device that was asked.
+pub spec fn Scenario.names_change(
+  self,
+  words: [Str],
+  id: RecordingId,
+  carrier: DeviceId,
+  at: DeviceId,
+) -> Bool {
+  words.size == 6
+    and @is_named(carrier, words[1])
+    and @recordings.get(words[3])?.id == id
+    and @is_named(at, words[5])
 }
 
 // Reading on only adds names, recordings and events.
@@ -172,8 +199,9 @@ fn Scenario.read_line(edit self, words: [Str]) {
     "record" => @read_record(words)
     "visit" => @read_visit(words)
     "withdraw" => @read_withdraw(words)
+    "allow" => @read_allow(words)
     else => fail BadLine {
-      message: "expected laptops, day, record, visit or withdraw, not `{keyword}`",
+      message: "expected laptops, day, record, visit, withdraw or allow, not `{keyword}`",
     }
   }
 }
@@ -237,8 +265,17 @@ fn Scenario.read_withdraw(edit self, words: [Str]) {
   claim if succeeds and words.first() == "withdraw" { @has_line(words) }
 
   [_, name, "at", device] = words else fail expected("withdraw RECORDING at DEVICE")
-  recording = @recordings.get(name) else fail BadLine { message: "`{name}` hasn't been recorded" }
-  @add_event(:withdraw(recording.id, @device(device)))
+  @add_event(:withdraw(@recording(name).id, @device(device)))
+}
+
+fn Scenario.read_allow(edit self, words: [Str]) {
+  claim @extends(old self)
+  claim if succeeds and words.first() == "allow" { @has_line(words) }
+
+  [_, carrier_name, "for", name, "at", device] =
+    words else fail expected("allow CARRIER for RECORDING at DEVICE")
+  (carrier, id, at) = (@device(carrier_name), @recording(name).id, @device(device))
+  @add_event(:allow(id, carrier, at))
 }
 
 fn Scenario.add_device(edit self, name: Str) {
@@ -265,6 +302,10 @@ fn Scenario.device(self, name: Str) -> DeviceId {
   claim if succeeds { @is_named(result, name) }
 
   @device_names.position(name) else fail BadLine { message: "there's no device named `{name}`" }
+}
+
+fn Scenario.recording(self, name: Str) -> read Recording {
+  @recordings.get(name) else fail BadLine { message: "`{name}` hasn't been recorded" }
 }
 
 fn kind_from(word: Str) -> Kind {

@@ -56,7 +56,7 @@ test "the archive comes first" {
 test "each mistake is named" {
   expect mistake_in("archive other") == "there can be only one archive"
   expect mistake_in("meet ana ben")
-    == "expected laptops, day, record, visit or withdraw, not `meet`"
+    == "expected laptops, day, record, visit, withdraw or allow, not `meet`"
   expect mistake_in("laptops") == "expected `laptops NAME...`"
   expect mistake_in("laptops vault") == "there's already a device named `vault`"
   expect mistake_in("laptops a\u{1b}b") == "the line has a control character"
@@ -73,6 +73,16 @@ test "each mistake is named" {
   expect mistake_in("visit ana ben cut short") == "expected news, piece or ack, not `short`"
   expect mistake_in("withdraw song") == "expected `withdraw RECORDING at DEVICE`"
   expect mistake_in("withdraw tale at ana") == "`tale` hasn't been recorded"
+}
+
+test "each mistake in an allow is named" {
+  expect mistake_in(
+    each("allow ben", "allow ben from song at ana", "allow ben for song at ana ben")
+  ) == "expected `allow CARRIER for RECORDING at DEVICE`"
+  expect mistake_in("allow cai for song at ana") == "there's no device named `cai`"
+  expect mistake_in("allow ben for tale at ana") == "`tale` hasn't been recorded"
+  expect mistake_in("allow ben for song at cai") == "there's no device named `cai`"
+  expect mistake_in("allow ana for song at ben") == "no mistake"
 }
 
 test "numbers are checked where they come in" {

@@ -30,6 +30,7 @@ pub type Simulation {
       :visit(visit) => @contacts.have_met(visit.first, visit.second)
         and @contacts.have_met(visit.second, visit.first)
       :withdraw(id, at) => @withdrawals.has((id, at))
+      :allow(id, carrier, _) => @network.changes.is_allowed(id, carrier)
     }
   }
   // Nothing has happened without an event.
@@ -40,6 +41,13 @@ pub type Simulation {
     every b: DeviceId {
       if @contacts.have_met(a, b) {
         any event in @played { event.action is :visit(visit) and visit.joins(a, b) }
+      }
+    }
+  }
+  claim every id: RecordingId {
+    every carrier: DeviceId {
+      if @network.changes.is_allowed(id, carrier) {
+        any event in @played { event.allows(id, carrier) }
       }
     }
   }
@@ -62,8 +70,8 @@ pub type Simulation {
       and (withdrawal.completed_on is not none) == @network.devices[at].complete_withdrawals.has(id)
   }
 
-// From a `record` line to the network: a device that isn't named after `permit` holds none of that
-// recording, and has never been sent any.
+// From a `record` line to the network: a device that isn't named after `permit`, and hasn't been
+// allowed so far, holds none of that recording, and has never been sent any.
 pub proof fn only_named_devices_get_it(
   scenario: Scenario,
   simulation: Simulation,
@@ -75,6 +83,9 @@ pub proof fn only_named_devices_get_it(
   require every name in permit_list(words) { not scenario.is_named(device, name) }
 
   spec id = scenario.recordings[words[1]].id
+
+  require every event in simulation.played { not event.allows(id, device) }
+
   claim not simulation.network.devices[device].holdings.has(id)
   claim not simulation.network.may_have_held(id, device)
 
@@ -87,9 +98,9 @@ pub proof fn trail_is_a_chain(simulation: Simulation, id: RecordingId, holder: D
   decreases simulation.network.trail[(id, holder)].depth
 
   claim simulation.network.recordings.get(id) is some(recording)
-    and simulation.contacts.links(id.origin, holder, recording.permitted)
+    and simulation.contacts.links(id.origin, holder, simulation.network.changes.carriers(recording))
 
-  permitted = simulation.network.recordings[id].permitted
+  permitted = simulation.network.changes.carriers(simulation.network.recordings[id])
   if holder == id.origin {
     links_itself(simulation.contacts, holder, permitted)
   } else {
@@ -153,6 +164,7 @@ pub fn Simulation.play(edit self, event: Event) -> Outcome {
       edit withdrawal = @withdrawals.get_or_insert((id, at), Withdrawal { asked_on: event.day })
       withdrawal.date_if_complete(id, @network.devices[at], event.day)
     }
+    :allow(id, carrier, at) => @network.allow(id, carrier, at)
   }
 
   @played = proof_only(@played + [event])
