@@ -25,8 +25,8 @@ pub type Device {
   // What it holds and hasn't heard was delivered, in the order that it got them. Others linger here
   // until the next bulletin.
   outbox: List<RecordingId> = [],
-  // The withdrawn recordings that it had a copy of.
-  pub readonly deleted: Set<RecordingId> = Set(),
+  // The recordings that it has deleted a copy of, and the news that made it do so.
+  pub readonly deleted: Map<RecordingId, Item> = Map(),
   // Every device that was ever sent a piece, whether or not it answered.
   pub readonly recipients: Map<RecordingId, List<DeviceId>> = Map(),
   // How many pieces each recipient has acknowledged, which is where a transfer resumes.
@@ -52,11 +52,11 @@ pub type Device {
   claim every method {
     every id, _ in old @complete_withdrawals { @complete_withdrawals.has(id) }
   }
-  // A device never forgets a recipient, and adds none once it knows of the withdrawal.
+  // A device never forgets a recipient, and adds none once it has given the recording up.
   claim every method {
     every id: RecordingId {
       every peer: DeviceId {
-        if (old self).has_sent(id, peer) or (old self).knows_withdrawn(id) {
+        if (old self).has_sent(id, peer) or (old self).has_given_up(id) {
           @has_sent(id, peer) == (old self).has_sent(id, peer)
         }
       }
@@ -72,6 +72,10 @@ pub type Device {
   claim every method {
     @id == old @id and every id in old @news.withdrawn { @news.withdrawn.has(id) }
   }
+  // Nor is a drop.
+  claim every method {
+    every key in old @news.changes.dropped { @news.changes.dropped.has(key) }
+  }
 
 pub fn Device.new(id: DeviceId, archive: DeviceId) -> Device { Device { id, archive } }
 
@@ -85,9 +89,23 @@ pub fn Device.pieces_held(self, id: RecordingId) -> Size { @holdings.get(id)?.pi
 
 pub fn Device.knows_withdrawn(self, id: RecordingId) -> Bool { @news.withdrawn.has(id) }
 
+// It knows that the recording is withdrawn, or that it's dropped from it. Either is for good.
+pub fn Device.has_given_up(self, id: RecordingId) -> Bool {
+  @knows_withdrawn(id) or @news.changes.is_dropped(id, @id)
+}
+
+// If the item tells of a withdrawal or a drop, this device knows of it.
+pub spec fn Device.has_heeded(self, item: Item) -> Bool {
+  match item {
+    :withdrawn(id) => @knows_withdrawn(id)
+    :dropped(id, carrier) => @news.changes.is_dropped(id, carrier)
+    else => true
+  }
+}
+
 // The receipt is this device's, and what it says is so.
 pub spec fn Device.stands_by(self, receipt: Receipt) -> Bool {
-  receipt.device == @id and @knows_withdrawn(receipt.recording) and every peer: DeviceId {
+  receipt.device == @id and @has_given_up(receipt.recording) and every peer: DeviceId {
     receipt.recipients.has(peer) == @has_sent(receipt.recording, peer)
   }
 }
@@ -134,7 +152,7 @@ pub fn Device.withdraw(edit self, id: RecordingId) {
   claim if (old self).is_prompt() { @is_prompt() }
   claim @invents_nothing(old @news.items, [])
 
-  @obey_withdrawal(id)
+  @hear(:withdrawn(id))
   @review_withdrawal(id)
 }
 
@@ -143,7 +161,16 @@ pub fn Device.allow(edit self, id: RecordingId, carrier: DeviceId) {
   claim @news.changes.is_allowed(id, carrier)
   claim @invents_nothing(old @news.items, [:allowed(id, carrier)])
 
-  @news.add(:allowed(id, carrier))
+  @hear(:allowed(id, carrier))
+}
+
+// Takes a speaker's request to drop a carrier. It's complete once that carrier's receipt is here.
+pub fn Device.drop(edit self, id: RecordingId, carrier: DeviceId) {
+  claim @news.changes.is_dropped(id, carrier)
+  claim if (old self).is_prompt() { @is_prompt() }
+  claim @invents_nothing(old @news.items, [])
+
+  @hear(:dropped(id, carrier))
 }
 
 pub fn Device.meet(edit self, peer: DeviceId) { @news.add(:met(@id, peer)) }
@@ -189,6 +216,9 @@ pub fn Device.send_piece(edit self, id: RecordingId, peer: DeviceId) -> Message?
   // A device that knows of a withdrawal never passes that recording on.
   claim if old @knows_withdrawn(id) { result is none }
 
+  // A device that knows of a drop never sends that carrier the recording.
+  claim if old @news.changes.is_dropped(id, peer) { result is none }
+
   // A piece goes only to a device that was listed or allowed, which is remembered.
   claim if result is some(message) {
     message is :piece(recording, _)
@@ -209,11 +239,9 @@ pub fn Device.send_piece(edit self, id: RecordingId, peer: DeviceId) -> Message?
 
 // Handles a message, and returns the reply if there is one.
 pub fn Device.receive(edit self, from: DeviceId, message: Message) -> Message? {
-  // A device knows of each withdrawal that it's told of.
+  // A device knows of each withdrawal and each drop that it's told of.
   claim if message is :news(bulletin) {
-    every item in bulletin.items {
-      if item is :withdrawn(id) { @knows_withdrawn(id) }
-    }
+    every item in bulletin.items { @has_heeded(item) }
   }
 
   // Only a piece brings a device a recording that it didn't have.
@@ -247,9 +275,7 @@ pub fn Device.receive(edit self, from: DeviceId, message: Message) -> Message? {
 }
 
 fn Device.read_bulletin(edit self, from: DeviceId, bulletin: Bulletin) {
-  claim every item in bulletin.items {
-    if item is :withdrawn(id) { @knows_withdrawn(id) }
-  }
+  claim every item in bulletin.items { @has_heeded(item) }
 
   claim every id, holding in @holdings { (old @holdings).get(id) == holding }
 
@@ -258,13 +284,11 @@ fn Device.read_bulletin(edit self, from: DeviceId, bulletin: Bulletin) {
 
   for position, item in bulletin.items {
     invariant @invents_nothing(old @news.items, bulletin.items)
-    invariant every earlier in bulletin.items[..position] {
-      if earlier is :withdrawn(id) { @knows_withdrawn(id) }
-    }
+    invariant every earlier in bulletin.items[..position] { @has_heeded(earlier) }
 
     invariant every id, holding in @holdings { (old @holdings).get(id) == holding }
 
-    if item is :withdrawn(id) { @obey_withdrawal(id) } else { @news.add(item) }
+    @hear(item)
   }
 
   @declare_complete()
@@ -276,12 +300,24 @@ fn Device.read_bulletin(edit self, from: DeviceId, bulletin: Bulletin) {
   exchange.told = max(exchange.told, bulletin.heard)
 }
 
+fn Device.hear(edit self, item: Item) {
+  match item {
+    :withdrawn(id) => @give_up(id, item)
+    :dropped(id, carrier) if carrier == @id => @give_up(id, item)
+    else => @news.add(item)
+  }
+}
+
 // A device that never saw the recording writes a receipt too, since it can't know whether a piece
-// was sent to it and lost, or is still on its way.
-fn Device.obey_withdrawal(edit self, id: RecordingId) {
-  if @knows_withdrawn(id) { return }
-  if @holdings.swap_remove(id) is not none { @deleted.add(id) }
-  @news.add(:withdrawn(id))
+// was sent to it and lost, or is still on its way. That one receipt serves for any later reason
+// too.
+fn Device.give_up(edit self, id: RecordingId, reason: Item) {
+  proved require reason == :withdrawn(id) or reason == :dropped(id, @id)
+
+  has_confirmed = @has_given_up(id)
+  @news.add(reason)
+  if has_confirmed { return }
+  if @holdings.swap_remove(id) is not none { @deleted[id] = reason }
   @news.add(:deleted(Receipt { recording: id, device: @id, recipients: @sent_to(id) }))
 }
 

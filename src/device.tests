@@ -218,3 +218,51 @@ test "no allow revives a withdrawn recording" {
   device.allow(song, ben)
   expect device.receive(ana, :piece(song_for([ana]), 0)) is none and device.holdings.is_empty()
 }
+
+test "a drop beats an allow, in whichever order they're heard" {
+  var sender = ana_with_song([ana])
+  for is_drop in each([true, false], [false, true]) {
+    if is_drop { sender.drop(song, ben) } else { sender.allow(song, ben) }
+  }
+
+  expect sender.send_piece(song, ben) is none
+}
+
+test "a chain through a dropped carrier doesn't count" {
+  var sender = ana_with_song([ana, ben, cai, archive]), carrier = laptop(cai)
+  for peer in [ben, archive] { carrier.meet(peer) }
+  tell(carrier, edit sender)
+  expect sender.recordings_for(ben) == [song]
+  sender.drop(song, cai)
+  expect sender.recordings_for(ben).is_empty() and sender.recordings_for(cai).is_empty()
+}
+
+test "a dropped carrier carries on until it hears, and then deletes its copy for good" {
+  var first = ana_with_song([ana, ben, cai]), second = laptop(ben), third = laptop(cai)
+  pass_song(edit first, edit second)
+  first.drop(song, ben)
+  pass_song(edit second, edit third)
+
+  tell(first, edit second)
+  tell(second, edit first)
+  expect second.holdings.is_empty() and first.news.receipts[(song, ben)].recipients == [cai]
+
+  piece = third.send_piece(song, ben) else panic("Cai hasn't heard")
+  expect second.receive(cai, piece) is none and second.holdings.is_empty()
+  tell(second, edit third)
+  expect third.pieces_held(song) == 2 and third.send_piece(song, ben) is none
+}
+
+test "the receipt for a drop serves for a later withdrawal, which still follows its copies" {
+  var first = ana_with_song([ana, ben, cai]), second = laptop(ben), third = laptop(cai)
+  pass_song(edit first, edit second)
+  expect pass_piece(edit second, edit third)
+  second.drop(song, ben)
+  tell(second, edit first)
+
+  first.withdraw(song)
+  expect not is_complete(first)
+  tell(first, edit third)
+  tell(third, edit first)
+  expect first.complete_withdrawals.get(song) == [ana, ben, cai]
+}

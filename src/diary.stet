@@ -74,7 +74,7 @@ fn discoveries(scenario: Scenario, network: Network, before: Snapshot) -> List<T
   for item in device.news.items[before.heard..] {
     match item {
       :withdrawn(id) => {
-        response = if device.deleted.has(id) { "deletes its copy" } else { "has no copy" }
+        response = if device.deleted.get(id) == item { "deletes its copy" } else { "has no copy" }
         lines.push("{name} learns that {scenario.recording_name(id)} is withdrawn, and {response}")
       }
       :allowed(id, carrier) => lines.push("{name} learns that {allowed(scenario, id, carrier)}")

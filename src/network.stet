@@ -72,7 +72,8 @@ pub type Network {
   }
   // A device declares a withdrawal complete as soon as it can.
   claim every device in @devices { device.is_prompt() }
-  // Nothing is undone: not a speaker's permissions, the trail, a withdrawal or its completion.
+  // Nothing is undone: not a speaker's permissions, the trail, a drop, a withdrawal or its
+  // completion.
   claim every method {
     every id, recording in old @recordings { @recordings.get(id) == recording }
   }
@@ -119,6 +120,8 @@ pub spec fn Network.follows_visit(self, before: Network, a: DeviceId, b: DeviceI
 
 spec fn remembers(device: Device, before: Device) -> Bool {
   (every id in before.news.withdrawn { device.knows_withdrawn(id) })
+    and (every key in before.news.changes.dropped { device.news.changes.dropped.has(key) })
+    and (every key, _ in before.news.receipts { device.news.receipts.has(key) })
     and (every id, _ in before.complete_withdrawals { device.complete_withdrawals.has(id) })
     and every id: RecordingId {
       if before.was_asked(id) { device.was_asked(id) }
@@ -135,7 +138,7 @@ spec fn is_true(item: Item, devices: [Device], changes: Changes) -> Bool {
 }
 
 // Once any device has declared a withdrawal complete, no device has any of that recording. Every
-// possible holder has confirmed and knows of the withdrawal, so a late piece would be refused.
+// possible holder has confirmed and given it up for good, so a late piece would be refused.
 pub proof fn complete_means_gone(
   network: Network,
   at: DeviceId,
@@ -149,7 +152,7 @@ pub proof fn complete_means_gone(
   claim if network.trail.has((id, device)) {
     network.devices[at].complete_withdrawals[id].has(device)
       and network.devices[at].news.has_receipt(id, device)
-      and network.devices[device].knows_withdrawn(id)
+      and network.devices[device].has_given_up(id)
   }
 
   // Nobody else is said to have confirmed.
@@ -160,6 +163,21 @@ pub proof fn complete_means_gone(
   if network.trail.has((id, device)) {
     trail_is_confirmed(network, at, id, network.devices[at].complete_withdrawals[id], device)
   }
+}
+
+// Once any device has a carrier's receipt, that carrier has none of the recording. A receipt is
+// never forgotten, so that stays true.
+pub proof fn receipt_means_gone(
+  network: Network,
+  at: DeviceId,
+  id: RecordingId,
+  carrier: DeviceId,
+) {
+  require at < network.devices.size and network.devices[at].news.has_receipt(id, carrier)
+
+  claim carrier < network.devices.size
+    and network.devices[carrier].has_given_up(id)
+    and not network.devices[carrier].holdings.has(id)
 }
 
 // A withdrawal is complete exactly when every possible holder's receipt is in, and those are the
@@ -305,6 +323,19 @@ pub fn Network.allow(edit self, id: RecordingId, carrier: DeviceId, at: DeviceId
   @devices[at].allow(id, carrier)
 }
 
+pub fn Network.drop(edit self, id: RecordingId, carrier: DeviceId, at: DeviceId) {
+  require @recordings.has(id)
+  claim at < @devices.size and @devices[at].news.changes.is_dropped(id, carrier)
+
+  // It completes no withdrawal.
+  claim every device, before in old @devices {
+    identical(@devices[device].complete_withdrawals, before.complete_withdrawals)
+  }
+
+  @changes.drop(id, carrier)
+  @devices[at].drop(id, carrier)
+}
+
 pub fn Network.introduce(edit self, a: DeviceId, b: DeviceId) {
   @devices[a].meet(b)
   @devices[b].meet(a)
@@ -318,6 +349,9 @@ pub fn Network.send_news(edit self, from: DeviceId, to: DeviceId) {
 pub fn Network.send_piece(edit self, id: RecordingId, from: DeviceId, to: DeviceId) -> Bool {
   require from < @devices.size
   claim if (old @devices)[from].knows_withdrawn(id) { identical(@in_flight, old @in_flight) }
+  claim if (old @devices)[from].news.changes.is_dropped(id, to) {
+    identical(@in_flight, old @in_flight)
+  }
 
   message = @devices[from].send_piece(id, to) else return false
   depth = @trail[(id, from)].depth + 1

@@ -9,6 +9,18 @@ type Observer {
   addressed: Set<(RecordingId, DeviceId)> = Set(),
   told_of_withdrawal: Set<(RecordingId, DeviceId)> = Set(),
   requests: List<(RecordingId, DeviceId)> = [],
+  allowed: Set<(RecordingId, DeviceId)> = Set(),
+  // These have a recording, the dropped carrier, and the device that was told or asked.
+  told_of_drop: Set<(RecordingId, DeviceId, DeviceId)> = Set(),
+  drops: List<(RecordingId, DeviceId, DeviceId)> = [],
+}
+
+fn Observer.was_permitted(self, recording: Recording, device: DeviceId) -> Bool {
+  recording.permitted.has(device) or @allowed.has((recording.id, device))
+}
+
+fn Observer.told_to_delete(self, id: RecordingId, device: DeviceId) -> Bool {
+  @told_of_withdrawal.has((id, device)) or @told_of_drop.has((id, device, device))
 }
 
 fn network_with_recordings(edit rng: random.Rng) -> Network {
@@ -42,13 +54,30 @@ fn take_step(edit network: Network, edit observer: Observer, edit rng: random.Rn
     }
     1..=20 => network.send_news(from, to)
     21..=55 => if network.send_piece(id, from, to) {
-      expect network.recordings[id].permitted.has(to)
-      expect not observer.told_of_withdrawal.has((id, from))
+      expect observer.was_permitted(network.recordings[id], to)
+      expect not observer.told_to_delete(id, from) and not observer.told_of_drop.has((id, to, from))
       observer.addressed.add((id, to))
     }
     else => if not network.in_flight.is_empty() {
       move_message(edit network, edit observer, edit rng)
     }
+  }
+}
+
+fn maybe_change_list(edit network: Network, edit observer: Observer, edit rng: random.Rng) {
+  id = network.recordings.key_at(rng.below(network.recordings.size))
+  (carrier, at) = (rng.below(device_count), rng.below(device_count))
+  match rng.below(100) {
+    0 | 1 => {
+      network.allow(id, carrier, at)
+      observer.allowed.add((id, carrier))
+    }
+    2 => {
+      network.drop(id, carrier, at)
+      observer.told_of_drop.add((id, carrier, at))
+      observer.drops.push((id, carrier, at))
+    }
+    else => {}
   }
 }
 
@@ -68,6 +97,7 @@ fn move_message(edit network: Network, edit observer: Observer, edit rng: random
       if envelope.message is :news(bulletin) {
         for item in bulletin.items {
           if item is :withdrawn(id) { observer.told_of_withdrawal.add((id, envelope.to)) }
+          if item is :dropped(id, carrier) { observer.told_of_drop.add((id, carrier, envelope.to)) }
         }
       }
 
@@ -77,17 +107,23 @@ fn move_message(edit network: Network, edit observer: Observer, edit rng: random
 }
 
 fn expect_rules_hold(network: Network, observer: Observer) {
+  for (id, carrier, at) in observer.drops {
+    if network.devices[at].news.has_receipt(id, carrier) {
+      expect observer.told_to_delete(id, carrier) and not network.devices[carrier].holdings.has(id)
+    }
+  }
+
   for device in network.devices {
     for id, _ in device.holdings {
-      expect network.recordings[id].permitted.has(device.id)
-      expect not observer.told_of_withdrawal.has((id, device.id))
+      expect observer.was_permitted(network.recordings[id], device.id)
+      expect not observer.told_to_delete(id, device.id)
     }
 
     for id, confirmed in device.complete_withdrawals {
       for other in 0..device_count {
         may_have_held = other == id.origin or observer.addressed.has((id, other))
         expect confirmed.has(other) == may_have_held
-        expect not may_have_held or observer.told_of_withdrawal.has((id, other))
+        expect not may_have_held or observer.told_to_delete(id, other)
         expect not network.devices[other].holdings.has(id)
       }
     }
@@ -99,12 +135,14 @@ test "the rules hold in any order of events, and withdrawals complete once news 
 ) {
   var rng = random.new(seed), observer = Observer {}
   var network = network_with_recordings(edit rng)
+  do_lists_change = each(false, true)
   for _ in 0..400 {
+    if do_lists_change { maybe_change_list(edit network, edit observer, edit rng) }
     take_step(edit network, edit observer, edit rng)
     expect_rules_hold(network, observer)
   }
 
-  // One round spreads the withdrawals, and the next brings back the receipts.
+  // One round spreads the withdrawals and drops, and the next brings back the receipts.
   for _ in 0..2 {
     for from in 0..device_count {
       for to in 0..device_count {
@@ -115,6 +153,9 @@ test "the rules hold in any order of events, and withdrawals complete once news 
   }
 
   for (id, at) in observer.requests { expect network.devices[at].complete_withdrawals.has(id) }
+  for (id, carrier, at) in observer.drops {
+    expect network.devices[at].news.has_receipt(id, carrier)
+  }
 }
 
 test "those runs reach the hard case: a withdrawal completes while a piece is still on its way" {
@@ -128,6 +169,29 @@ test "those runs reach the hard case: a withdrawal completes while a piece is st
           envelope => envelope.message is :piece(recording, _)
             and network.devices.any(device => device.complete_withdrawals.has(recording.id))
         )
+    }
+
+    if is_hard { hard_runs += 1 }
+  }
+
+  expect hard_runs >= 10
+}
+
+test "they also reach a drop that completes while a piece is on its way to that carrier" {
+  var rng = random.new(1), hard_runs = 0
+  for _ in 0..100 {
+    var network = network_with_recordings(edit rng), observer = Observer {}, is_hard = false
+    for _ in 0..400 {
+      maybe_change_list(edit network, edit observer, edit rng)
+      take_step(edit network, edit observer, edit rng)
+      is_hard = is_hard or observer.drops.any(((id, carrier, at)) => {
+        network.devices[at].news.has_receipt(id, carrier)
+          and network.in_flight.any(
+            envelope => envelope.to == carrier
+              and envelope.message is :piece(recording, _)
+              and recording.id == id
+          )
+      })
     }
 
     if is_hard { hard_runs += 1 }

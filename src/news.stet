@@ -12,6 +12,7 @@ pub type Item =
   | delivered(RecordingId)  // The archive has received all of it.
   | withdrawn(RecordingId)
   | allowed(RecordingId, carrier: DeviceId)
+  | dropped(RecordingId, carrier: DeviceId)
   | deleted(Receipt)
 
 // Items are only ever added, so a count says how much of them a peer has heard. The other fields
@@ -45,6 +46,7 @@ fn News.has(self, item: Item) -> Bool {
     :delivered(id) => @delivered.has(id)
     :withdrawn(id) => @withdrawn.has(id)
     :allowed(id, carrier) => @changes.is_allowed(id, carrier)
+    :dropped(id, carrier) => @changes.is_dropped(id, carrier)
     :deleted(receipt) => @has_receipt(receipt.recording, receipt.device)
   }
 }
@@ -57,6 +59,7 @@ pub fn News.add(edit self, item: Item) {
     :delivered(id) => @delivered.add(id)
     :withdrawn(id) => @withdrawn.add(id)
     :allowed(id, carrier) => @changes.allow(id, carrier)
+    :dropped(id, carrier) => @changes.drop(id, carrier)
     :deleted(receipt) => @receipts[(receipt.recording, receipt.device)] = receipt
   }
 }
