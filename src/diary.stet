@@ -1,5 +1,7 @@
 // Tells what each event did, by comparing the devices before and after it.
+import ./device { Device }
 import ./network { Network }
+import ./news { Item, Receipt }
 import ./recording { DeviceId, RecordingId }
 import ./scenario { Action, Event, Scenario }
 import ./simulation { Simulation }
@@ -14,6 +16,7 @@ pub fn play_and_tell(edit simulation: Simulation, scenario: Scenario, event: Eve
   claim simulation.played == old simulation.played + [event]
 
   snapshots = participants(event.action).map(device => snapshot(simulation.network, device))
+  drop_count = simulation.drops.size
   outcome = simulation.play(event)
 
   var lines = List<Text>()
@@ -23,6 +26,9 @@ pub fn play_and_tell(edit simulation: Simulation, scenario: Scenario, event: Eve
 
   for before in snapshots {
     lines.append(completions(scenario, simulation.network, before))
+    for (id, carrier) in completed_drops(simulation, before, drop_count) {
+      lines.push(drop_line(scenario, id, carrier, before.device))
+    }
   }
 
   for transfer in outcome.transfers {
@@ -42,7 +48,7 @@ fn participants(action: Action) -> List<DeviceId> {
   match action {
     :record(_) => []
     :visit(visit) => [visit.first, visit.second]
-    :withdraw(_, at) | :allow(_, _, at) => [at]
+    :withdraw(_, at) | :allow(_, _, at) | :drop(_, _, at) => [at]
   }
 }
 
@@ -59,6 +65,7 @@ fn headline(scenario: Scenario, action: Action) -> Text {
       "{scenario.device_name(visit.first)} meets {scenario.device_name(visit.second)}"
     :withdraw(id, at) => "{scenario.recording_name(id)} is withdrawn at {scenario.device_name(at)}"
     :allow(id, carrier, at) => "{allowed(scenario, id, carrier)} at {scenario.device_name(at)}"
+    :drop(id, carrier, at) => "{dropped(scenario, id, carrier)} at {scenario.device_name(at)}"
   }
 }
 
@@ -66,23 +73,31 @@ fn allowed(scenario: Scenario, id: RecordingId, carrier: DeviceId) -> Text {
   "{scenario.device_name(carrier)} is allowed for {scenario.recording_name(id)}"
 }
 
+fn dropped(scenario: Scenario, id: RecordingId, carrier: DeviceId) -> Text {
+  "{scenario.device_name(carrier)} is dropped from {scenario.recording_name(id)}"
+}
+
 // What the device has heard of speakers' requests, and what it did about them.
 fn discoveries(scenario: Scenario, network: Network, before: Snapshot) -> List<Text> {
   name = scenario.device_name(before.device)
   device = network.devices[before.device]
-  var lines = List<Text>()
-  for item in device.news.items[before.heard..] {
-    match item {
-      :withdrawn(id) => {
-        response = if device.deleted.get(id) == item { "deletes its copy" } else { "has no copy" }
-        lines.push("{name} learns that {scenario.recording_name(id)} is withdrawn, and {response}")
-      }
-      :allowed(id, carrier) => lines.push("{name} learns that {allowed(scenario, id, carrier)}")
-      else => {}
+  device.news.items[before.heard..].filter_map(item => {
+    fact = match item {
+      :withdrawn(id) =>
+        "{scenario.recording_name(id)} is withdrawn, and {response(device, id, item)}"
+      :allowed(id, carrier) => allowed(scenario, id, carrier)
+      :dropped(id, carrier) if carrier == device.id =>
+        "it's dropped from {scenario.recording_name(id)}, and {response(device, id, item)}"
+      :dropped(id, carrier) => dropped(scenario, id, carrier)
+      :met(_, _) | :delivered(_) | :deleted(_) => return none
     }
-  }
 
-  lines
+    "{name} learns that {fact}"
+  })
+}
+
+fn response(device: Device, id: RecordingId, reason: Item) -> Str {
+  if device.deleted.get(id) == reason { "deletes its copy" } else { "has no copy" }
 }
 
 fn completions(scenario: Scenario, network: Network, before: Snapshot) -> List<Text> {
@@ -92,6 +107,30 @@ fn completions(scenario: Scenario, network: Network, before: Snapshot) -> List<T
     id = completed.key_at(before.complete + index)
     "{name} declares the withdrawal of {scenario.recording_name(id)} complete"
   })
+}
+
+// A drop completes as its receipt arrives, or as it's asked for if the receipt came first. There
+// were `drop_count` requests before the event.
+fn completed_drops(
+  simulation: Simulation,
+  before: Snapshot,
+  drop_count: Size,
+) -> List<(RecordingId, DeviceId)> {
+  news = simulation.network.devices[before.device].news
+  if simulation.drops.size > drop_count {
+    (id, carrier, _) = simulation.drops.key_at(drop_count)
+    return if news.has_receipt(id, carrier) { [(id, carrier)] } else { [] }
+  }
+
+  news.items[before.heard..].filter_map(item => {
+    :deleted(Receipt { recording: id, device: carrier, .. }) = item else return none
+    if simulation.drops.has((id, carrier, before.device)) { (id, carrier) } else { none }
+  })
+}
+
+fn drop_line(scenario: Scenario, id: RecordingId, carrier: DeviceId, at: DeviceId) -> Text {
+  drop = "the drop of {scenario.device_name(carrier)} from {scenario.recording_name(id)}"
+  "{scenario.device_name(at)} declares {drop} complete"
 }
 
 fn transfer_line(scenario: Scenario, network: Network, transfer: Transfer) -> Text {

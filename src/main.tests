@@ -76,6 +76,49 @@ test "the diary comes before the same report" with scenarios {
   })
 }
 
+test "the diary tells of each change, deletion and completion once" with scenarios {
+  input = """
+    archive vault
+    laptops ana ben
+    record song on ana permit ana vault
+    visit ben vault
+    allow ben for song at ana
+    visit ana ben
+    day 2
+    drop ben from song at ana
+    withdraw song at ana
+    visit ana ben
+    drop ben from song at ana
+    drop ben from song at ben
+    """
+  entries = """
+    Day 1: ana records song
+    Day 1: ben meets vault
+    Day 1: ben is allowed for song at ana
+      ana learns that ben is allowed for song
+    Day 1: ana meets ben
+      ben learns that ben is allowed for song
+      ana sends 1 piece of song to ben, which has a whole copy
+    Day 2: ben is dropped from song at ana
+      ana learns that ben is dropped from song
+    Day 2: song is withdrawn at ana
+      ana learns that song is withdrawn, and deletes its copy
+    Day 2: ana meets ben
+      ben learns that it's dropped from song, and deletes its copy
+      ben learns that song is withdrawn, and has no copy
+      ana declares the withdrawal of song complete
+      ana declares the drop of ben from song complete
+    Day 2: ben is dropped from song at ana
+    Day 2: ben is dropped from song at ben
+      ben declares the drop of ben from song complete
+    """
+  with_tool(() => {
+    plain = run_command("run -", input: input).stdout
+    expect run_command("run - --diary", input: input)
+      == CommandResult { stdout: "{entries}\n\n{plain}" }
+  })
+}
+
 test "what's invented can be run" with scenarios {
   with_tool(() => {
     invented = run_command("invent --seed 7 --laptops 3 --recordings 4 --days 9").stdout

@@ -2,7 +2,7 @@
 import unicode
 import ./device { Device }
 import ./findings { awaited, is_status, status_of, unaccounted }
-import ./network { completion_is_exact }
+import ./network { completion_is_exact, receipt_means_gone }
 import ./recording { DeviceId, Recording, RecordingId }
 import ./scenario { Scenario, archive }
 import ./simulation { Simulation, trail_is_a_chain }
@@ -13,12 +13,14 @@ pub fn report(scenario: Scenario, simulation: Simulation) -> Text {
   proved require simulation.played == scenario.events
 
   recordings = recording_rows(scenario, simulation)
+  drops = drop_rows(scenario, simulation)
   visits = simulation.visit_count.with_noun("visit", "visits")
   "After day {scenario.last_day}: {visits}, {simulation.cut_count.with_commas()} cut short.\n"
     + section("Delivered", recordings.delivered)
     + section("Blocked", recordings.blocked)
     + section("On the way", recordings.waiting)
     + section("Withdrawals", withdrawal_rows(scenario, simulation))
+    + (if drops.is_empty() { "" } else { section("Dropped carriers", drops) })
     + section("Copies unaccounted for", unaccounted_rows(scenario, simulation))
 }
 
@@ -176,6 +178,58 @@ fn progress(scenario: Scenario, simulation: Simulation, id: RecordingId, at: Dev
     "complete on day {day}, confirmed by {scenario.list_devices(confirmed)}"
   } else {
     "open, waiting for {scenario.list_devices(awaited(simulation.network, id, at))}"
+  }
+}
+
+fn drop_rows(scenario: Scenario, simulation: Simulation) -> List<Row> {
+  // Each request has a row of its own, which is true.
+  claim result.size == simulation.drops.size
+  claim every position, (id, carrier, at) in simulation.drops.keys() {
+    row = result[position]
+    day = simulation.drops[(id, carrier, at)].asked_on
+    row.size == 3
+      and row[0] == scenario.recording_name(id)
+      and row[1]
+        == "{scenario.device_name(carrier)} dropped at {scenario.device_name(at)} on day {day}"
+      and row[2] == drop_progress(scenario, simulation, id, carrier, at)
+  }
+
+  simulation.drops.keys().map(((id, carrier, at)) => {
+    day = simulation.drops[(id, carrier, at)].asked_on
+    [
+      scenario.recording_name(id),
+      "{scenario.device_name(carrier)} dropped at {scenario.device_name(at)} on day {day}",
+      drop_progress(scenario, simulation, id, carrier, at),
+    ]
+  })
+}
+
+fn drop_progress(
+  scenario: Scenario,
+  simulation: Simulation,
+  id: RecordingId,
+  carrier: DeviceId,
+  at: DeviceId,
+) -> Text {
+  require simulation.drops.has((id, carrier, at))
+
+  // A speaker reads "complete" exactly when the carrier's receipt has reached the device that was
+  // asked. The carrier has none of the recording then.
+  spec devices = simulation.network.devices
+  claim result.starts_with("complete") == devices[at].news.receipts.has((id, carrier))
+  claim if result.starts_with("complete") { not devices[carrier].holdings.has(id) }
+
+  claim if simulation.drops[(id, carrier, at)].completed_on is some(day) {
+    result == "complete on day {day}"
+  } else {
+    result == "open, waiting for {scenario.device_name(carrier)}"
+  }
+
+  if simulation.drops[(id, carrier, at)].completed_on is some(day) {
+    proof receipt_means_gone(simulation.network, at, id, carrier)
+    "complete on day {day}"
+  } else {
+    "open, waiting for {scenario.device_name(carrier)}"
   }
 }
 

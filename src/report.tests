@@ -182,3 +182,41 @@ test "an allow opens a way once it's heard, and revives nothing" {
 
     """
 }
+
+test "a carrier that confirmed its drop and vanished holds up no withdrawal" {
+  scenario = """
+    archive vault
+    laptops ana ben cai
+    visit cai vault
+    visit ben cai
+    record song on ana permit ana ben vault
+    allow cai for song at ana
+    visit ana ben
+    visit ben cai cut ack
+    day 2
+    drop ben from song at ana
+    visit ana ben  # Ben confirms, and is never seen again.
+    day 3
+    withdraw song at ana
+    day 4
+    visit ana cai
+    """
+  expect report_on(scenario) == """
+    After day 4: 6 visits, 1 cut short.
+
+    Delivered: none
+
+    Blocked: none
+
+    On the way: none
+
+    Withdrawals: 1
+      song  asked at ana on day 3  complete on day 4, confirmed by ana, ben, cai
+
+    Dropped carriers: 1
+      song  ben dropped at ana on day 2  complete on day 2
+
+    Copies unaccounted for: none
+
+    """
+}

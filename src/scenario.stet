@@ -1,5 +1,6 @@
 // A scenario is the story to simulate. README.md describes its text, which is read a line at a
 // time.
+import ./changes { Changes }
 import ./recording { DeviceId, Recording, RecordingId }
 import ./visit { Cut, Kind, Visit }
 
@@ -8,6 +9,7 @@ pub type Action =
   | visit(Visit)
   | withdraw(RecordingId, at: DeviceId)
   | allow(RecordingId, carrier: DeviceId, at: DeviceId)
+  | drop(RecordingId, carrier: DeviceId, at: DeviceId)
 
 pub data Event { day: Int, action: Action }
 
@@ -16,6 +18,7 @@ pub type Scenario {
   pub readonly recordings: Map<Text, Recording> = Map(),  // Its position is its id's number.
   pub readonly events: List<Event> = [],
   pub readonly last_day: Int = 1,
+  changes: Changes = Changes(),  // What the lines so far have allowed and dropped.
 }
   // Each recording is numbered by its position, and has an event with the same permitted list.
   claim every number, recording in @recordings.values() {
@@ -100,12 +103,16 @@ pub spec fn Scenario.has_line(self, words: [Str]) -> Bool {
     any event in @events {
       event.action is :allow(id, carrier, at) and @names_change(words, id, carrier, at)
     }
+  } else if words.first() == "drop" {
+    any event in @events {
+      event.action is :drop(id, carrier, at) and @names_change(words, id, carrier, at)
+    }
   } else {
     true
   }
 }
 
-// The words of an `allow` line name this recording, this carrier and the device that was asked.
+// The words of an `allow` or `drop` line name this recording, this carrier and the device asked.
 pub spec fn Scenario.names_change(
   self,
   words: [Str],
@@ -200,8 +207,9 @@ fn Scenario.read_line(edit self, words: [Str]) {
     "visit" => @read_visit(words)
     "withdraw" => @read_withdraw(words)
     "allow" => @read_allow(words)
+    "drop" => @read_drop(words)
     else => fail BadLine {
-      message: "expected laptops, day, record, visit, withdraw or allow, not `{keyword}`",
+      message: "expected laptops, day, record, visit, withdraw, allow or drop, not `{keyword}`",
     }
   }
 }
@@ -275,7 +283,35 @@ fn Scenario.read_allow(edit self, words: [Str]) {
   [_, carrier_name, "for", name, "at", device] =
     words else fail expected("allow CARRIER for RECORDING at DEVICE")
   (carrier, id, at) = (@device(carrier_name), @recording(name).id, @device(device))
+  if @changes.is_dropped(id, carrier) {
+    fail BadLine { message: "`{carrier_name}` was dropped from `{name}`, and a drop is final" }
+  }
+
+  @changes.allow(id, carrier)
   @add_event(:allow(id, carrier, at))
+}
+
+fn Scenario.read_drop(edit self, words: [Str]) {
+  claim @extends(old self)
+  claim if succeeds and words.first() == "drop" { @has_line(words) }
+
+  [_, carrier_name, "from", name, "at", device] =
+    words else fail expected("drop CARRIER from RECORDING at DEVICE")
+  (carrier, recording, at) = (@device(carrier_name), @recording(name), @device(device))
+  id = recording.id
+  if carrier == archive or carrier == id.origin {
+    role = if carrier == archive { "the archive" } else { "the recording's first device" }
+    fail BadLine {
+      message: "`{carrier_name}` is {role}, which can't be dropped: withdraw `{name}` instead",
+    }
+  }
+
+  if not recording.permitted.has(carrier) and not @changes.is_allowed(id, carrier) {
+    fail BadLine { message: "`{carrier_name}` hasn't been permitted or allowed for `{name}`" }
+  }
+
+  @changes.drop(id, carrier)
+  @add_event(:drop(id, carrier, at))
 }
 
 fn Scenario.add_device(edit self, name: Str) {

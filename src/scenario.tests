@@ -56,7 +56,7 @@ test "the archive comes first" {
 test "each mistake is named" {
   expect mistake_in("archive other") == "there can be only one archive"
   expect mistake_in("meet ana ben")
-    == "expected laptops, day, record, visit, withdraw or allow, not `meet`"
+    == "expected laptops, day, record, visit, withdraw, allow or drop, not `meet`"
   expect mistake_in("laptops") == "expected `laptops NAME...`"
   expect mistake_in("laptops vault") == "there's already a device named `vault`"
   expect mistake_in("laptops a\u{1b}b") == "the line has a control character"
@@ -83,6 +83,50 @@ test "each mistake in an allow is named" {
   expect mistake_in("allow ben for tale at ana") == "`tale` hasn't been recorded"
   expect mistake_in("allow ben for song at cai") == "there's no device named `cai`"
   expect mistake_in("allow ana for song at ben") == "no mistake"
+}
+
+test "each mistake in a drop is named" {
+  expect mistake_in(each("drop ben", "drop ben for song at ana", "drop ben from song at ana ben"))
+    == "expected `drop CARRIER from RECORDING at DEVICE`"
+  expect mistake_in("drop cai from song at ana") == "there's no device named `cai`"
+  expect mistake_in("drop ben from tale at ana") == "`tale` hasn't been recorded"
+  expect mistake_in("drop ben from song at cai") == "there's no device named `cai`"
+  expect mistake_in("drop vault from song at ana")
+    == "`vault` is the archive, which can't be dropped: withdraw `song` instead"
+  expect mistake_in("drop ana from song at ana")
+    == "`ana` is the recording's first device, which can't be dropped: withdraw `song` instead"
+  expect mistake_in("drop ben from song at ana")
+    == "`ben` hasn't been permitted or allowed for `song`"
+}
+
+test "the first device can't be dropped, whoever else is allowed" {
+  expect parse("""
+    archive vault
+    laptops ana ben
+    record song on ana permit ana vault
+    allow ben for song at ana
+    drop ana from song at ben
+    """) fails Mistake { line_number: 5, .. }
+}
+
+test "a dropped carrier can't be allowed again, at any device" {
+  expect parse("""
+    archive vault
+    laptops ana ben cai
+    record song on ana permit ana ben vault
+    drop ben from song at ana
+    allow ben for song at cai
+    """) fails Mistake {
+    line_number: 5,
+    message: "`ben` was dropped from `song`, and a drop is final",
+  }
+}
+
+test "an allow or a drop counts for the lines after it, and for that recording alone" {
+  story = "{opening}record tale on ana permit ana\nallow ben for song at vault\n"
+  expect parse("{story}drop ben from tale at ana") fails Mistake { line_number: 7, .. }
+  twice = "drop ben from song at ana\n".repeat(2)
+  expect parse("{story}{twice}allow ben for tale at ana") succeeds
 }
 
 test "numbers are checked where they come in" {

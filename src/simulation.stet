@@ -8,7 +8,9 @@ import ./scenario { Event, Scenario, archive, permit_list }
 import ./visit { Outcome, Transfer, Visit }
 
 pub data Delivery { day: Int, route: List<DeviceId> }
-pub data Withdrawal { asked_on: Int, completed_on: Int? = none }
+
+// A withdrawal or a drop.
+pub data Request { asked_on: Int, completed_on: Int? = none }
 
 pub type Simulation {
   pub readonly network: Network,
@@ -17,7 +19,9 @@ pub type Simulation {
   pub readonly cut_count: Int = 0,
   pub readonly deliveries: Map<RecordingId, Delivery> = Map(),
   // By recording, and the device where the speaker asked.
-  pub readonly withdrawals: Map<(RecordingId, DeviceId), Withdrawal> = Map(),
+  pub readonly withdrawals: Map<(RecordingId, DeviceId), Request> = Map(),
+  // By recording, carrier, and the device where the speaker asked.
+  pub readonly drops: Map<(RecordingId, DeviceId, DeviceId), Request> = Map(),
   // The way that each whole copy's last piece came.
   routes: Map<(RecordingId, DeviceId), List<DeviceId>> = Map(),
   // The events so far. Only claims read it, and it isn't stored.
@@ -31,6 +35,7 @@ pub type Simulation {
         and @contacts.have_met(visit.second, visit.first)
       :withdraw(id, at) => @withdrawals.has((id, at))
       :allow(id, carrier, _) => @network.changes.is_allowed(id, carrier)
+      :drop(id, carrier, at) => @drops.has((id, carrier, at))
     }
   }
   // Nothing has happened without an event.
@@ -56,6 +61,14 @@ pub type Simulation {
       event.action == :withdraw(id, at) and event.day == withdrawal.asked_on
     }
   }
+  claim every (id, carrier, at), request in @drops {
+    any event in @played {
+      event.action == :drop(id, carrier, at) and event.day == request.asked_on
+    }
+  }
+  claim every (id, carrier) in @network.changes.dropped {
+    any at: DeviceId { @drops.has((id, carrier, at)) }
+  }
   // A piece only passes between devices that have met.
   claim every (id, holder), hop in @network.trail {
     holder == id.origin or @contacts.have_met(hop.from, holder)
@@ -68,6 +81,14 @@ pub type Simulation {
       and @network.devices[at].was_asked(id)
       and @network.devices[at].knows_withdrawn(id)
       and (withdrawal.completed_on is not none) == @network.devices[at].complete_withdrawals.has(id)
+  }
+  // A drop has reached its device, and has a day of completion exactly when that device has the
+  // carrier's receipt.
+  claim every (id, carrier, at), request in @drops {
+    at < @network.devices.size
+      and @network.changes.is_dropped(id, carrier)
+      and @network.devices[at].news.changes.is_dropped(id, carrier)
+      and (request.completed_on is not none) == @network.devices[at].news.has_receipt(id, carrier)
   }
 
 // From a `record` line to the network: a device that isn't named after `permit`, and hasn't been
@@ -139,15 +160,11 @@ pub fn Simulation.asked_at(self, id: RecordingId) -> List<DeviceId> {
 pub fn Simulation.play(edit self, event: Event) -> Outcome {
   claim @played == old @played + [event]
 
-  // A withdrawal's dates never change, and it's complete on the day of the event that completes it.
-  claim every key, withdrawal in @withdrawals {
-    withdrawal.asked_on == ((old @withdrawals).get(key)?.asked_on else event.day)
-      and if (old @withdrawals).get(key) is some(before) and before.completed_on is not none {
-        withdrawal.completed_on == before.completed_on
-      } else {
-        withdrawal.completed_on is none or withdrawal.completed_on == event.day
-      }
+  claim every key, request in @withdrawals {
+    request.follows((old @withdrawals).get(key), event.day)
   }
+
+  claim every key, request in @drops { request.follows((old @drops).get(key), event.day) }
 
   var outcome = Outcome {}
   match event.action {
@@ -158,13 +175,19 @@ pub fn Simulation.play(edit self, event: Event) -> Outcome {
       @visit_count += 1
       if outcome.lost is not none { @cut_count += 1 }
       date_completions(edit @withdrawals, @network, event.day)
+      date_drops(edit @drops, @network, event.day)
     }
     :withdraw(id, at) => {
       @network.withdraw(id, at)
-      edit withdrawal = @withdrawals.get_or_insert((id, at), Withdrawal { asked_on: event.day })
+      edit withdrawal = @withdrawals.get_or_insert((id, at), Request { asked_on: event.day })
       withdrawal.date_if_complete(id, @network.devices[at], event.day)
     }
     :allow(id, carrier, at) => @network.allow(id, carrier, at)
+    :drop(id, carrier, at) => {
+      @network.drop(id, carrier, at)
+      edit request = @drops.get_or_insert((id, carrier, at), Request { asked_on: event.day })
+      request.date_if_confirmed(id, carrier, @network.devices[at], event.day)
+    }
   }
 
   @played = proof_only(@played + [event])
@@ -173,7 +196,7 @@ pub fn Simulation.play(edit self, event: Event) -> Outcome {
 }
 
 fn date_completions(
-  edit withdrawals: Map<(RecordingId, DeviceId), Withdrawal>,
+  edit withdrawals: Map<(RecordingId, DeviceId), Request>,
   network: Network,
   day: Int,
 ) {
@@ -190,16 +213,50 @@ fn date_completions(
   }
 }
 
-fn Withdrawal.date_if_complete(edit self, id: RecordingId, asked: Device, day: Int) {
+fn Request.date_if_complete(edit self, id: RecordingId, asked: Device, day: Int) {
   if @completed_on is none and asked.complete_withdrawals.has(id) { @completed_on = day }
 }
 
-spec fn Withdrawal.dated(self, is_complete: Bool, day: Int) -> Withdrawal {
-  if is_complete and @completed_on is none {
-    Withdrawal { ..self, completed_on: day }
-  } else {
-    self
+fn date_drops(
+  edit drops: Map<(RecordingId, DeviceId, DeviceId), Request>,
+  network: Network,
+  day: Int,
+) {
+  claim drops.keys() == (old drops).keys()
+  claim every (id, carrier, at), before in old drops {
+    drops.get((id, carrier, at)) == before.dated(
+      at < network.devices.size and network.devices[at].news.receipts.has((id, carrier)),
+      day,
+    )
   }
+
+  for (id, carrier, at), edit request in drops {
+    request.date_if_confirmed(id, carrier, network.devices[at], day)
+  }
+}
+
+fn Request.date_if_confirmed(
+  edit self,
+  id: RecordingId,
+  carrier: DeviceId,
+  asked: Device,
+  day: Int,
+) {
+  if @completed_on is none and asked.news.has_receipt(id, carrier) { @completed_on = day }
+}
+
+// A request's dates never change, and it's complete on the day of the event that completes it.
+spec fn Request.follows(self, before: Request?, day: Int) -> Bool {
+  @asked_on == (before?.asked_on else day)
+    and if before is some(earlier) and earlier.completed_on is not none {
+      @completed_on == earlier.completed_on
+    } else {
+      @completed_on is none or @completed_on == day
+    }
+}
+
+spec fn Request.dated(self, is_complete: Bool, day: Int) -> Request {
+  if is_complete and @completed_on is none { Request { ..self, completed_on: day } } else { self }
 }
 
 fn Simulation.note_routes(edit self, event: Event, outcome: Outcome) {

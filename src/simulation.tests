@@ -46,7 +46,7 @@ test "a withdrawal is dated from the first time of asking to the last receipt" {
     day 6
     visit ana vault
     """)
-  expect simulation.withdrawals.get((song, ana)) == Withdrawal { asked_on: 2, completed_on: 5 }
-  expect simulation.withdrawals.get((song, ben)) == Withdrawal { asked_on: 3 }
+  expect simulation.withdrawals.get((song, ana)) == Request { asked_on: 2, completed_on: 5 }
+  expect simulation.withdrawals.get((song, ben)) == Request { asked_on: 3 }
   expect simulation.network.devices[archive].holdings.is_empty()
 }
