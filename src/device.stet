@@ -207,7 +207,7 @@ fn Device.may_be_needed(self, recording: Recording, peer: DeviceId) -> Bool {
 fn Device.is_way_forward(self, recording: Recording, peer: DeviceId) -> Bool {
   var others = @news.changes.carriers(recording)
   others.retain(carrier => carrier != @id)
-  @news.contacts.has_chain(peer, @archive, others)
+  @news.contacts.has_chain([peer], @archive, others)
 }
 
 // Returns the next piece that `peer` lacks, or none if it has them all or mustn't be sent any.

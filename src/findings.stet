@@ -9,38 +9,71 @@ pub type Status =
   | withdrawn
   | archive_not_permitted
   | no_chain
-  | waiting  // A chain has met, but not yet in an order that got the recording through.
+  | waiting  // The archive has part of it, or a chain has met but hasn't got it through yet.
 
 // Whether `status` is true of the recording. Exactly one is.
 pub spec fn is_status(status: Status, recording: Recording, simulation: Simulation) -> Bool {
   is_delivered = simulation.deliveries.has(recording.id)
   is_pending = not is_delivered and not simulation.is_withdrawn(recording.id)
-  carriers = simulation.network.changes.carriers(recording)
-  has_chain = simulation.contacts.links(recording.id.origin, archive, carriers)
+  list = simulation.network.changes.list(recording)
+  has_way = list.has(archive)
+    and (simulation.network.devices.get(archive) is some(device)
+        and device.holdings.has(recording.id)
+      or simulation.contacts.links(senders(recording, simulation.network), archive, list))
   match status {
     :delivered(delivery) => simulation.deliveries.get(recording.id) == delivery
     :withdrawn => not is_delivered and simulation.is_withdrawn(recording.id)
-    :archive_not_permitted => is_pending and not carriers.has(archive)
-    :no_chain => is_pending and carriers.has(archive) and not has_chain
-    :waiting => is_pending and has_chain
+    :archive_not_permitted => is_pending and not list.has(archive)
+    :no_chain => is_pending and list.has(archive) and not has_way
+    :waiting => is_pending and has_way
   }
 }
 
+// The listed devices with a whole copy. The first device keeps its own unless it's withdrawn.
+pub spec fn senders(recording: Recording, network: Network) -> [DeviceId] {
+  network.changes.list(recording).filter(
+    carrier => carrier == recording.id.origin
+      or (network.devices.get(carrier) is some(device)
+        and device.holdings.get(recording.id) is some(holding)
+        and holding.pieces == holding.recording.pieces)
+  )
+}
+
+fn whole_holders(recording: Recording, network: Network) -> List<DeviceId> {
+  claim result == senders(recording, network)
+
+  network.changes.carriers(recording).filter(
+    carrier => carrier == recording.id.origin
+      or network.devices[carrier].holdings.get(recording.id)?.is_whole() == true
+  )
+}
+
 pub fn status_of(recording: Recording, simulation: Simulation) -> Status {
-  // A recording that the archive has any of, or was ever sent any of, is never called blocked.
-  claim if simulation.network.recordings.get(recording.id) == recording
-      and (simulation.network.trail.has((recording.id, archive))
-        or any device in simulation.network.devices {
-          device.id == archive and device.holdings.has(recording.id)
-        }) {
+  // A recording that the archive has any of is never called blocked. Nor is one that it was ever
+  // sent any of, unless a carrier has been dropped.
+  spec network = simulation.network
+  claim if network.recordings.get(recording.id) == recording
+      and (any device in network.devices {
+        device.id == archive and device.holdings.has(recording.id)
+      }) {
     result is not :archive_not_permitted | :no_chain
   }
 
-  claim is_status(result, recording, simulation)
-
-  proof if simulation.network.trail.has((recording.id, archive)) {
-    trail_is_a_chain(simulation, recording.id, archive)
+  claim if network.recordings.get(recording.id) == recording
+      and network.trail.has((recording.id, archive))
+      and (every carrier: DeviceId { not network.changes.is_dropped(recording.id, carrier) }) {
+    result is not :archive_not_permitted | :no_chain
+  } by {
+    trail_is_a_chain(
+      simulation,
+      recording.id,
+      senders(recording, network),
+      archive,
+      network.changes.list(recording),
+    )
   }
+
+  claim is_status(result, recording, simulation)
 
   if simulation.deliveries.get(recording.id) is some(delivery) { return :delivered(delivery) }
   if not simulation.asked_at(recording.id).is_empty() { return :withdrawn }
@@ -48,7 +81,12 @@ pub fn status_of(recording: Recording, simulation: Simulation) -> Status {
   // This is the final list, with every change, heard or not.
   carriers = simulation.network.changes.carriers(recording)
   if not carriers.has(archive) { return :archive_not_permitted }
-  if simulation.contacts.has_chain(recording.id.origin, archive, carriers) {
+  if simulation.network.devices[archive].holdings.has(recording.id) { return :waiting }
+  if simulation.contacts.has_chain(
+    whole_holders(recording, simulation.network),
+    archive,
+    carriers,
+  ) {
     :waiting
   } else {
     :no_chain

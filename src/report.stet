@@ -5,7 +5,7 @@ import ./findings { awaited, is_status, status_of, unaccounted }
 import ./network { completion_is_exact, receipt_means_gone }
 import ./recording { DeviceId, Recording, RecordingId }
 import ./scenario { Scenario, archive }
-import ./simulation { Simulation, trail_is_a_chain }
+import ./simulation { Simulation }
 
 type Row = List<Text>
 
@@ -46,8 +46,6 @@ fn recording_rows(scenario: Scenario, simulation: Simulation) -> RecordingRows {
         and device.holdings.has(recording.id) {
       not lists(result.blocked, name)
     }
-  } by {
-    trail_is_a_chain(simulation, recording.id, archive)
   }
 
   var rows = RecordingRows {}

@@ -220,3 +220,60 @@ test "a carrier that confirmed its drop and vanished holds up no withdrawal" {
 
     """
 }
+
+test "each request to drop a carrier has one row, and the copies that it passed on stay" {
+  scenario = """
+    archive vault
+    laptops ana ben cai
+    visit cai vault
+    visit ben cai
+    record song on ana permit ana ben cai vault
+    visit ana ben
+    visit ben cai
+    day 2
+    drop ben from song at ana
+    day 3
+    visit ana ben  # Cai's copy still has a chain, so the song isn't blocked.
+    drop ben from song at ana
+    day 4
+    drop ben from song at cai
+    """
+  expect report_on(scenario) == """
+    After day 4: 5 visits, 0 cut short.
+
+    Delivered: none
+
+    Blocked: none
+
+    On the way: 1
+      song  held by ana, cai
+
+    Withdrawals: none
+
+    Dropped carriers: 2
+      song  ben dropped at ana on day 2  complete on day 3
+      song  ben dropped at cai on day 4  open, waiting for ben
+
+    Copies unaccounted for: none
+
+    """
+}
+
+test "a recording that the archive has part of is on the way, even if its only chain is dropped" {
+  expect report_on("""
+    archive vault
+    laptops ana ben
+    record song on ana pieces 2 permit ana ben vault
+    visit ben vault
+    visit ana ben
+    visit ben vault cut piece 2
+    drop ben from song at ana
+    """)
+    .contains("On the way: 1\n  song  held by vault (1 of 2 pieces), ana, ben\n")
+}
+
+test "a chain doesn't count from a dropped carrier, or from one with only part of the recording" {
+  events = each("visit ben cai\ndrop cai from song at dev", "visit ben cai cut piece 2")
+  expect report_along_chain("visit ana ben\n{events}\ndrop ben from song at dev")
+    .contains("  song  no chain of permitted carriers  held by ana, ben, cai")
+}

@@ -27,11 +27,12 @@ pub spec data Chain { devices: List<DeviceId> }
 pub spec fn Contacts.is_chain(
   self,
   chain: Chain,
-  from: DeviceId,
+  starts: [DeviceId],
   to: DeviceId,
   carriers: [DeviceId],
 ) -> Bool {
-  chain.devices.first() == from
+  chain.devices.size > 0
+    and starts.has(chain.devices[0])
     and chain.devices.last() == to
     and (every device in chain.devices { carriers.has(device) })
     and every step in 1..chain.devices.size {
@@ -39,33 +40,64 @@ pub spec fn Contacts.is_chain(
     }
 }
 
-pub spec fn Contacts.links(self, from: DeviceId, to: DeviceId, carriers: [DeviceId]) -> Bool {
-  any chain: Chain { @is_chain(chain, from, to, carriers) }
+pub spec fn Contacts.links(self, starts: [DeviceId], to: DeviceId, carriers: [DeviceId]) -> Bool {
+  any chain: Chain { @is_chain(chain, starts, to, carriers) }
 }
 
-// Whether past meetings link `from` to `to` through carriers alone. Both ends have to be carriers.
-pub fn Contacts.has_chain(self, from: DeviceId, to: DeviceId, carriers: [DeviceId]) -> Bool {
-  claim result == @links(from, to, carriers)
+// Whether past meetings link any of `starts` to `to` through carriers alone. Both ends have to be
+// carriers.
+pub fn Contacts.has_chain(self, starts: [DeviceId], to: DeviceId, carriers: [DeviceId]) -> Bool {
+  claim result == @links(starts, to, carriers)
 
-  if not carriers.has(from) or not carriers.has(to) { return false }
+  if not carriers.has(to) { return false }
+  if starts.has(to) {
+    proof links_itself(self, starts, to, carriers)
+    return true
+  }
+
+  reached = @search(starts, carriers, to)
+  proof link_stays_within(self, starts, to, carriers, reached)
+  reached.has(to)
+}
+
+// The carriers that `starts` have a chain to. With a goal, it stops when it has found that one.
+fn Contacts.search(
+  self,
+  starts: [DeviceId],
+  carriers: [DeviceId],
+  goal: DeviceId?,
+) -> List<DeviceId> {
+  claim every device in result { @links(starts, device, carriers) }
+  claim (goal is some(to) and result.has(to)) or @is_closed(result, starts, carriers)
 
   // This runs for many recordings at each visit, so a device is looked up by its index.
-  var is_unreached = List.filled((carriers.max() else from) + 1, false)
-  for carrier in carriers { is_unreached[carrier] = carrier != from }
+  var is_unreached = List.filled((carriers.max() else 0) + 1, false)
+  for carrier in carriers { is_unreached[carrier] = true }
 
-  var reached: List<DeviceId> = [from], followed = 0
-  proof links_itself(self, from, carriers)
+  var reached = List<DeviceId>(), followed = 0
+  for position, start in starts {
+    invariant marks_the_rest(is_unreached, reached, carriers)
+    invariant every earlier in starts[..position] {
+      reached.has(earlier) or not carriers.has(earlier)
+    }
+
+    invariant every device in reached { @links(starts, device, carriers) }
+
+    if is_unreached.get(start) != true { continue }
+    proof links_itself(self, starts, start, carriers)
+    is_unreached[start] = false
+    reached.push(start)
+  }
+
   while followed < reached.size {
-    invariant followed <= reached.size and reached.has(from)
+    invariant followed <= reached.size
+    invariant every start in starts { reached.has(start) or not carriers.has(start) }
     invariant marks_the_rest(is_unreached, reached, carriers)
 
     // Whatever the search finds has a real chain.
-    invariant every device in reached { @links(from, device, carriers) }
-    invariant every device in reached[..followed] {
-      device != to and @leads_only_to(device, reached, carriers)
-    }
+    invariant every device in reached { @links(starts, device, carriers) }
+    invariant every device in reached[..followed] { @leads_only_to(device, reached, carriers) }
 
-    if not is_unreached[to] { return true }
     device = reached[followed]
     met = @neighbors.get(device) else []
     for position, next in met {
@@ -75,25 +107,19 @@ pub fn Contacts.has_chain(self, from: DeviceId, to: DeviceId, carriers: [DeviceI
         reached.has(earlier) or not carriers.has(earlier)
       }
 
-      invariant every other in reached { @links(from, other, carriers) }
+      invariant every other in reached { @links(starts, other, carriers) }
 
       if is_unreached.get(next) != true { continue }
-      proof link_goes_on(self, from, device, next, carriers)
+      proof link_goes_on(self, starts, device, next, carriers)
       is_unreached[next] = false
       reached.push(next)
+      if goal == next { return reached }
     }
 
     followed += 1
   }
 
-  // No step leads out of what was reached, so any chain would have ended there.
-  prove every chain: Chain {
-    if @is_chain(chain, from, to, carriers) { reached.has(to) }
-  } by {
-    chain_stays_within(self, chain, from, to, carriers, reached, chain.devices.size - 1)
-  }
-
-  false
+  reached
 }
 
 spec fn marks_the_rest(marks: [Bool], reached: [DeviceId], carriers: [DeviceId]) -> Bool {
@@ -113,28 +139,68 @@ spec fn Contacts.leads_only_to(
   }
 }
 
-pub proof fn links_itself(contacts: Contacts, device: DeviceId, carriers: [DeviceId]) {
-  require carriers.has(device)
-  claim contacts.links(device, device, carriers)
+// `reached` has the carriers among `starts`, and no step leads out of it.
+spec fn Contacts.is_closed(
+  self,
+  reached: [DeviceId],
+  starts: [DeviceId],
+  carriers: [DeviceId],
+) -> Bool {
+  (every start in starts { reached.has(start) or not carriers.has(start) })
+    and every device in reached { @leads_only_to(device, reached, carriers) }
+}
 
-  prove contacts.is_chain(Chain { devices: [device] }, device, device, carriers)
+pub proof fn links_itself(
+  contacts: Contacts,
+  starts: [DeviceId],
+  device: DeviceId,
+  carriers: [DeviceId],
+) {
+  require starts.has(device) and carriers.has(device)
+  claim contacts.links(starts, device, carriers)
+
+  prove contacts.is_chain(Chain { devices: [device] }, starts, device, carriers)
 }
 
 // A chain goes on to any carrier that its last device has met.
 pub proof fn link_goes_on(
   contacts: Contacts,
-  from: DeviceId,
+  starts: [DeviceId],
   last: DeviceId,
   to: DeviceId,
   carriers: [DeviceId],
 ) {
-  require contacts.links(from, last, carriers) and contacts.have_met(last, to) and carriers.has(to)
-  claim contacts.links(from, to, carriers)
+  require contacts.links(starts, last, carriers)
+    and contacts.have_met(last, to)
+    and carriers.has(to)
+  claim contacts.links(starts, to, carriers)
 
   prove every chain: Chain {
-    if contacts.is_chain(chain, from, last, carriers) { contacts.links(from, to, carriers) }
+    if contacts.is_chain(chain, starts, last, carriers) { contacts.links(starts, to, carriers) }
   } by {
-    prove contacts.is_chain(Chain { devices: chain.devices + [to] }, from, to, carriers)
+    prove contacts.is_chain(Chain { devices: chain.devices + [to] }, starts, to, carriers)
+  }
+}
+
+// If no step leads out of what was reached, any chain ends there.
+proof fn link_stays_within(
+  contacts: Contacts,
+  starts: [DeviceId],
+  to: DeviceId,
+  carriers: [DeviceId],
+  reached: [DeviceId],
+) {
+  claim if contacts.is_closed(reached, starts, carriers) and contacts.links(starts, to, carriers) {
+    reached.has(to)
+  }
+
+  prove every chain: Chain {
+    if contacts.is_closed(reached, starts, carriers)
+        and contacts.is_chain(chain, starts, to, carriers) {
+      reached.has(to)
+    }
+  } by {
+    chain_stays_within(contacts, chain, starts, to, carriers, reached, chain.devices.size - 1)
   }
 }
 
@@ -142,19 +208,18 @@ pub proof fn link_goes_on(
 proof fn chain_stays_within(
   contacts: Contacts,
   chain: Chain,
-  from: DeviceId,
+  starts: [DeviceId],
   to: DeviceId,
   carriers: [DeviceId],
   reached: [DeviceId],
   step: Int,
 ) {
-  require contacts.is_chain(chain, from, to, carriers) and 0 <= step < chain.devices.size
-  require reached.has(from)
-    and every device in reached { contacts.leads_only_to(device, reached, carriers) }
+  require contacts.is_chain(chain, starts, to, carriers) and 0 <= step < chain.devices.size
+  require contacts.is_closed(reached, starts, carriers)
   decreases step
   claim reached.has(chain.devices[step])
 
   if step > 0 {
-    chain_stays_within(contacts, chain, from, to, carriers, reached, step - 1)
+    chain_stays_within(contacts, chain, starts, to, carriers, reached, step - 1)
   }
 }

@@ -9,7 +9,7 @@ pub type Action =
   | visit(Visit)
   | withdraw(RecordingId, at: DeviceId)
   | allow(RecordingId, carrier: DeviceId, at: DeviceId)
-  | drop(RecordingId, carrier: DeviceId, at: DeviceId)
+  | drop(RecordingId, carrier: Laptop, at: DeviceId)
 
 pub data Event { day: Int, action: Action }
 
@@ -37,6 +37,8 @@ pub spec fn Event.allows(self, id: RecordingId, device: DeviceId) -> Bool {
 
 // The archive is declared first.
 pub const archive: DeviceId = 0
+
+pub type Laptop = DeviceId where it != archive
 
 pub data Mistake { line_number: Int, message: Text }
 

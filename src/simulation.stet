@@ -67,7 +67,7 @@ pub type Simulation {
     }
   }
   claim every (id, carrier) in @network.changes.dropped {
-    any at: DeviceId { @drops.has((id, carrier, at)) }
+    carrier != archive and any at: DeviceId { @drops.has((id, carrier, at)) }
   }
   // A piece only passes between devices that have met.
   claim every (id, holder), hop in @network.trail {
@@ -113,21 +113,30 @@ pub proof fn only_named_devices_get_it(
   prove simulation.network.recordings.get(id) == scenario.recordings[words[1]]
 }
 
-// By induction along the trail: a recording's own way so far is a chain of its permitted carriers.
-pub proof fn trail_is_a_chain(simulation: Simulation, id: RecordingId, holder: DeviceId) {
-  require simulation.network.trail.has((id, holder))
+// By induction along the trail: a recording's own way so far is a chain, unless a device on it is
+// no longer one of the carriers.
+pub proof fn trail_is_a_chain(
+  simulation: Simulation,
+  id: RecordingId,
+  starts: [DeviceId],
+  holder: DeviceId,
+  carriers: [DeviceId],
+) {
+  require simulation.network.trail.has((id, holder)) and starts.has(id.origin)
+  require every device: DeviceId {
+    if simulation.network.trail.has((id, device)) { carriers.has(device) }
+  }
+
   decreases simulation.network.trail[(id, holder)].depth
 
-  claim simulation.network.recordings.get(id) is some(recording)
-    and simulation.contacts.links(id.origin, holder, simulation.network.changes.carriers(recording))
+  claim simulation.contacts.links(starts, holder, carriers)
 
-  permitted = simulation.network.changes.carriers(simulation.network.recordings[id])
   if holder == id.origin {
-    links_itself(simulation.contacts, holder, permitted)
+    links_itself(simulation.contacts, starts, holder, carriers)
   } else {
     sender = simulation.network.trail[(id, holder)].from
-    trail_is_a_chain(simulation, id, sender)
-    link_goes_on(simulation.contacts, id.origin, sender, holder, permitted)
+    trail_is_a_chain(simulation, id, starts, sender, carriers)
+    link_goes_on(simulation.contacts, starts, sender, holder, carriers)
   }
 }
 
