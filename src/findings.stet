@@ -120,34 +120,61 @@ pub fn awaited(network: Network, id: RecordingId, at: DeviceId) -> List<DeviceId
   holders.filter(holder => not news.has_receipt(id, holder))
 }
 
-pub spec fn is_unaccounted(
-  network: Network,
+// This possible holder's receipt is missing for a withdrawal, or for its own drop.
+pub spec fn is_owed(simulation: Simulation, id: RecordingId, holder: DeviceId) -> Bool {
+  network = simulation.network
+  withdrawal_lacks_it = simulation.is_withdrawn(id) and every at, device in network.devices {
+    not (simulation.withdrawals.has((id, at)) and device.news.receipts.has((id, holder)))
+  }
+
+  drop_lacks_it = network.changes.is_dropped(id, holder) and every at, device in network.devices {
+    not (simulation.drops.has((id, holder, at)) and device.news.receipts.has((id, holder)))
+  }
+
+  holder < network.devices.size
+    and network.may_have_held(id, holder)
+    and (withdrawal_lacks_it or drop_lacks_it)
+}
+
+// The possible holders whose receipts haven't reached any device where the speaker asked for them.
+// It includes those further down the trail, which those devices don't know of yet.
+pub fn unaccounted(simulation: Simulation, id: RecordingId) -> List<DeviceId> {
+  // No copy that should have been deleted is left off the list.
+  claim every device in simulation.network.devices {
+    if device.holdings.has(id)
+        and (simulation.is_withdrawn(id) or simulation.network.changes.is_dropped(id, device.id)) {
+      result.has(device.id)
+    }
+  }
+
+  // A possible holder is listed until its receipt arrives, whether or not it has a copy now.
+  claim every holder: DeviceId { result.has(holder) == is_owed(simulation, id, holder) }
+
+  asked_at = simulation.asked_at(id)
+  simulation.network.devices
+    .map(device => device.id)
+    .filter(holder => owes_receipt(simulation, id, asked_at, holder))
+}
+
+fn owes_receipt(
+  simulation: Simulation,
   id: RecordingId,
   asked_at: [DeviceId],
   holder: DeviceId,
 ) -> Bool {
-  holder < network.devices.size and network.may_have_held(id, holder) and every at in asked_at {
-    not (at < network.devices.size and network.devices[at].news.receipts.has((id, holder)))
-  }
-}
+  proved require holder < simulation.network.devices.size
+  proved require every at: DeviceId { asked_at.has(at) == simulation.withdrawals.has((id, at)) }
+  claim result == is_owed(simulation, id, holder)
 
-// The possible holders whose receipts haven't reached any device where the speaker asked. It
-// includes those further down the trail, which those devices don't know of yet.
-pub fn unaccounted(network: Network, id: RecordingId, asked_at: [DeviceId]) -> List<DeviceId> {
-  // No copy that's still out there is left off the list.
-  claim every device in network.devices {
-    if device.holdings.has(id) { result.has(device.id) }
-  }
-
-  // A possible holder is listed until its receipt arrives, whether or not it has a copy now.
-  claim every holder: DeviceId {
-    result.has(holder) == is_unaccounted(network, id, asked_at, holder)
-  }
-
-  network.devices
-    .map(device => device.id)
-    .filter(
-      holder => network.trail.has((id, holder))
-        and not asked_at.any(at => network.devices[at].news.has_receipt(id, holder))
+  network = simulation.network
+  withdrawal_lacks_it = not asked_at.is_empty()
+    and network.trail.has((id, holder))
+    and not asked_at.any(at => network.devices[at].news.has_receipt(id, holder))
+  drop_lacks_it = network.changes.is_dropped(id, holder)
+    and network.trail.has((id, holder))
+    and not network.devices.any(
+      device => simulation.drops.has((id, holder, device.id))
+        and device.news.has_receipt(id, holder)
     )
+  withdrawal_lacks_it or drop_lacks_it
 }

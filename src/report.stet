@@ -1,7 +1,7 @@
 // The report, in words.
 import unicode
 import ./device { Device }
-import ./findings { awaited, is_status, status_of, unaccounted }
+import ./findings { awaited, is_owed, is_status, status_of, unaccounted }
 import ./network { completion_is_exact, receipt_means_gone }
 import ./recording { DeviceId, Recording, RecordingId }
 import ./scenario { Scenario, archive }
@@ -232,7 +232,7 @@ fn drop_progress(
 }
 
 fn unaccounted_rows(scenario: Scenario, simulation: Simulation) -> List<Row> {
-  // No possible holder of a withdrawn recording is left out while its receipt is missing.
+  // No possible holder is left out while a withdrawal or a drop lacks its receipt.
   claim every name, recording in scenario.recordings {
     every holder: DeviceId {
       if is_owed(simulation, recording.id, holder) {
@@ -276,27 +276,11 @@ fn unaccounted_rows_for(
     }
   }
 
-  asked_at = simulation.asked_at(id)
-  if asked_at.is_empty() { return [] }
-  holders = unaccounted(simulation.network, id, asked_at)
-  prove every holder: DeviceId { holders.has(holder) == is_owed(simulation, id, holder) }
-  holders.map(holder => [
+  unaccounted(simulation, id).map(holder => [
     name,
     scenario.device_name(holder),
     what_it_has(simulation.network.devices[holder], id),
   ])
-}
-
-// The recording is withdrawn, and this possible holder's receipt hasn't reached any device where
-// that was asked.
-spec fn is_owed(simulation: Simulation, id: RecordingId, holder: DeviceId) -> Bool {
-  network = simulation.network
-  simulation.is_withdrawn(id)
-    and holder < network.devices.size
-    and network.may_have_held(id, holder)
-    and every at, device in network.devices {
-      not (simulation.withdrawals.has((id, at)) and device.news.receipts.has((id, holder)))
-    }
 }
 
 spec fn is_about(row: Row, scenario: Scenario, name: Str, holder: DeviceId) -> Bool {
@@ -306,6 +290,6 @@ spec fn is_about(row: Row, scenario: Scenario, name: Str, holder: DeviceId) -> B
 // Only the simulation can see this. To the device that's waiting, all of these look the same.
 fn what_it_has(device: Device, id: RecordingId) -> Text {
   if device.holdings.get(id) is some(holding) { return "still has {holding.amount()}" }
-  if device.knows_withdrawn(id) { return "has no copy, and its receipt is on the way" }
+  if device.has_given_up(id) { return "has no copy, and its receipt is on the way" }
   "got nothing from a cut transfer, but hasn't confirmed"
 }

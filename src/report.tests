@@ -277,3 +277,55 @@ test "a chain doesn't count from a dropped carrier, or from one with only part o
   expect report_along_chain("visit ana ben\n{events}\ndrop ben from song at dev")
     .contains("  song  no chain of permitted carriers  held by ana, ben, cai")
 }
+
+test "a dropped carrier is unaccounted for until its receipt reaches the device that was asked" {
+  scenario = """
+    archive vault
+    laptops ana ben cai dev
+    visit ben vault
+    record song on ana permit ana vault
+    record lament on ana pieces 2 permit ana ben vault
+    visit ana ben
+    visit ben vault cut piece 2
+    day 2
+    allow ben for song at cai
+    drop ben from song at ana
+    drop ben from lament at dev
+    day 3
+    visit ana cai  # Ana hears of the allow after the drop.
+    visit ana ben
+    day 4
+    visit dev ben cut news 2  # Ben deletes the lament, but Dev doesn't get the receipt.
+    visit ben vault
+    """
+  expect report_on(scenario) == """
+    After day 4: 7 visits, 2 cut short.
+
+    Delivered: none
+
+    Blocked: 1
+      song  no chain of permitted carriers  held by ana
+
+    On the way: 1
+      lament  held by vault (1 of 2 pieces), ana
+
+    Withdrawals: none
+
+    Dropped carriers: 2
+      song    ben dropped at ana on day 2  complete on day 3
+      lament  ben dropped at dev on day 2  open, waiting for ben
+
+    Copies unaccounted for: 1
+      lament  ben  has no copy, and its receipt is on the way
+
+    """
+}
+
+test "a holder that's both dropped and withdrawn from is listed once, until both have its receipt" {
+  events = "visit ana ben\ndrop ben from song at cai\nwithdraw song at ana"
+  expect report_after(events).ends_with("for: 1\n  song  ben  still has a whole copy\n")
+  (first, second) = each(("ana", "cai"), ("cai", "ana"))
+  expect report_after("{events}\nvisit {first} ben")
+    .ends_with("for: 1\n  song  ben  has no copy, and its receipt is on the way\n")
+  expect report_after("{events}\nvisit {first} ben\nvisit {second} ben").ends_with("for: none\n")
+}
