@@ -19,7 +19,7 @@ The example's report is:
 
     Blocked: 2
       ceremony     the archive isn't permitted     held by ana
-      plant-names  no chain of permitted carriers  held by eli
+      plant-names  no chain of permitted carriers  held by eli  could go via dev
 
     On the way: 1
       riddles  held by dev (1 of 2 pieces), eli

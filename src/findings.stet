@@ -93,6 +93,30 @@ pub fn status_of(recording: Recording, simulation: Simulation) -> Status {
   }
 }
 
+// The devices that would each unblock a recording with no chain, if it alone were allowed.
+pub fn ways_round(recording: Recording, simulation: Simulation) -> List<DeviceId> {
+  proved require is_status(:no_chain, recording, simulation)
+
+  spec network = simulation.network
+  claim every device: DeviceId {
+    result.has(device)
+      == (device < network.devices.size
+        and not network.changes.is_dropped(recording.id, device)
+        and simulation.contacts.links(
+          senders(recording, network),
+          archive,
+          network.changes.list(recording) + [device],
+        ))
+  }
+
+  changes = simulation.network.changes
+  holders = whole_holders(recording, simulation.network)
+  bridges = simulation.contacts.bridges(holders, archive, changes.carriers(recording))
+  simulation.network.devices
+    .map(device => device.id)
+    .filter(device => bridges.has(device) and not changes.is_dropped(recording.id, device))
+}
+
 // The possible holders whose receipts the device `at` knows that it's missing.
 pub fn awaited(network: Network, id: RecordingId, at: DeviceId) -> List<DeviceId> {
   require at < network.devices.size

@@ -18,7 +18,7 @@ test "the example's report, from a file or from standard input" with scenarios {
 
     Blocked: 2
       ceremony     the archive isn't permitted     held by ana
-      plant-names  no chain of permitted carriers  held by eli
+      plant-names  no chain of permitted carriers  held by eli  could go via dev
 
     On the way: 1
       riddles  held by dev (1 of 2 pieces), eli

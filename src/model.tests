@@ -281,7 +281,7 @@ fn World.known_holders(self, name: Text, at: Text) -> List<Text> {
 
 fn World.report(self) -> Text {
   var delivered = List<List<Text>>(), blocked = List<List<Text>>(), waiting = List<List<Text>>()
-  for name, label in @labels {
+  for name, _ in @labels {
     is_withdrawn = @requests.any(request => request.recording == name)
     if @delivered_on.get(name) is some(day) {
       route = @laptops[@archive()].routes[name].join(" > ")
@@ -289,11 +289,11 @@ fn World.report(self) -> Text {
     } else if is_withdrawn {
       continue
     } else if not @list(name, @changes).has(@archive()) {
-      blocked.push([name, "the archive isn't permitted", @held_by(name)])
-    } else if is_linked(label.origin, @archive(), @list(name, @changes), @meetings) {
+      blocked.push([name, "the archive isn't permitted", @held_by(name), ""])
+    } else if @held(@archive(), name) > 0 or @has_chain(name, @list(name, @changes)) {
       waiting.push([name, @held_by(name)])
     } else {
-      blocked.push([name, "no chain of permitted carriers", @held_by(name)])
+      blocked.push([name, "no chain of permitted carriers", @held_by(name), @ways_round(name)])
     }
   }
 
@@ -304,6 +304,18 @@ fn World.report(self) -> Text {
     + section("On the way", waiting)
     + section("Withdrawals", @requests.map(request => @request_row(request)))
     + section("Copies unaccounted for", @labels.keys().flat_map(name => @unaccounted_rows(name)))
+}
+
+fn World.has_chain(self, name: Text, list: [Text]) -> Bool {
+  list.any(
+    device => @held(device, name) == @labels[name].pieces
+      and is_linked(device, @archive(), list, @meetings)
+  )
+}
+
+fn World.ways_round(self, name: Text) -> Text {
+  ways = @laptops.keys().filter(device => @has_chain(name, @list(name, @changes) + [device]))
+  if ways.is_empty() { "" } else { "could go via {ways.join(" or ")}" }
 }
 
 fn World.held_by(self, name: Text) -> Text {

@@ -1,7 +1,7 @@
 // The report, in words.
 import unicode
 import ./device { Device }
-import ./findings { awaited, is_owed, is_status, status_of, unaccounted }
+import ./findings { awaited, is_owed, is_status, status_of, unaccounted, ways_round }
 import ./network { completion_is_exact, receipt_means_gone }
 import ./recording { DeviceId, Recording, RecordingId }
 import ./scenario { Scenario, archive }
@@ -95,7 +95,15 @@ fn RecordingRows.add(
     }
     :withdrawn => {}  // It has a row under Withdrawals.
     :archive_not_permitted => @blocked.push([name, "the archive isn't permitted", held])
-    :no_chain => @blocked.push([name, "no chain of permitted carriers", held])
+    :no_chain => {
+      var row: Row = [name, "no chain of permitted carriers", held]
+      ways = ways_round(recording, simulation)
+      if not ways.is_empty() {
+        row.push("could go via {scenario.list_devices(ways, " or ")}")
+      }
+
+      @blocked.push(row)
+    }
     :waiting => @waiting.push([name, held])
   }
 }

@@ -329,3 +329,97 @@ test "a holder that's both dropped and withdrawn from is listed once, until both
     .ends_with("for: 1\n  song  ben  has no copy, and its receipt is on the way\n")
   expect report_after("{events}\nvisit {first} ben\nvisit {second} ben").ends_with("for: none\n")
 }
+
+test "a recording with no chain names each device that would alone unblock it" {
+  scenario = """
+    archive vault
+    laptops ana ben cai dev eli
+    visit ana dev
+    visit ana ben
+    visit ben vault
+    visit dev vault
+    visit eli cai
+    visit cai ben
+    record song on ana permit ana vault
+    record tale on eli permit eli vault
+    record riddles on eli permit eli ben vault
+    record ceremony on ana permit ana ben
+    """
+  expect report_on(scenario) == """
+    After day 1: 6 visits, 0 cut short.
+
+    Delivered: none
+
+    Blocked: 4
+      song      no chain of permitted carriers  held by ana  could go via ben or dev
+      tale      no chain of permitted carriers  held by eli
+      riddles   no chain of permitted carriers  held by eli  could go via cai
+      ceremony  the archive isn't permitted     held by ana
+
+    On the way: none
+
+    Withdrawals: none
+
+    Copies unaccounted for: none
+
+    """
+}
+
+test "a dropped carrier isn't offered as a way round, and is unaccounted for if it was sent any" {
+  scenario = """
+    archive vault
+    laptops ana ben cai dev eli
+    visit ben vault
+    visit cai vault
+    visit eli vault
+    visit ana eli
+    record song on ana pieces 3 permit ana ben cai dev vault
+    visit ana ben cut ack 2
+    visit ana cai cut piece
+    day 2
+    drop cai from song at ana
+    drop ben from song at ana
+    drop dev from song at ana  # Dev was never sent anything.
+    """
+  expect report_on(scenario) == """
+    After day 2: 6 visits, 2 cut short.
+
+    Delivered: none
+
+    Blocked: 1
+      song  no chain of permitted carriers  held by ana, ben (2 of 3 pieces)  could go via eli
+
+    On the way: none
+
+    Withdrawals: none
+
+    Dropped carriers: 3
+      song  cai dropped at ana on day 2  open, waiting for cai
+      song  ben dropped at ana on day 2  open, waiting for ben
+      song  dev dropped at ana on day 2  open, waiting for dev
+
+    Copies unaccounted for: 2
+      song  ben  still has 2 of 3 pieces
+      song  cai  got nothing from a cut transfer, but hasn't confirmed
+
+    """
+}
+
+test "the ways round are in the order declared, and may lead from any listed whole copy" {
+  expect report_on("""
+    archive vault
+    laptops ana ben cai dev eli fay
+    record song on ana permit ana ben cai vault
+    visit cai vault
+    visit ben cai
+    visit ana ben
+    visit fay vault
+    visit fay ben
+    visit eli vault
+    visit eli ana
+    visit dev vault
+    visit dev ben
+    drop cai from song at ana
+    """)
+    .contains("  held by ana, ben  could go via dev or eli or fay\n")
+}

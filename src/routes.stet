@@ -2,6 +2,9 @@
 import ./recording { DeviceId }
 
 pub type Contacts { neighbors: Map<DeviceId, List<DeviceId>> = Map() }
+  claim every a: DeviceId {
+    every b: DeviceId { @have_met(a, b) == @have_met(b, a) }
+  }
 
 pub fn Contacts.new() -> Contacts { Contacts {} }
 
@@ -58,6 +61,35 @@ pub fn Contacts.has_chain(self, starts: [DeviceId], to: DeviceId, carriers: [Dev
   reached = @search(starts, carriers, to)
   proof link_stays_within(self, starts, to, carriers, reached)
   reached.has(to)
+}
+
+// Where there's no chain, the devices that would each make one if it alone became a carrier. Such a
+// device has met both sides of the gap, so two searches find them all.
+pub fn Contacts.bridges(
+  self,
+  starts: [DeviceId],
+  to: DeviceId,
+  carriers: [DeviceId],
+) -> Set<DeviceId> {
+  proved require carriers.has(to) and not @links(starts, to, carriers)
+  proved require every start in starts { carriers.has(start) }
+  claim every device: DeviceId {
+    result.has(device) == @links(starts, to, carriers + [device])
+  }
+
+  near = @search(starts, carriers, none)
+  far = @search([to], carriers, none)
+  @met_by(near).intersection(@met_by(far))
+}
+
+fn Contacts.met_by(self, devices: [DeviceId]) -> Set<DeviceId> {
+  claim every other: DeviceId {
+    result.has(other) == any device in devices { @have_met(device, other) }
+  }
+
+  var met = Set<DeviceId>()
+  for device in devices { met.extend(@neighbors.get(device) else []) }
+  met
 }
 
 // The carriers that `starts` have a chain to. With a goal, it stops when it has found that one.
