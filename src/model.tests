@@ -7,10 +7,12 @@ type Fact =
   | delivered(Text)
   | withdrawn(Text)
   | allowed(recording: Text, carrier: Text)
+  | dropped(recording: Text, carrier: Text)
   | receipt(recording: Text, device: Text)
 
 data Label { origin: Text, pieces: Int, permitted: List<Text> }
 data Request { recording: Text, at: Text, asked_on: Int, completed_on: Int? = none }
+data Drop { recording: Text, carrier: Text, at: Text, asked_on: Int, completed_on: Int? = none }
 
 type Laptop {
   knows: Set<Fact> = Set(),
@@ -28,6 +30,8 @@ type World {
   changes: Set<Fact> = Set(),
   requests: List<Request> = [],
   completed: List<(Text, Text)> = [],  // A recording, and the device that declared it.
+  drops: List<Drop> = [],
+  completed_drops: List<Drop> = [],
   delivered_on: Map<Text, Int> = Map(),
   visits: Int = 0,
   cuts: Int = 0,
@@ -56,8 +60,10 @@ fn World.held(self, device: Text, name: Text) -> Int { @laptops[device].pieces.g
 
 // A recording's list, for someone who knows these facts.
 fn World.list(self, name: Text, facts: Set<Fact>) -> List<Text> {
-  @laptops.keys()
-    .filter(device => @labels[name].permitted.has(device) or facts.has(:allowed(name, device)))
+  @laptops.keys().filter(
+    device => (@labels[name].permitted.has(device) or facts.has(:allowed(name, device)))
+      and not facts.has(:dropped(name, device))
+  )
 }
 
 fn World.play(edit self, words: [Text]) {
@@ -91,6 +97,19 @@ fn World.play(edit self, words: [Text]) {
       @learn(at, :allowed(name, carrier))
       @tell_changes(before, [at])
     }
+    "drop" => {
+      (carrier, name, at) = (words[1], words[3], words[5])
+      @diary.add("Day {@day}: {carrier} is dropped from {name} at {at}\n")
+      before = @snapshot([at])
+      if not @drops.any(drop => (drop.recording, drop.carrier, drop.at) == (name, carrier, at)) {
+        @drops.push(Drop { recording: name, carrier, at, asked_on: @day })
+      }
+
+      @changes.add(:dropped(name, carrier))
+      @learn(at, :dropped(name, carrier))
+      @complete_drops()
+      @tell_changes(before, [at])
+    }
     "visit" => {
       @cut_kind = words.get(4) else ""
       @before_cut = number(words.get(5) else "1") - 1
@@ -113,9 +132,26 @@ fn World.store(edit self, device: Text, name: Text, pieces: Int, came_by: List<T
 fn World.learn(edit self, device: Text, fact: Fact) {
   edit laptop = @laptops[device]
   laptop.knows.add(fact)
-  if fact is :withdrawn(name) {
+  if must_delete(device, fact) is some(name) {
     laptop.pieces.retain((held, _) => held != name)
     laptop.knows.add(:receipt(name, device))
+  }
+}
+
+fn must_delete(device: Text, fact: Fact) -> Text? {
+  match fact {
+    :withdrawn(name) => name
+    :dropped(name, carrier) if carrier == device => name
+    else => none
+  }
+}
+
+fn World.complete_drops(edit self) {
+  for index, drop in copy @drops {
+    if drop.completed_on is none and @knows(drop.at, :receipt(drop.recording, drop.carrier)) {
+      @drops[index].completed_on = @day
+      @completed_drops.push(drop)
+    }
   }
 }
 
@@ -152,7 +188,12 @@ fn World.swap_news(edit self, first: Text, second: Text) {
       fail dropped
     }
 
-    for fact in @laptops[from].knows.keys() { @learn(to, fact) }
+    for fact in @laptops[from].knows.keys() {
+      is_new = not @knows(to, fact)
+      @learn(to, fact)
+      if is_new { @complete_drops() }
+    }
+
     @complete_requests()
   }
 
@@ -160,19 +201,30 @@ fn World.swap_news(edit self, first: Text, second: Text) {
 }
 
 fn World.snapshot(self, devices: [Text]) -> World {
-  World { laptops: Map.of(devices, device => (device, @laptops[device])), completed: @completed }
+  World {
+    laptops: Map.of(devices, device => (device, @laptops[device])),
+    completed: @completed,
+    completed_drops: @completed_drops,
+  }
 }
 
 fn World.tell_changes(edit self, before: World, devices: [Text]) {
   for device in devices {
+    var gone = Set<Text>()
     for fact in @laptops[device].knows.keys() {
       if before.knows(device, fact) { continue }
-      if fact is :allowed(name, carrier) {
-        @diary.add("  {device} learns that {carrier} is allowed for {name}\n")
-      } else if fact is :withdrawn(name) {
-        response = if before.held(device, name) > 0 { "deletes its copy" } else { "has no copy" }
-        @diary.add("  {device} learns that {name} is withdrawn, and {response}\n")
+      is_deletion =
+        must_delete(device, fact) is some(name) and before.held(device, name) > 0 and gone.add(name)
+      response = if is_deletion { "deletes its copy" } else { "has no copy" }
+      news = match fact {
+        :withdrawn(name) => "{name} is withdrawn, and {response}"
+        :allowed(name, carrier) => "{carrier} is allowed for {name}"
+        :dropped(name, carrier) if carrier == device => "it's dropped from {name}, and {response}"
+        :dropped(name, carrier) => "{carrier} is dropped from {name}"
+        else => continue
       }
+
+      @diary.add("  {device} learns that {news}\n")
     }
   }
 
@@ -180,6 +232,17 @@ fn World.tell_changes(edit self, before: World, devices: [Text]) {
     for (name, at) in @completed[before.completed.size..] {
       if at == device {
         @diary.add("  {device} declares the withdrawal of {name} complete\n")
+      }
+    }
+
+    for Drop {
+      recording: name,
+      carrier,
+      at,
+      ..,
+    } in @completed_drops[before.completed_drops.size..] {
+      if at == device {
+        @diary.add("  {device} declares the drop of {carrier} from {name} complete\n")
       }
     }
   }
@@ -303,6 +366,7 @@ fn World.report(self) -> Text {
     + section("Blocked", blocked)
     + section("On the way", waiting)
     + section("Withdrawals", @requests.map(request => @request_row(request)))
+    + (if @drops.is_empty() { "" } else { section("Dropped carriers", @drops.map(drop_row)) })
     + section("Copies unaccounted for", @labels.keys().flat_map(name => @unaccounted_rows(name)))
 }
 
@@ -314,7 +378,10 @@ fn World.has_chain(self, name: Text, list: [Text]) -> Bool {
 }
 
 fn World.ways_round(self, name: Text) -> Text {
-  ways = @laptops.keys().filter(device => @has_chain(name, @list(name, @changes) + [device]))
+  ways = @laptops.keys().filter(
+    device => not @changes.has(:dropped(name, device))
+      and @has_chain(name, @list(name, @changes) + [device])
+  )
   if ways.is_empty() { "" } else { "could go via {ways.join(" or ")}" }
 }
 
@@ -339,15 +406,38 @@ fn World.request_row(self, request: Request) -> List<Text> {
   [name, "asked at {at} on day {asked_on}", progress]
 }
 
+fn drop_row(drop: Drop) -> List<Text> {
+  progress = if drop.completed_on is some(day) {
+    "complete on day {day}"
+  } else {
+    "open, waiting for {drop.carrier}"
+  }
+
+  [drop.recording, "{drop.carrier} dropped at {drop.at} on day {drop.asked_on}", progress]
+}
+
+// Some of these devices were asked, and none of them has the holder's receipt.
+fn World.all_lack(self, asked: [Text], name: Text, holder: Text) -> Bool {
+  not asked.is_empty() and not asked.any(at => @knows(at, :receipt(name, holder)))
+}
+
 fn World.unaccounted_rows(self, name: Text) -> List<List<Text>> {
   requests = @requests.filter(request => request.recording == name)
-  if requests.is_empty() { return [] }
+  drops = @drops.filter(drop => drop.recording == name)
+  if requests.is_empty() and drops.is_empty() { return [] }
   @possible_holders(name)
-    .filter(holder => not requests.any(request => @knows(request.at, :receipt(name, holder))))
+    .filter(
+      holder => @all_lack(requests.map(request => request.at), name, holder)
+        or @all_lack(
+          drops.filter(drop => drop.carrier == holder).map(drop => drop.at),
+          name,
+          holder,
+        )
+    )
     .map(holder => {
       truth: Text = if @held(holder, name) > 0 {
         "still has {@amount(holder, name)}"
-      } else if @knows(holder, :withdrawn(name)) {
+      } else if @knows(holder, :withdrawn(name)) or @knows(holder, :dropped(name, holder)) {
         "has no copy, and its receipt is on the way"
       } else {
         "got nothing from a cut transfer, but hasn't confirmed"

@@ -115,3 +115,120 @@ test "these stories agree with the model, and each hard case is in several of th
   expect rows.count(row => row.contains("confirmed by") and row.count(", ") >= 4) >= 5
   expect rows.count(row => row.count(" > ") >= 3) >= 5
 }
+
+// A recording's list, as the lines so far have left it.
+data Listed { name: Text, origin: Text, permitted: List<Text>, dropped: List<Text> = [] }
+
+// Puts `allow` and `drop` lines among a story's. Some carriers are taken off the original lists
+// first, so that there are some to allow.
+fn with_changes(story: Str, edit rng: Rng) -> Text {
+  var text = "", lists = List<Listed>()
+  has_withdrawals = rng.chance(0.7)  // Without them, only a drop can leave a copy unaccounted for.
+  for line in story.lines() {
+    words = line.words().map(word => "{word}")
+
+    // This visit tells its second device of the drop, and loses the receipt.
+    if line.ends_with("cut news 2") {
+      for edit list in lists {
+        if list.may_drop(words[2]) {
+          list.dropped.push(words[2])
+          text.add("drop {words[2]} from {list.name} at {words[1]}\n")
+        }
+      }
+    }
+
+    if words.first() == "record" {
+      start = if words[4] == "pieces" { 7 } else { 5 }
+      permitted = words[start..].filter(device => device == words[3] or rng.chance(0.85))
+      lists.push(Listed { name: words[1], origin: words[3], permitted })
+      text.add("{(words[..start] + permitted).join(" ")}\n")
+    } else if has_withdrawals or words.first() != "withdraw" {
+      text.add("{line}\n")
+    }
+
+    while not lists.is_empty() and rng.chance(0.2) {
+      index = rng.below(lists.size)
+      text.add(random_change(edit lists[index], edit rng))
+    }
+  }
+
+  // Some stories end by dropping most carriers, which strands the copies that are on their way.
+  if rng.chance(0.5) {
+    for list in lists {
+      for carrier in list.permitted {
+        if list.may_drop(carrier) and rng.chance(0.7) {
+          text.add("drop {carrier} from {list.name} at {list.origin}\n")
+        }
+      }
+    }
+  }
+
+  text
+}
+
+fn Listed.may_drop(self, carrier: Text) -> Bool {
+  @permitted.has(carrier) and carrier != devices[0] and carrier != @origin
+}
+
+// It may repeat an earlier change, or allow a device that's listed.
+fn random_change(edit list: Listed, edit rng: Rng) -> Text {
+  (carrier, at) = (devices[rng.below(devices.size)], devices[rng.below(devices.size)])
+  if list.dropped.has(carrier) or (list.may_drop(carrier) and rng.chance(0.4)) {
+    list.dropped.push(carrier)
+    return "drop {carrier} from {list.name} at {at}\n"
+  }
+
+  list.permitted.push(carrier)
+  "allow {carrier} for {list.name} at {at}\n"
+}
+
+test "a random story with allows and drops agrees with the model" (seed: Int) {
+  var rng = random.new(seed)
+  story = random_story(edit rng)
+  expect_same_as_model(with_changes(story, edit rng))
+}
+
+test "these stories with allows and drops agree too, and each hard case is in several" {
+  set_time_limit(120s)
+  var rng = random.new(1), outputs = List<Text>()
+  for _ in 0..600 {
+    plain = random_story(edit rng)
+    story = with_changes(plain, edit rng)
+    expect_same_as_model(story)
+    printed = printed_for(story)
+    outputs.push(printed.diary + printed.report)
+  }
+
+  lines = outputs.flat_map(text => text.lines().map(line => "{line}"))
+  for (first, second) in [
+    ("it's dropped", "deletes its copy"),
+    ("it's dropped", "has no copy"),
+    (" dropped at ", "complete on day"),
+    (" dropped at ", "open, waiting for"),
+    ("could go via", " or "),
+    ("no chain", " pieces)"),
+  ] {
+    expect lines.count(line => line.contains(first) and line.contains(second)) >= 5
+  }
+
+  only_dropped = outputs.filter(text => text.contains("Withdrawals: none"))
+  for phrase in ["still has", "its receipt is on the way", "got nothing from a cut transfer"] {
+    expect only_dropped.count(text => text.contains(phrase)) >= 3
+  }
+}
+
+test "with allows and drops, if everyone keeps meeting, all that can be done is" (seed: Int) {
+  var rng = random.new(seed)
+  plain = random_story(edit rng)
+  var text = with_changes(plain, edit rng)
+  for _ in 0..3 {
+    for index, first in devices {
+      for second in devices[..index] { text.add("visit {first} {second}\n") }
+    }
+  }
+
+  story = parse(text)
+  output = report(story, simulation.run(story))
+  expect not output.contains("open, waiting") and not output.contains("no chain")
+  expect output.contains("On the way: none") and output.ends_with("unaccounted for: none\n")
+}
