@@ -179,12 +179,15 @@ pub fn Simulation.play(edit self, event: Event) -> Outcome {
   match event.action {
     :record(recording) => @network.record(recording)
     :visit(visit) => {
+      known_to_first = @network.devices[visit.first].news.receipts.size
+      known_to_second = @network.devices[visit.second].news.receipts.size
       outcome = visit.run(edit @network)
       @contacts.add(visit.first, visit.second)
       @visit_count += 1
       if outcome.lost is not none { @cut_count += 1 }
       date_completions(edit @withdrawals, @network, event.day)
-      date_drops(edit @drops, @network, event.day)
+      date_drops(edit @drops, @network.devices[visit.first], known_to_first, event.day)
+      date_drops(edit @drops, @network.devices[visit.second], known_to_second, event.day)
     }
     :withdraw(id, at) => {
       @network.withdraw(id, at)
@@ -195,7 +198,7 @@ pub fn Simulation.play(edit self, event: Event) -> Outcome {
     :drop(id, carrier, at) => {
       @network.drop(id, carrier, at)
       edit request = @drops.get_or_insert((id, carrier, at), Request { asked_on: event.day })
-      request.date_if_confirmed(id, carrier, @network.devices[at], event.day)
+      if @network.devices[at].news.has_receipt(id, carrier) { request.date(event.day) }
     }
   }
 
@@ -226,32 +229,36 @@ fn Request.date_if_complete(edit self, id: RecordingId, asked: Device, day: Int)
   if @completed_on is none and asked.complete_withdrawals.has(id) { @completed_on = day }
 }
 
+// Dates the drops that this device's new receipts complete. It had `known` receipts before, and
+// going through the others at each visit would be slow.
 fn date_drops(
   edit drops: Map<(RecordingId, DeviceId, DeviceId), Request>,
-  network: Network,
+  asked: Device,
+  known: Size,
   day: Int,
 ) {
+  proved require known <= asked.news.receipts.size
+  spec arrived = asked.news.receipts.keys()
   claim drops.keys() == (old drops).keys()
   claim every (id, carrier, at), before in old drops {
-    drops.get((id, carrier, at)) == before.dated(
-      at < network.devices.size and network.devices[at].news.receipts.has((id, carrier)),
-      day,
-    )
+    drops.get((id, carrier, at))
+      == before.dated(at == asked.id and arrived[known..].has((id, carrier)), day)
   }
 
-  for (id, carrier, at), edit request in drops {
-    request.date_if_confirmed(id, carrier, network.devices[at], day)
+  for position in known..asked.news.receipts.size {
+    invariant drops.keys() == (old drops).keys()
+    invariant every (id, carrier, at), before in old drops {
+      drops.get((id, carrier, at))
+        == before.dated(at == asked.id and arrived[known..position].has((id, carrier)), day)
+    }
+
+    (id, carrier) = asked.news.receipts.key_at(position)
+    if edit drops.get((id, carrier, asked.id)) is some(request) { request.date(day) }
   }
 }
 
-fn Request.date_if_confirmed(
-  edit self,
-  id: RecordingId,
-  carrier: DeviceId,
-  asked: Device,
-  day: Int,
-) {
-  if @completed_on is none and asked.news.has_receipt(id, carrier) { @completed_on = day }
+fn Request.date(edit self, day: Int) {
+  if @completed_on is none { @completed_on = day }
 }
 
 // A request's dates never change, and it's complete on the day of the event that completes it.

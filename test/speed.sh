@@ -8,8 +8,11 @@ cpu_seconds=20
 # Prints a scenario in which any laptop may meet any other, and 7 in 10 may hold each recording.
 # The archive is visited `often`, `once` at the start, or `never`. The withdrawals are `none`, one
 # for every third recording `as_it_goes`, or one for each `at_the_end`, when nobody hears of them.
+# With `changes`, each recording has a carrier allowed and dropped. That one is `another` laptop, or
+# a `lost` one that never meets anybody, so that the drop stays open.
 scenario() {
-  awk -v laptops="$1" -v recordings="$2" -v visits="$3" -v archive="$4" -v withdrawals="$5" '
+  awk -v laptops="$1" -v recordings="$2" -v visits="$3" -v archive="$4" -v withdrawals="$5" \
+      -v changes="${6:-}" '
     function below(n) { return int(rand() * n) }
 
     function record(number,   line, laptop) {
@@ -19,6 +22,12 @@ scenario() {
         if (laptop == origin[number] || rand() < 0.7) line = line " d" laptop
       print line
       if (withdrawals == "as_it_goes" && number % 3 == 0) withdraw(below(number + 1))
+      if (changes) change(number, changes == "lost" ? "lost" : "d" (origin[number] + 1) % laptops)
+    }
+
+    function change(number, carrier) {
+      print "allow " carrier " for r" number " at d" below(laptops)
+      print "drop " carrier " from r" number " at d" origin[number]
     }
 
     function withdraw(number) { print "withdraw r" number " at d" origin[number] }
@@ -32,6 +41,7 @@ scenario() {
       srand(1)
       print "archive d" laptops
       for (laptop = 0; laptop < laptops; laptop++) print "laptops d" laptop
+      if (changes == "lost") print "laptops lost"
       if (archive == "once") print "visit d0 d" laptops
 
       for (step = 1; step <= visits; step++) {
@@ -63,6 +73,13 @@ done
 for withdrawals in none as_it_goes at_the_end; do
   try 3 100000 30000 often $withdrawals
   try 3 100000 100 never $withdrawals
+done
+
+# The same kinds of size, with drops that complete or stay open.
+try 120 150 6000 never none another
+for changes in another lost; do
+  try 3 100000 30000 often as_it_goes $changes
+  try 3 100000 100 never at_the_end $changes
 done
 
 "$PROGRAM" invent --laptops 10 --recordings 100000 --days 365 | expect_quick "100,000 recordings"
