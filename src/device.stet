@@ -62,6 +62,12 @@ pub type Device {
       }
     }
   }
+  // It never takes back a recording that it has given up.
+  claim every method {
+    every id: RecordingId {
+      if (old self).has_given_up(id) { @has_given_up(id) and not @holdings.has(id) }
+    }
+  }
   // A speaker's request is never dropped.
   claim every method {
     every id: RecordingId {
@@ -72,7 +78,10 @@ pub type Device {
   claim every method {
     @id == old @id and every id in old @news.withdrawn { @news.withdrawn.has(id) }
   }
-  // Nor is a drop.
+  // Nor is a receipt, or a drop.
+  claim every method {
+    (old @news.receipts).keys().is_prefix_of(@news.receipts.keys())
+  }
   claim every method {
     every key in old @news.changes.dropped { @news.changes.dropped.has(key) }
   }

@@ -1,6 +1,9 @@
 // Where each recording and each withdrawn copy stands when a simulation ends.
-import ./network { Network, confirmed_means_complete, receipts_are_exact }
+import ./network {
+  Network, confirmed_means_complete, receipt_means_gone, receipts_are_exact, trail_is_exact,
+}
 import ./recording { DeviceId, Recording, RecordingId }
+import ./routes { link_widens }
 import ./scenario { archive }
 import ./simulation { Delivery, Simulation, trail_is_a_chain }
 
@@ -111,10 +114,27 @@ pub fn ways_round(recording: Recording, simulation: Simulation) -> List<DeviceId
 
   changes = simulation.network.changes
   holders = whole_holders(recording, simulation.network)
-  bridges = simulation.contacts.bridges(holders, archive, changes.carriers(recording))
-  simulation.network.devices
-    .map(device => device.id)
-    .filter(device => bridges.has(device) and not changes.is_dropped(recording.id, device))
+  carriers = changes.carriers(recording)
+  bridges = simulation.contacts.bridges(holders, archive, carriers)
+  spec (starts, list) = (senders(recording, network), changes.list(recording))
+  prove every device: DeviceId {
+    bridges.has(device) == simulation.contacts.links(starts, archive, list + [device])
+  } by {
+    link_widens(simulation.contacts, holders, archive, carriers + [device], starts, list + [device])
+    link_widens(simulation.contacts, starts, archive, list + [device], holders, carriers + [device])
+  }
+
+  var ways = List<DeviceId>()
+  for device in 0..simulation.network.devices.size {
+    invariant every other: DeviceId {
+      ways.has(other)
+        == (other < device and bridges.has(other) and not changes.is_dropped(recording.id, other))
+    }
+
+    if bridges.has(device) and not changes.is_dropped(recording.id, device) { ways.push(device) }
+  }
+
+  ways
 }
 
 // The possible holders whose receipts the device `at` knows that it's missing.
@@ -169,15 +189,45 @@ pub fn unaccounted(simulation: Simulation, id: RecordingId) -> List<DeviceId> {
         and (simulation.is_withdrawn(id) or simulation.network.changes.is_dropped(id, device.id)) {
       result.has(device.id)
     }
+  } by {
+    holder_owes_receipt(simulation, id, device.id)
   }
 
   // A possible holder is listed until its receipt arrives, whether or not it has a copy now.
   claim every holder: DeviceId { result.has(holder) == is_owed(simulation, id, holder) }
 
   asked_at = simulation.asked_at(id)
-  simulation.network.devices
-    .map(device => device.id)
-    .filter(holder => owes_receipt(simulation, id, asked_at, holder))
+  var holders = List<DeviceId>()
+  for device in 0..simulation.network.devices.size {
+    invariant every holder: DeviceId {
+      holders.has(holder) == (holder < device and is_owed(simulation, id, holder))
+    }
+
+    if owes_receipt(simulation, id, asked_at, device) { holders.push(device) }
+  }
+
+  holders
+}
+
+// A device that still has a copy hasn't written a receipt, so nobody has one.
+proof fn holder_owes_receipt(simulation: Simulation, id: RecordingId, holder: DeviceId) {
+  spec network = simulation.network
+
+  require holder < network.devices.size
+
+  claim if network.devices[holder].holdings.has(id)
+      and (simulation.is_withdrawn(id) or network.changes.is_dropped(id, holder)) {
+    is_owed(simulation, id, holder)
+  }
+
+  trail_is_exact(network, id, holder)
+  prove every at in 0..network.devices.size {
+    if network.devices[at].news.receipts.has((id, holder)) {
+      not network.devices[holder].holdings.has(id)
+    }
+  } by {
+    receipt_means_gone(network, at, id, holder)
+  }
 }
 
 fn owes_receipt(

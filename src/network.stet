@@ -72,8 +72,8 @@ pub type Network {
   }
   // A device declares a withdrawal complete as soon as it can.
   claim every device in @devices { device.is_prompt() }
-  // Nothing is undone: not a speaker's permissions, the trail, a drop, a withdrawal or its
-  // completion.
+  // Nothing is undone: not a speaker's permissions, the trail, a drop, a receipt, a withdrawal or
+  // its completion.
   claim every method {
     every id, recording in old @recordings { @recordings.get(id) == recording }
   }
@@ -109,19 +109,58 @@ pub spec fn Network.follows(self, before: Network) -> Bool {
     and every id, earlier in before.devices { remembers(@devices[id], earlier) }
 }
 
-// Besides that, the trail has only grown by steps between `a` and `b`.
+// Besides that, the trail has only grown by steps between `a` and `b`, and nobody else has a new
+// receipt.
 pub spec fn Network.follows_visit(self, before: Network, a: DeviceId, b: DeviceId) -> Bool {
-  @follows(before) and every (id, holder), hop in @trail {
+  @follows(before) and @only_tells(before, a, b) and every (id, holder), hop in @trail {
     before.trail.get((id, holder)) == hop
       or (hop.from == a and holder == b)
       or (hop.from == b and holder == a)
   }
 }
 
-spec fn remembers(device: Device, before: Device) -> Bool {
+pub spec fn Network.only_tells(self, before: Network, a: DeviceId, b: DeviceId) -> Bool {
+  @devices.size == before.devices.size and every id, earlier in before.devices {
+    id == a or id == b or identical(@devices[id].news.receipts, earlier.news.receipts)
+  }
+}
+
+// The only new receipt, if there is one, is the one that `at` has just written for this recording.
+pub spec fn Network.only_confirms(self, before: Network, id: RecordingId, at: DeviceId) -> Bool {
+  @devices.size == before.devices.size and every device, earlier in before.devices {
+    every key, _ in @devices[device].news.receipts {
+      earlier.news.receipts.has(key)
+        or (device == at and key == (id, at) and not earlier.news.changes.dropped.has(key))
+    }
+  }
+}
+
+// Every message that's on its way is between `a` and `b`.
+pub spec fn Network.is_between(self, a: DeviceId, b: DeviceId) -> Bool {
+  every envelope in @in_flight {
+    (envelope.from == a or envelope.from == b) and (envelope.to == a or envelope.to == b)
+  }
+}
+
+// A device still knows of a drop, and still has a receipt, that it had before.
+pub proof fn drop_is_remembered(
+  device: Device,
+  before: Device,
+  id: RecordingId,
+  carrier: DeviceId,
+) {
+  require remembers(device, before)
+  claim if before.news.changes.is_dropped(id, carrier) {
+    device.news.changes.is_dropped(id, carrier)
+  }
+
+  claim if before.news.has_receipt(id, carrier) { device.news.has_receipt(id, carrier) }
+}
+
+pub spec fn remembers(device: Device, before: Device) -> Bool {
   (every id in before.news.withdrawn { device.knows_withdrawn(id) })
     and (every key in before.news.changes.dropped { device.news.changes.dropped.has(key) })
-    and (every key, _ in before.news.receipts { device.news.receipts.has(key) })
+    and before.news.receipts.keys().is_prefix_of(device.news.receipts.keys())
     and (every id, _ in before.complete_withdrawals { device.complete_withdrawals.has(id) })
     and every id: RecordingId {
       if before.was_asked(id) { device.was_asked(id) }
@@ -282,9 +321,10 @@ pub fn Network.record(edit self, recording: Recording) {
     holder == id.origin or (old @trail).get((id, holder)) == hop
   }
 
-  // It completes no withdrawal.
+  // It completes no withdrawal and no drop.
   claim every at, before in old @devices {
     identical(@devices[at].complete_withdrawals, before.complete_withdrawals)
+      and identical(@devices[at].news.receipts, before.news.receipts)
   }
 
   // allow(slow-guard): it reads one permitted list, once for each recording
@@ -307,16 +347,26 @@ pub fn Network.withdraw(edit self, id: RecordingId, at: DeviceId) {
     }
   }
 
+  claim @only_confirms(old self, id, at)
+
   @devices[at].withdraw(id)
 }
 
 pub fn Network.allow(edit self, id: RecordingId, carrier: DeviceId, at: DeviceId) {
   require @recordings.has(id)
   claim at < @devices.size and @devices[at].news.changes.is_allowed(id, carrier)
+  claim identical(@changes.dropped, old @changes.dropped)
+  claim every other: RecordingId {
+    every device: DeviceId {
+      @changes.is_allowed(other, device)
+        == ((old @changes).is_allowed(other, device) or (other == id and device == carrier))
+    }
+  }
 
-  // It completes no withdrawal.
+  // It completes no withdrawal and no drop.
   claim every device, before in old @devices {
     identical(@devices[device].complete_withdrawals, before.complete_withdrawals)
+      and identical(@devices[device].news.receipts, before.news.receipts)
   }
 
   @changes.allow(id, carrier)
@@ -330,6 +380,11 @@ pub fn Network.drop(edit self, id: RecordingId, carrier: DeviceId, at: DeviceId)
   // It completes no withdrawal.
   claim every device, before in old @devices {
     identical(@devices[device].complete_withdrawals, before.complete_withdrawals)
+  }
+
+  claim @only_confirms(old self, id, at)
+  claim if carrier != at {
+    identical(@devices[at].news.receipts, (old @devices)[at].news.receipts)
   }
 
   @changes.drop(id, carrier)

@@ -33,6 +33,7 @@ pub type News {
       if @changes.is_allowed(id, carrier) { @items.has(:allowed(id, carrier)) }
     }
   }
+  claim every method { (old @receipts).keys().is_prefix_of(@receipts.keys()) }
 
 pub fn News.new() -> News { News {} }
 

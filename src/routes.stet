@@ -79,17 +79,26 @@ pub fn Contacts.bridges(
 
   near = @search(starts, carriers, none)
   far = @search([to], carriers, none)
+  prove every device: DeviceId {
+    @links(starts, to, carriers + [device]) == (@any_met(near, device) and @any_met(far, device))
+  } by {
+    bridge_links(self, starts, to, carriers, near, far, device)
+    only_bridge_links(self, starts, to, carriers, near, far, device)
+  }
+
   @met_by(near).intersection(@met_by(far))
 }
 
 fn Contacts.met_by(self, devices: [DeviceId]) -> Set<DeviceId> {
-  claim every other: DeviceId {
-    result.has(other) == any device in devices { @have_met(device, other) }
-  }
+  claim every other: DeviceId { result.has(other) == @any_met(devices, other) }
 
   var met = Set<DeviceId>()
   for device in devices { met.extend(@neighbors.get(device) else []) }
   met
+}
+
+spec fn Contacts.any_met(self, devices: [DeviceId], other: DeviceId) -> Bool {
+  any device in devices { @have_met(device, other) }
 }
 
 // The carriers that `starts` have a chain to. With a goal, it stops when it has found that one.
@@ -253,5 +262,130 @@ proof fn chain_stays_within(
 
   if step > 0 {
     chain_stays_within(contacts, chain, starts, to, carriers, reached, step - 1)
+  }
+}
+
+// A chain is still one with more starts and more carriers.
+pub proof fn link_widens(
+  contacts: Contacts,
+  starts: [DeviceId],
+  to: DeviceId,
+  carriers: [DeviceId],
+  more_starts: [DeviceId],
+  more_carriers: [DeviceId],
+) {
+  require every start in starts { more_starts.has(start) }
+  require every carrier in carriers { more_carriers.has(carrier) }
+  claim if contacts.links(starts, to, carriers) { contacts.links(more_starts, to, more_carriers) }
+
+  prove every chain: Chain {
+    if contacts.is_chain(chain, starts, to, carriers) {
+      contacts.is_chain(chain, more_starts, to, more_carriers)
+    }
+  }
+}
+
+// Two chains to the same device join up, since a meeting counts both ways.
+proof fn links_join(
+  contacts: Contacts,
+  starts: [DeviceId],
+  middle: DeviceId,
+  ends: [DeviceId],
+  carriers: [DeviceId],
+) {
+  require contacts.links(starts, middle, carriers) and contacts.links(ends, middle, carriers)
+  claim any end in ends { contacts.links(starts, end, carriers) }
+
+  prove every chain: Chain {
+    if contacts.is_chain(chain, ends, middle, carriers) {
+      contacts.links(starts, chain.devices[0], carriers)
+    }
+  } by {
+    chain_leads_back(contacts, starts, chain, ends, middle, carriers, chain.devices.size - 1)
+  }
+}
+
+proof fn chain_leads_back(
+  contacts: Contacts,
+  starts: [DeviceId],
+  chain: Chain,
+  ends: [DeviceId],
+  middle: DeviceId,
+  carriers: [DeviceId],
+  step: Int,
+) {
+  require contacts.is_chain(chain, ends, middle, carriers) and 0 <= step < chain.devices.size
+  require contacts.links(starts, chain.devices[step], carriers)
+  decreases step
+  claim contacts.links(starts, chain.devices[0], carriers)
+
+  if step > 0 {
+    link_goes_on(contacts, starts, chain.devices[step], chain.devices[step - 1], carriers)
+    chain_leads_back(contacts, starts, chain, ends, middle, carriers, step - 1)
+  }
+}
+
+// A device that has met both sides of a gap makes a chain.
+proof fn bridge_links(
+  contacts: Contacts,
+  starts: [DeviceId],
+  to: DeviceId,
+  carriers: [DeviceId],
+  near: [DeviceId],
+  far: [DeviceId],
+  bridge: DeviceId,
+) {
+  require every device in near { contacts.links(starts, device, carriers) }
+  require every device in far { contacts.links([to], device, carriers) }
+
+  spec wider = carriers + [bridge]
+  claim if contacts.any_met(near, bridge) and contacts.any_met(far, bridge) {
+    contacts.links(starts, to, wider)
+  }
+
+  if near.first_where(device => contacts.have_met(device, bridge)) is some(a)
+      and far.first_where(device => contacts.have_met(device, bridge)) is some(b) {
+    link_widens(contacts, starts, a, carriers, starts, wider)
+    link_goes_on(contacts, starts, a, bridge, wider)
+    link_widens(contacts, [to], b, carriers, [to], wider)
+    link_goes_on(contacts, [to], b, bridge, wider)
+    links_join(contacts, starts, bridge, [to], wider)
+  }
+}
+
+// No other device does, since it would leave one side closed.
+proof fn only_bridge_links(
+  contacts: Contacts,
+  starts: [DeviceId],
+  to: DeviceId,
+  carriers: [DeviceId],
+  near: [DeviceId],
+  far: [DeviceId],
+  bridge: DeviceId,
+) {
+  require carriers.has(to) and not contacts.links(starts, to, carriers)
+  require every start in starts { carriers.has(start) }
+  require every device in near { contacts.links(starts, device, carriers) }
+  require every device in far { contacts.links([to], device, carriers) }
+  require contacts.is_closed(near, starts, carriers) and contacts.is_closed(far, [to], carriers)
+
+  spec wider = carriers + [bridge]
+  claim if contacts.links(starts, to, wider) {
+    contacts.any_met(near, bridge) and contacts.any_met(far, bridge)
+  }
+
+  if not contacts.any_met(near, bridge) {
+    prove contacts.is_closed(near, starts, wider)
+    link_stays_within(contacts, starts, to, wider, near)
+  } else if not contacts.any_met(far, bridge) and contacts.links(starts, to, wider) {
+    prove contacts.is_closed(far, [to], wider)
+    prove every start in starts { not contacts.links([to], start, wider) } by {
+      link_stays_within(contacts, [to], start, wider, far)
+      links_itself(contacts, starts, start, carriers)
+      if far.has(start) { links_join(contacts, starts, start, [to], carriers) }
+    }
+
+    links_itself(contacts, [to], to, wider)
+    links_join(contacts, [to], to, starts, wider)
   }
 }

@@ -35,6 +35,10 @@ pub spec fn Event.allows(self, id: RecordingId, device: DeviceId) -> Bool {
   @action is :allow(recording, carrier, _) and recording == id and carrier == device
 }
 
+pub spec fn Event.drops(self, id: RecordingId, device: DeviceId) -> Bool {
+  @action is :drop(recording, carrier, _) and recording == id and carrier == device
+}
+
 // The archive is declared first.
 pub const archive: DeviceId = 0
 

@@ -1,7 +1,7 @@
 // Plays a scenario's events on the network, and notes when things happened. Unlike a device, it
 // sees everything, so nothing here is fed back to one.
 import ./device { Device }
-import ./network { Network }
+import ./network { Network, drop_is_remembered, remembers }
 import ./recording { DeviceId, RecordingId }
 import ./routes { Contacts, link_goes_on, links_itself }
 import ./scenario { Event, Scenario, archive, permit_list }
@@ -12,6 +12,9 @@ pub data Delivery { day: Int, route: List<DeviceId> }
 // A withdrawal or a drop.
 pub data Request { asked_on: Int, completed_on: Int? = none }
 
+// By recording, carrier, and the device where the speaker asked.
+pub type Drops = Map<(RecordingId, DeviceId, DeviceId), Request>
+
 pub type Simulation {
   pub readonly network: Network,
   pub readonly contacts: Contacts = Contacts(),
@@ -20,8 +23,7 @@ pub type Simulation {
   pub readonly deliveries: Map<RecordingId, Delivery> = Map(),
   // By recording, and the device where the speaker asked.
   pub readonly withdrawals: Map<(RecordingId, DeviceId), Request> = Map(),
-  // By recording, carrier, and the device where the speaker asked.
-  pub readonly drops: Map<(RecordingId, DeviceId, DeviceId), Request> = Map(),
+  pub readonly drops: Drops = Map(),
   // The way that each whole copy's last piece came.
   routes: Map<(RecordingId, DeviceId), List<DeviceId>> = Map(),
   // The events so far. Only claims read it, and it isn't stored.
@@ -63,11 +65,19 @@ pub type Simulation {
   }
   claim every (id, carrier, at), request in @drops {
     any event in @played {
-      event.action == :drop(id, carrier, at) and event.day == request.asked_on
+      event.action is :drop(recording, dropped, asked)
+        and recording == id
+        and dropped == carrier
+        and asked == at
+        and event.day == request.asked_on
     }
   }
-  claim every (id, carrier) in @network.changes.dropped {
-    carrier != archive and any at: DeviceId { @drops.has((id, carrier, at)) }
+  claim every id: RecordingId {
+    every carrier: DeviceId {
+      if @network.changes.is_dropped(id, carrier) {
+        any event in @played { event.drops(id, carrier) }
+      }
+    }
   }
   // A piece only passes between devices that have met.
   claim every (id, holder), hop in @network.trail {
@@ -75,21 +85,32 @@ pub type Simulation {
   }
   // A withdrawal has reached its device, and has a day of completion exactly when that device has
   // declared it complete.
-  claim every (id, at), withdrawal in @withdrawals {
-    at < @network.devices.size
-      and @network.recordings.has(id)
-      and @network.devices[at].was_asked(id)
-      and @network.devices[at].knows_withdrawn(id)
-      and (withdrawal.completed_on is not none) == @network.devices[at].complete_withdrawals.has(id)
-  }
+  claim withdrawals_are_dated(@withdrawals, @network)
   // A drop has reached its device, and has a day of completion exactly when that device has the
   // carrier's receipt.
-  claim every (id, carrier, at), request in @drops {
-    at < @network.devices.size
-      and @network.changes.is_dropped(id, carrier)
-      and @network.devices[at].news.changes.is_dropped(id, carrier)
-      and (request.completed_on is not none) == @network.devices[at].news.has_receipt(id, carrier)
+  claim drops_are_dated(@drops, @network)
+
+spec fn withdrawals_are_dated(
+  withdrawals: Map<(RecordingId, DeviceId), Request>,
+  network: Network,
+) -> Bool {
+  every (id, at), withdrawal in withdrawals {
+    at < network.devices.size
+      and network.recordings.has(id)
+      and network.devices[at].was_asked(id)
+      and network.devices[at].knows_withdrawn(id)
+      and (withdrawal.completed_on is not none) == network.devices[at].complete_withdrawals.has(id)
   }
+}
+
+spec fn drops_are_dated(drops: Drops, network: Network) -> Bool {
+  every (id, carrier, at), request in drops {
+    at < network.devices.size
+      and network.changes.is_dropped(id, carrier)
+      and network.devices[at].news.changes.is_dropped(id, carrier)
+      and (request.completed_on is not none) == network.devices[at].news.has_receipt(id, carrier)
+  }
+}
 
 // From a `record` line to the network: a device that isn't named after `permit`, and hasn't been
 // allowed so far, holds none of that recording, and has never been sent any.
@@ -175,30 +196,45 @@ pub fn Simulation.play(edit self, event: Event) -> Outcome {
 
   claim every key, request in @drops { request.follows((old @drops).get(key), event.day) }
 
+  spec before = @network
   var outcome = Outcome {}
   match event.action {
-    :record(recording) => @network.record(recording)
+    :record(recording) => {
+      @network.record(recording)
+      proof drops_stay_dated(@drops, before, @network, recording.id, archive)
+      prove withdrawals_are_dated(@withdrawals, @network)
+      prove drops_are_dated(@drops, @network)
+    }
     :visit(visit) => {
-      known_to_first = @network.devices[visit.first].news.receipts.size
-      known_to_second = @network.devices[visit.second].news.receipts.size
-      outcome = visit.run(edit @network)
+      outcome = run_visit(visit, edit @network, edit @drops, event.day)
       @contacts.add(visit.first, visit.second)
       @visit_count += 1
       if outcome.lost is not none { @cut_count += 1 }
       date_completions(edit @withdrawals, @network, event.day)
-      date_drops(edit @drops, @network.devices[visit.first], known_to_first, event.day)
-      date_drops(edit @drops, @network.devices[visit.second], known_to_second, event.day)
+      prove withdrawals_are_dated(@withdrawals, @network)
+      prove drops_are_dated(@drops, @network)
     }
     :withdraw(id, at) => {
       @network.withdraw(id, at)
+      proof drops_stay_dated(@drops, before, @network, id, at)
       edit withdrawal = @withdrawals.get_or_insert((id, at), Request { asked_on: event.day })
       withdrawal.date_if_complete(id, @network.devices[at], event.day)
+      prove withdrawals_are_dated(@withdrawals, @network)
+      prove drops_are_dated(@drops, @network)
     }
-    :allow(id, carrier, at) => @network.allow(id, carrier, at)
+    :allow(id, carrier, at) => {
+      @network.allow(id, carrier, at)
+      proof drops_stay_dated(@drops, before, @network, id, at)
+      prove withdrawals_are_dated(@withdrawals, @network)
+      prove drops_are_dated(@drops, @network)
+    }
     :drop(id, carrier, at) => {
       @network.drop(id, carrier, at)
+      proof drops_stay_dated(@drops, before, @network, id, at)
       edit request = @drops.get_or_insert((id, carrier, at), Request { asked_on: event.day })
       if @network.devices[at].news.has_receipt(id, carrier) { request.date(event.day) }
+      prove withdrawals_are_dated(@withdrawals, @network)
+      prove drops_are_dated(@drops, @network)
     }
   }
 
@@ -229,14 +265,87 @@ fn Request.date_if_complete(edit self, id: RecordingId, asked: Device, day: Int)
   if @completed_on is none and asked.complete_withdrawals.has(id) { @completed_on = day }
 }
 
+// Only a visit completes an earlier drop. A device that's asked to drop itself confirms at once, so
+// a receipt that it writes later isn't one that it was waiting for.
+proof fn drops_stay_dated(
+  drops: Drops,
+  before: Network,
+  network: Network,
+  confirmed: RecordingId,
+  writer: DeviceId,
+) {
+  require drops_are_dated(drops, before) and network.only_confirms(before, confirmed, writer)
+  require every at, earlier in before.devices { remembers(network.devices[at], earlier) }
+  require every key in before.changes.dropped { network.changes.dropped.has(key) }
+  claim drops_are_dated(drops, network)
+
+  prove every (id, carrier, at), _ in drops {
+    at < network.devices.size
+      and network.devices[at].news.changes.is_dropped(id, carrier)
+      and network.devices[at].news.has_receipt(id, carrier)
+        == before.devices[at].news.has_receipt(id, carrier)
+  } by {
+    drop_is_remembered(network.devices[at], before.devices[at], id, carrier)
+  }
+}
+
+// Runs a visit, and dates the drops that it completes.
+fn run_visit(visit: Visit, edit network: Network, edit drops: Drops, day: Int) -> Outcome {
+  proved require drops_are_dated(drops, network)
+  claim network.follows_visit(old network, visit.first, visit.second)
+  claim drops_are_dated(drops, network)
+  claim drops.keys() == (old drops).keys()
+  claim every key, request in drops { request.follows((old drops).get(key), day) }
+
+  spec before = network
+  spec undated = drops
+  known_to_first = network.devices[visit.first].news.receipts.size
+  known_to_second = network.devices[visit.second].news.receipts.size
+  outcome = visit.run(edit network)
+  prove every at in 0..network.devices.size {
+    every key: (RecordingId, DeviceId) {
+      earlier = before.devices[at].news.receipts
+      now = network.devices[at].news.receipts
+      earlier.size <= now.size
+        and now.has(key) == (earlier.has(key) or now.keys()[earlier.size..].has(key))
+    }
+  }
+
+  date_drops(edit drops, network.devices[visit.first], known_to_first, day)
+  date_drops(edit drops, network.devices[visit.second], known_to_second, day)
+  prove every (id, carrier, at), earlier in undated {
+    at < network.devices.size
+      and network.devices[at].news.changes.is_dropped(id, carrier)
+      and (earlier.completed_on is none or network.devices[at].news.has_receipt(id, carrier))
+      and drops.get((id, carrier, at))
+        == earlier.dated(network.devices[at].news.receipts.has((id, carrier)), day)
+  } by {
+    prove at < network.devices.size and network.devices[at].id == at
+    drop_is_remembered(network.devices[at], before.devices[at], id, carrier)
+    prove (earlier.completed_on is not none) == before.devices[at].news.receipts.has((id, carrier))
+    if at == visit.first {
+      prove drops.get((id, carrier, at)) == earlier.dated(
+        network.devices[at].news.receipts.keys()[known_to_first..].has((id, carrier)),
+        day,
+      )
+    } else if at == visit.second {
+      prove drops.get((id, carrier, at)) == earlier.dated(
+        network.devices[at].news.receipts.keys()[known_to_second..].has((id, carrier)),
+        day,
+      )
+    } else {
+      prove drops.get((id, carrier, at)) == earlier
+      prove identical(network.devices[at].news.receipts, before.devices[at].news.receipts)
+    }
+  }
+
+  prove every key, _ in drops { undated.has(key) }
+  outcome
+}
+
 // Dates the drops that this device's new receipts complete. It had `known` receipts before, and
 // going through the others at each visit would be slow.
-fn date_drops(
-  edit drops: Map<(RecordingId, DeviceId, DeviceId), Request>,
-  asked: Device,
-  known: Size,
-  day: Int,
-) {
+fn date_drops(edit drops: Drops, asked: Device, known: Size, day: Int) {
   proved require known <= asked.news.receipts.size
   spec arrived = asked.news.receipts.keys()
   claim drops.keys() == (old drops).keys()

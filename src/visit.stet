@@ -45,15 +45,18 @@ pub fn Visit.run(self, edit network: Network) -> Outcome {
 // News goes first, so that neither sends a recording that the other knows to be withdrawn. The
 // third message carries the receipts that `first` wrote on reading the second.
 fn Link.converse(edit self, edit network: Network, first: DeviceId, second: DeviceId) {
+  proved require network.in_flight.is_empty()
   claim network.follows_visit(old network, first, second)
 
   for (from, to) in [(first, second), (second, first), (first, second)] {
+    invariant network.follows_visit(old network, first, second) and network.in_flight.is_empty()
+
     network.send_news(from, to)
-    @carry_messages(edit network)
+    @carry_messages(edit network, from, to)
   }
 
   for (from, to) in [(first, second), (second, first)] {
-    invariant network.follows_visit(old network, first, second)
+    invariant network.follows_visit(old network, first, second) and network.in_flight.is_empty()
 
     for id in network.devices[from].recordings_for(to) {
       @hand_over(edit network, Transfer { recording: id, from, to })
@@ -62,24 +65,31 @@ fn Link.converse(edit self, edit network: Network, first: DeviceId, second: Devi
 }
 
 fn Link.hand_over(edit self, edit network: Network, transfer: Transfer) {
+  proved require network.in_flight.is_empty()
+  claim if succeeds { network.in_flight.is_empty() }
   claim network.follows_visit(old network, transfer.from, transfer.to)
 
   position = @outcome.transfers.size
   while network.send_piece(transfer.recording, transfer.from, transfer.to) {
     invariant network.follows_visit(old network, transfer.from, transfer.to)
+    invariant network.in_flight.is_empty()
 
     if @outcome.transfers.size == position { @outcome.transfers.push(transfer) }
     @outcome.transfers[position].pieces_sent += 1
-    @carry_messages(edit network)
+    @carry_messages(edit network, transfer.from, transfer.to)
   }
 }
 
 // Delivers the message that was just sent, and then its reply.
-fn Link.carry_messages(edit self, edit network: Network) {
+fn Link.carry_messages(edit self, edit network: Network, from: DeviceId, to: DeviceId) {
+  proved require network.is_between(from, to)
+  claim if succeeds { network.in_flight.is_empty() }
+  claim network.only_tells(old network, from, to)
   claim network.follows(old network) and identical(network.trail, old network.trail)
 
   while not network.in_flight.is_empty() {
     invariant network.follows(old network) and identical(network.trail, old network.trail)
+    invariant network.is_between(from, to) and network.only_tells(old network, from, to)
 
     if @cut is some(cut) and cut.kind == kind_of(network.in_flight[0].message) {
       @counted += 1
