@@ -132,6 +132,15 @@ pub spec fn Scenario.names_change(
     and @is_named(at, words[5])
 }
 
+// If the event allows a carrier, these words are an `allow` line that says so.
+spec fn Scenario.backs(self, words: [Str], event: Event) -> Bool {
+  if event.action is :allow(id, carrier, at) {
+    words.first() == "allow" and @names_change(words, id, carrier, at)
+  } else {
+    true
+  }
+}
+
 // Reading on only adds names, recordings and events.
 spec fn Scenario.extends(self, before: Scenario) -> Bool {
   before.device_names.keys().is_prefix_of(@device_names.keys())
@@ -144,6 +153,13 @@ proof fn line_is_kept(before: Scenario, after: Scenario, words: [Str]) {
   claim after.has_line(words)
 }
 
+proof fn backing_is_kept(before: Scenario, after: Scenario, words: [Str]) {
+  require after.extends(before)
+  claim every event in before.events {
+    if before.backs(words, event) { after.backs(words, event) }
+  }
+}
+
 fn lines_of(text: Str) -> List<Str> { text.trim_prefix("\u{feff}").lines() }
 
 pub fn parse(text: Str) -> Scenario {
@@ -151,9 +167,20 @@ pub fn parse(text: Str) -> Scenario {
     every line in lines_of(text) { result.has_line(words_of(line)) }
   }
 
+  // No other line allows a carrier.
+  claim if succeeds {
+    every event in result.events {
+      any line in lines_of(text) { result.backs(words_of(line), event) }
+    }
+  }
+
   var scenario = Scenario {}
   lines = lines_of(text)
   for index, line in lines {
+    invariant every event in scenario.events {
+      any earlier in lines[..index] { scenario.backs(words_of(earlier), event) }
+    }
+
     if has_stray_break(line) {
       fail Mistake { line_number: index + 1, message: stray_break }
     }
@@ -165,6 +192,14 @@ pub fn parse(text: Str) -> Scenario {
 
     prove every earlier in lines[..index] { scenario.has_line(words_of(earlier)) } by {
       line_is_kept(before, scenario, words_of(earlier))
+    }
+
+    prove every earlier in lines[..index] {
+      every event in before.events {
+        if before.backs(words_of(earlier), event) { scenario.backs(words_of(earlier), event) }
+      }
+    } by {
+      backing_is_kept(before, scenario, words_of(earlier))
     }
   }
 
@@ -193,6 +228,7 @@ const archive_first = "a scenario has to begin with `archive NAME`"
 fn Scenario.read_line(edit self, words: [Str]) {
   claim @extends(old self)
   claim if succeeds { @has_line(words) }
+  claim every event in @events { (old @events).has(event) or @backs(words, event) }
 
   keyword = words.first() else return
   if words.any(word => word.chars.any(char => char.is_unsafe_to_print())) {
@@ -285,6 +321,9 @@ fn Scenario.read_withdraw(edit self, words: [Str]) {
 fn Scenario.read_allow(edit self, words: [Str]) {
   claim @extends(old self)
   claim if succeeds and words.first() == "allow" { @has_line(words) }
+  claim if words.first() == "allow" {
+    every event in @events { (old @events).has(event) or @backs(words, event) }
+  }
 
   [_, carrier_name, "for", name, "at", device] =
     words else fail expected("allow CARRIER for RECORDING at DEVICE")
