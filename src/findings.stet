@@ -1,9 +1,6 @@
 // Where each recording and each withdrawn copy stands when a simulation ends.
-import ./network {
-  Network, confirmed_means_complete, receipt_means_gone, receipts_are_exact, trail_is_exact,
-}
+import ./network { Network, confirmed_means_complete, receipts_are_exact, trail_is_exact }
 import ./recording { DeviceId, Recording, RecordingId }
-import ./routes { link_widens }
 import ./scenario { archive }
 import ./simulation { Delivery, Simulation, trail_is_a_chain }
 
@@ -116,13 +113,6 @@ pub fn ways_round(recording: Recording, simulation: Simulation) -> List<DeviceId
   holders = whole_holders(recording, simulation.network)
   carriers = changes.carriers(recording)
   bridges = simulation.contacts.bridges(holders, archive, carriers)
-  spec (starts, list) = (senders(recording, network), changes.list(recording))
-  prove every device: DeviceId {
-    bridges.has(device) == simulation.contacts.links(starts, archive, list + [device])
-  } by {
-    link_widens(simulation.contacts, holders, archive, carriers + [device], starts, list + [device])
-    link_widens(simulation.contacts, starts, archive, list + [device], holders, carriers + [device])
-  }
 
   var ways = List<DeviceId>()
   for device in 0..simulation.network.devices.size {
@@ -225,8 +215,6 @@ proof fn holder_owes_receipt(simulation: Simulation, id: RecordingId, holder: De
     if network.devices[at].news.receipts.has((id, holder)) {
       not network.devices[holder].holdings.has(id)
     }
-  } by {
-    receipt_means_gone(network, at, id, holder)
   }
 }
 

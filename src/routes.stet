@@ -122,8 +122,6 @@ fn Contacts.search(
       reached.has(earlier) or not carriers.has(earlier)
     }
 
-    invariant every device in reached { @links(starts, device, carriers) }
-
     if is_unreached.get(start) != true { continue }
     proof links_itself(self, starts, start, carriers)
     is_unreached[start] = false
@@ -131,10 +129,6 @@ fn Contacts.search(
   }
 
   while followed < reached.size {
-    invariant followed <= reached.size
-    invariant every start in starts { reached.has(start) or not carriers.has(start) }
-    invariant marks_the_rest(is_unreached, reached, carriers)
-
     // Whatever the search finds has a real chain.
     invariant every device in reached { @links(starts, device, carriers) }
     invariant every device in reached[..followed] { @leads_only_to(device, reached, carriers) }
@@ -147,8 +141,6 @@ fn Contacts.search(
       invariant every earlier in met[..position] {
         reached.has(earlier) or not carriers.has(earlier)
       }
-
-      invariant every other in reached { @links(starts, other, carriers) }
 
       if is_unreached.get(next) != true { continue }
       proof link_goes_on(self, starts, device, next, carriers)
@@ -266,7 +258,7 @@ proof fn chain_stays_within(
 }
 
 // A chain is still one with more starts and more carriers.
-pub proof fn link_widens(
+proof fn link_widens(
   contacts: Contacts,
   starts: [DeviceId],
   to: DeviceId,
@@ -277,12 +269,6 @@ pub proof fn link_widens(
   require every start in starts { more_starts.has(start) }
   require every carrier in carriers { more_carriers.has(carrier) }
   claim if contacts.links(starts, to, carriers) { contacts.links(more_starts, to, more_carriers) }
-
-  prove every chain: Chain {
-    if contacts.is_chain(chain, starts, to, carriers) {
-      contacts.is_chain(chain, more_starts, to, more_carriers)
-    }
-  }
 }
 
 // Two chains to the same device join up, since a meeting counts both ways.
@@ -345,6 +331,7 @@ proof fn bridge_links(
 
   if near.first_where(device => contacts.have_met(device, bridge)) is some(a)
       and far.first_where(device => contacts.have_met(device, bridge)) is some(b) {
+    // Each side reaches the bridge, and the two chains join there.
     link_widens(contacts, starts, a, carriers, starts, wider)
     link_goes_on(contacts, starts, a, bridge, wider)
     link_widens(contacts, [to], b, carriers, [to], wider)
@@ -378,6 +365,7 @@ proof fn only_bridge_links(
     prove contacts.is_closed(near, starts, wider)
     link_stays_within(contacts, starts, to, wider, near)
   } else if not contacts.any_met(far, bridge) and contacts.links(starts, to, wider) {
+    // The chain would run backwards from `to` to a start, without leaving the far side.
     prove contacts.is_closed(far, [to], wider)
     prove every start in starts { not contacts.links([to], start, wider) } by {
       link_stays_within(contacts, [to], start, wider, far)

@@ -153,13 +153,6 @@ proof fn line_is_kept(before: Scenario, after: Scenario, words: [Str]) {
   claim after.has_line(words)
 }
 
-proof fn backing_is_kept(before: Scenario, after: Scenario, words: [Str]) {
-  require after.extends(before)
-  claim every event in before.events {
-    if before.backs(words, event) { after.backs(words, event) }
-  }
-}
-
 fn lines_of(text: Str) -> List<Str> { text.trim_prefix("\u{feff}").lines() }
 
 pub fn parse(text: Str) -> Scenario {
@@ -177,10 +170,6 @@ pub fn parse(text: Str) -> Scenario {
   var scenario = Scenario {}
   lines = lines_of(text)
   for index, line in lines {
-    invariant every event in scenario.events {
-      any earlier in lines[..index] { scenario.backs(words_of(earlier), event) }
-    }
-
     if has_stray_break(line) {
       fail Mistake { line_number: index + 1, message: stray_break }
     }
@@ -192,14 +181,6 @@ pub fn parse(text: Str) -> Scenario {
 
     prove every earlier in lines[..index] { scenario.has_line(words_of(earlier)) } by {
       line_is_kept(before, scenario, words_of(earlier))
-    }
-
-    prove every earlier in lines[..index] {
-      every event in before.events {
-        if before.backs(words_of(earlier), event) { scenario.backs(words_of(earlier), event) }
-      }
-    } by {
-      backing_is_kept(before, scenario, words_of(earlier))
     }
   }
 

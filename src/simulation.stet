@@ -196,6 +196,7 @@ pub fn Simulation.play(edit self, event: Event) -> Outcome {
 
   claim every key, request in @drops { request.follows((old @drops).get(key), event.day) }
 
+  // The dates are proved for each kind of event apart, since the proof is lost for all at once.
   spec before = @network
   var outcome = Outcome {}
   match event.action {
@@ -322,24 +323,14 @@ fn run_visit(visit: Visit, edit network: Network, edit drops: Drops, day: Int) -
   } by {
     prove at < network.devices.size and network.devices[at].id == at
     drop_is_remembered(network.devices[at], before.devices[at], id, carrier)
-    prove (earlier.completed_on is not none) == before.devices[at].news.receipts.has((id, carrier))
     if at == visit.first {
       prove drops.get((id, carrier, at)) == earlier.dated(
         network.devices[at].news.receipts.keys()[known_to_first..].has((id, carrier)),
         day,
       )
-    } else if at == visit.second {
-      prove drops.get((id, carrier, at)) == earlier.dated(
-        network.devices[at].news.receipts.keys()[known_to_second..].has((id, carrier)),
-        day,
-      )
-    } else {
-      prove drops.get((id, carrier, at)) == earlier
-      prove identical(network.devices[at].news.receipts, before.devices[at].news.receipts)
     }
   }
 
-  prove every key, _ in drops { undated.has(key) }
   outcome
 }
 

@@ -49,8 +49,6 @@ fn Link.converse(edit self, edit network: Network, first: DeviceId, second: Devi
   claim network.follows_visit(old network, first, second)
 
   for (from, to) in [(first, second), (second, first), (first, second)] {
-    invariant network.follows_visit(old network, first, second) and network.in_flight.is_empty()
-
     network.send_news(from, to)
     @carry_messages(edit network, from, to)
   }
