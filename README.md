@@ -1,8 +1,9 @@
 # Recordings With Trusted Carriers
 
 `carriers` simulates offline laptops that carry language recordings to an archive, using only the
-devices that each speaker permits. A withdrawal follows every copy and gathers deletion receipts.
-The command reports deliveries, blocked recordings and copies that are still unaccounted for.
+devices that each speaker permits. A speaker can allow or drop a carrier later. A withdrawal follows
+every copy and gathers deletion receipts. The command reports deliveries, blocked recordings and
+copies that are still unaccounted for.
 
     stet build -o tmp/carriers
     tmp/carriers run examples/valley.txt
@@ -36,6 +37,13 @@ The example's report is:
 missing, so it may not name every holder. The last section is the simulation's own view, so it also
 has Cai, whom Ana won't know of until Ben's receipt arrives.
 
+"Could go via" names each device that would alone unblock a recording if it were allowed. If any
+carrier has been dropped, another section follows Withdrawals, with a row for each request:
+
+    Dropped carriers: 2
+      song  ben dropped at ana on day 2  complete on day 3
+      song  ben dropped at cai on day 4  open, waiting for ben
+
 The exit code is 0 after a report, 1 for a mistake in the scenario, 2 for a wrong option or a file
 that can't be read, and 3 if output was lost. No size is capped, so one that doesn't fit in memory
 ends the run with 102.
@@ -51,10 +59,14 @@ Events happen in the order of their lines. A word that starts with `#` begins a 
 | `record NAME on DEVICE [pieces N] permit DEVICE...` | Makes a recording, of one piece unless you say. List everyone who may hold it, including that device and the archive. |
 | `visit DEVICE DEVICE [cut news\|piece\|ack [N]]` | Two devices meet. `cut ack 2` loses the visit's second ack, and ends it there. N is 1 unless you say. |
 | `withdraw RECORDING at DEVICE` | The speaker asks at that device. |
+| `allow CARRIER for RECORDING at DEVICE` | Adds a laptop or the archive to the list, unless an earlier line dropped it. |
+| `drop CARRIER from RECORDING at DEVICE` | Takes a permitted or allowed laptop off the list for good. It can't be the recording's first device. |
 
 ## How it works
 A visit is three messages of news, and then pieces, each with its ack. The first device named sends
-first. News says who has met whom, what has been delivered or withdrawn, and who has confirmed.
+first. News says who has met whom, what has been delivered or withdrawn, who has been allowed or
+dropped, and who has confirmed. Each device goes by the permitted list as it has heard it: the
+original, plus allows, less drops.
 
 A device hands a recording to a permitted peer if it has heard of a chain of permitted carriers from
 that peer to the archive. It notes the peer *before* it sends a piece. When it hears of a
@@ -62,53 +74,69 @@ withdrawal, it deletes its copy and writes a receipt that names everyone it sent
 was asked follows those names from the recording's first device, and declares the withdrawal
 complete when it has a receipt from each.
 
-Those rules are in src/device.stet, src/news.stet and src/routes.stet. src/network.stet and
-src/visit.stet are the simulated network.
+A carrier that hears it's dropped deletes its copy and writes the same receipt, which serves for any
+drop or withdrawal of that recording. A drop is complete when the device that was asked has it.
+
+Those rules are in src/device.stet, src/news.stet, src/changes.stet and src/routes.stet.
+src/network.stet and src/visit.stet are the simulated network.
 
 ## What's proved, and what's only tested
 These are proved for any number of devices that follow the rules, however their messages are lost,
 repeated, delayed or reordered:
-- No piece of a recording is held by, or sent to, a device outside its permitted list.
+- No piece of a recording is held by, or sent to, a device that hadn't been listed or allowed by
+  then.
 - A device that has been told of a withdrawal never forgets it, holds none of that recording and
   sends none.
+- A device that has been told of a drop never forgets it, and never sends that carrier the
+  recording. Once any device has the carrier's receipt, the carrier has none of it, and never will.
 - When a device has declared a withdrawal complete, it has a receipt from the recording's first
-  device and from every device that a piece was ever sent to, acknowledged or not. From then on, no
-  device holds any of it.
+  device and from every device that a piece was ever sent to, acknowledged or not, including those
+  allowed later or dropped. From then on, no device holds any of it.
 
 A *possible holder* is a recording's first device, or one that a sender has noted as a recipient.
 These are proved for every scenario, from its words to the rows of the report:
-- **Permissions.** A recording's permitted list is exactly the devices named after `permit`. No
-  other device holds any of it, or is ever sent any.
+- **Permissions.** A recording's original list is exactly the devices named after `permit`, and only
+  an `allow` line adds one. No other device holds any of it, or is ever sent any.
 - **Withdrawals.** Each `withdraw` line reaches its device, and that request has a row. The row says
   "complete" exactly when that device has a receipt from every possible holder, and no device has
   any of the recording then. It gives the day of the event that completed it, and "confirmed by"
   names exactly the possible holders.
-- **Waiting.** "Open, waiting for" names every device that hasn't confirmed, among those that the
+- **Drops.** Each `drop` line reaches its device, and that request has a row. The row says
+  "complete" exactly when that device has the carrier's receipt, and the carrier has none of the
+  recording then. It gives the day of the event that completed it.
+- **Waiting.** An open withdrawal names every device that hasn't confirmed, among those that the
   receipts lead to from the first device. It names at least one, and only possible holders.
 - **Copies unaccounted for** has exactly the possible holders of a withdrawn recording whose
-  receipts haven't reached a device that was asked, whether or not they have a copy now. That
-  includes every device that still holds any of it.
-- **Blocked.** A recording that's neither delivered nor withdrawn is under Blocked exactly when it
-  doesn't permit the archive, or no chain of its carriers has met. Otherwise it's under On the way.
+  receipts haven't reached a device that was asked to withdraw it, and the dropped ones whose
+  receipts haven't reached a device that was asked to drop them, whether or not they have a copy
+  now. That includes every device that still holds any of what it should have deleted.
+- **Blocked.** A recording that's neither delivered nor withdrawn is under Blocked exactly when its
+  final list lacks the archive, or else the archive has none of it and no chain of listed carriers
+  has met, from the first device or from another with a whole copy. Otherwise it's under On the way.
   One that the archive has any of is never under Blocked.
+- **Could go via.** The devices that are found are exactly those that would alone make such a chain,
+  except any dropped from the recording. Their order, and putting them in the row, are only tested.
 
 The proofs don't rule out a crash, and they stop short of these, which are only tested:
 - A recording arrives if a permitted chain keeps meeting, and receipts come back if the devices
-  keep meeting, with visits that aren't cut. A sender notes nobody that it didn't send to.
+  keep meeting, with visits that aren't cut. A sender notes nobody that it didn't send to. An
+  `allow` line reaches its device, and devices choose their chains by the list as they've heard it.
 - Splitting a scenario into lines and words, reading its `day` and `visit` lines and its numbers of
-  pieces, accepting every valid scenario, and where a cut falls.
+  pieces, accepting every valid scenario, refusing a mistaken `allow` or `drop`, and where a cut
+  falls.
 - Which recordings count as delivered, with their days and routes.
 - The rest of each row: the reason for a block, "held by", "(withdrawn)", and what an unaccounted
-  device has.
+  device has. Nobody is listed twice as unaccounted for.
 - Putting the rows under their headings and printing them, the counts, and all of the diary.
 
 src/model.tests is a plain version of the whole command that shares no code with it. The diary and
-the report have to match it byte for byte, on the example, on random stories and on invented
-scenarios of up to 60 laptops. src/network.tests has the devices act at once on a network that
-loses, repeats and reorders messages. test/large.sh checks a year of 100 laptops, and test/speed.sh
-limits the time for large scenarios of other shapes.
+the report have to match it byte for byte, on the example, on random stories with and without
+allows and drops, and on invented scenarios of up to 60 laptops. src/network.tests has the devices
+act at once on a network that loses, repeats and reorders messages. test/large.sh checks a year of
+100 laptops, test/changes.sh checks one with thousands of allows and drops, and test/speed.sh limits
+the time for large scenarios of other shapes.
 
 Every device keeps every receipt, so memory grows with withdrawals times the square of the devices.
 An invented year of 30 laptops and 300 recordings takes 0.1 s and 20 MB. With 100 and 1,000 it takes
 1 s and 630 MB, and with 200 and 2,000 it takes 9 s and 4.3 GB. With 10 and 100,000 it takes 3 s
-and 1 GB.
+and 1 GB. Every device also keeps every allow and drop, and each drop adds at most one receipt.
