@@ -1,11 +1,7 @@
 # Notes
 
 ## Open questions about the spec
-- **Is a dropped holder of a withdrawn recording accounted for once either request has its
-  receipt?** Assumed not. It's listed until the receipt has reached both a device that was asked to
-  drop it and one that was asked to withdraw. So it can be listed beside a complete withdrawal.
-- **How does "could go via" join three or more names?** Assumed with "or" between each, as in
-  "ben or cai or dev".
+None.
 
 ## Rules that must always hold
 1. My recording, or any piece of it, only ever reaches devices that I had listed or allowed by then.
@@ -23,6 +19,10 @@
 6. I'm never told that my recording is blocked when the archive has part of it.
 7. A device that knows I've dropped a carrier never sends it that recording. Once the drop is
    complete, that carrier has none of it, and never will again.
+8. Nobody clears my recording before the archive has received all of it, and my first device and the
+   archive never clear it.
+9. Any other device that knows the archive has my recording holds none of it, and never takes it
+   again.
 
 ## Other rules that a user would notice
 - Any device carries news of any recording. News identifies it by its first laptop and a number, and
@@ -34,10 +34,19 @@
   final, and beats an allow in whichever order they're heard. Allowing a listed device is harmless.
 - A carrier that hears it's dropped deletes what it has, and writes a receipt even if it never had a
   copy. Until then it carries on, and may even deliver the recording. Copies that it passed on stay.
+- A carrier clears a recording as soon as it hears that the archive has all of it, by news or by the
+  archive's last ack. It deletes what it has, whole or part, and writes a receipt, which goes out
+  with its next news. The receipt still names everyone that it sent to, as rule 3 needs.
+- A device that has none of a delivered recording has nothing to clear, and writes no receipt until
+  it hears of a withdrawal or that it's dropped. That goes for one whose only piece was lost, too.
 - A device writes one receipt for a recording, which serves for drops and withdrawals, earlier or
   later. A drop is complete once the device that was asked has that carrier's receipt.
 - A dropped possible holder is unaccounted for until its receipt has reached a device that was asked
-  to drop it. Nobody is listed twice for one recording.
+  to drop it. If the recording is withdrawn too, the receipt also has to reach a device that was
+  asked for that, so it can be listed beside a complete withdrawal. Nobody is listed twice for one
+  recording.
+- A carrier that has cleared and is still unaccounted for reads "has no copy, and its receipt is on
+  the way", whether or not it has heard of the request.
 - It's a mistake to drop the archive, the first device or a device that no earlier line permitted or
   allowed, and to allow one that an earlier line dropped.
 - Every device confirms every withdrawal, permitted or not, and all keep every receipt for good.
@@ -46,8 +55,9 @@
 - One meeting counts as a link for good, even if it was cut at once or came before the recording.
 - A device hands a copy to every permitted peer with a chain that doesn't come back through itself,
   and not only to the one with the shortest.
-- A carrier keeps its copy after passing it on, until it hears of a withdrawal or that it's dropped.
-  It stops passing it on when it hears that the archive has it.
+- A carrier keeps its copy after passing it on, until it hears of a withdrawal, that it's dropped or
+  that the archive has it. The first device stops passing it on when it hears that the archive has
+  it, and keeps its copy.
 - Only a whole copy is passed on. A cut transfer resumes at the next visit, and any carrier can
   finish it. Part of a recording counts as a copy for a withdrawal or a drop.
 - If every ack is lost, the sender repeats the same piece, and its other recordings wait behind it.
@@ -60,7 +70,7 @@
   list lacks the archive, or if no listed device with a whole copy has a chain to the archive.
   Otherwise it's on the way, as it always is if the archive has part of it.
 - "Could go via" names each device that would alone unblock a recording with no chain, in the order
-  declared, except those dropped from it.
+  declared, except those dropped from it. It has "or" between each, as in "ben or cai or dev".
 - A delivery's route is the way that its last piece came.
 - Two devices know that they've met even if the visit's first message is lost. A cut that the visit
   never reaches does nothing, and isn't counted.
