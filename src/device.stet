@@ -98,9 +98,17 @@ pub fn Device.pieces_held(self, id: RecordingId) -> Size { @holdings.get(id)?.pi
 
 pub fn Device.knows_withdrawn(self, id: RecordingId) -> Bool { @news.withdrawn.has(id) }
 
-// It knows that the recording is withdrawn, or that it's dropped from it. Either is for good.
+// The archive and a recording's first device keep it after it's delivered. The others only carry
+// it.
+fn Device.is_keeper(self, id: RecordingId) -> Bool { @id == @archive or @id == id.origin }
+
+// It deleted what it had of the recording on hearing that the archive has all of it.
+pub fn Device.has_cleared(self, id: RecordingId) -> Bool { @deleted.get(id) is some(:delivered(_)) }
+
+// It knows that the recording is withdrawn or that it's dropped from it, or it has cleared it. Each
+// is for good.
 pub fn Device.has_given_up(self, id: RecordingId) -> Bool {
-  @knows_withdrawn(id) or @news.changes.is_dropped(id, @id)
+  @knows_withdrawn(id) or @news.changes.is_dropped(id, @id) or @has_cleared(id)
 }
 
 // If the item tells of a withdrawal or a drop, this device knows of it.
@@ -145,7 +153,9 @@ pub spec fn Message.items(self) -> [Item] {
 }
 
 fn Device.may_hold(self, recording: Recording) -> Bool {
-  @news.changes.permits(recording, @id) and not @knows_withdrawn(recording.id)
+  @news.changes.permits(recording, @id)
+    and not @knows_withdrawn(recording.id)
+    and (@is_keeper(recording.id) or not @news.delivered.has(recording.id))
 }
 
 // Stores a recording that was made on this device.
@@ -313,15 +323,19 @@ fn Device.hear(edit self, item: Item) {
   match item {
     :withdrawn(id) => @give_up(id, item)
     :dropped(id, carrier) if carrier == @id => @give_up(id, item)
+    :delivered(id) if not @is_keeper(id) and @holdings.has(id) => @give_up(id, item)
     else => @news.add(item)
   }
 }
 
-// A device that never saw the recording writes a receipt too, since it can't know whether a piece
-// was sent to it and lost, or is still on its way. That one receipt serves for any later reason
-// too.
+// For a withdrawal or a drop, a device that never saw the recording writes a receipt too, since it
+// can't know whether a piece was sent to it and lost, or is still on its way. A carrier that clears
+// writes the same receipt, so that a withdrawal can still follow the copies that it passed on. That
+// one receipt serves for any later reason too.
 fn Device.give_up(edit self, id: RecordingId, reason: Item) {
-  proved require reason == :withdrawn(id) or reason == :dropped(id, @id)
+  proved require reason == :withdrawn(id)
+    or reason == :dropped(id, @id)
+    or (reason == :delivered(id) and not @is_keeper(id) and @holdings.has(id))
 
   has_confirmed = @has_given_up(id)
   @news.add(reason)
@@ -367,6 +381,6 @@ fn Device.note_ack(edit self, from: DeviceId, id: RecordingId, pieces_held: Size
   edit acknowledged = @acknowledged.get_or_insert((id, from), 0)
   acknowledged = max(acknowledged, pieces_held)  // An old ack may arrive after a newer one.
   if from == @archive and @holdings.get(id)?.recording.pieces == pieces_held {
-    @news.add(:delivered(id))
+    @hear(:delivered(id))
   }
 }

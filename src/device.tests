@@ -266,3 +266,65 @@ test "the receipt for a drop serves for a later withdrawal, which still follows 
   tell(third, edit first)
   expect first.complete_withdrawals.get(song) == [ana, ben, cai]
 }
+
+// Has the archive take the whole song from `sender`.
+fn archive_after(edit sender: Device) -> Device {
+  var home = laptop(archive)
+  pass_song(edit sender, edit home)
+  home
+}
+
+test "a carrier clears at the archive's last ack, and not before" {
+  var first = ana_with_song([ana, ben, archive]), carrier = laptop(ben), home = laptop(archive)
+  pass_song(edit first, edit carrier)
+  expect pass_piece(edit carrier, edit home) and carrier.pieces_held(song) == 2
+  expect pass_piece(edit carrier, edit home) and carrier.holdings.is_empty()
+
+  expect not home.news.has_receipt(song, ben)
+  tell(carrier, edit home)
+  expect home.news.receipts[(song, ben)].recipients == [archive]
+}
+
+test "news of a delivery clears a whole copy or part of one, and the two keepers keep theirs" {
+  var first = ana_with_song([ana, ben, archive]), carrier = laptop(ben)
+  for _ in 0..each(1, 2) { expect pass_piece(edit first, edit carrier) }
+  var home = archive_after(edit first)
+  tell(home, edit carrier)
+  expect carrier.holdings.is_empty() and carrier.news.has_receipt(song, ben)
+
+  tell(carrier, edit first)
+  tell(carrier, edit home)
+  expect first.pieces_held(song) == 2 and home.pieces_held(song) == 2
+  expect first.news.receipts.keys() == [(song, ben)] and home.news.receipts.keys() == [(song, ben)]
+}
+
+test "a carrier that knows of a delivery refuses a late piece, and only one that had any confirms" {
+  var first = ana_with_song([ana, ben, archive]), carrier = laptop(ben)
+  late_piece = first.send_piece(song, ben) else panic("no piece")
+  had_any = each(false, true)
+  if had_any { pass_song(edit first, edit carrier) }
+  tell(archive_after(edit first), edit carrier)
+
+  carrier.allow(song, ben)
+  expect carrier.receive(ana, late_piece) is none and carrier.holdings.is_empty()
+  expect carrier.news.has_receipt(song, ben) == had_any
+
+  carrier.withdraw(song)
+  expect carrier.news.has_receipt(song, ben)
+}
+
+test "a withdrawal still follows the copies that a carrier passed on before it cleared" {
+  var first = ana_with_song([ana, ben, cai, archive]), second = laptop(ben), third = laptop(cai)
+  pass_song(edit first, edit second)
+  expect pass_piece(edit second, edit third)
+  var home = archive_after(edit second)
+  tell(second, edit first)
+
+  first.withdraw(song)
+  tell(first, edit home)
+  tell(home, edit first)
+  expect not is_complete(first)
+  tell(first, edit third)
+  tell(third, edit first)
+  expect first.complete_withdrawals.get(song) == [ana, ben, cai, archive]
+}

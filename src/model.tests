@@ -19,6 +19,7 @@ type Laptop {
   pieces: Map<Text, Int> = Map(),
   acknowledged: Map<(Text, Text), Int> = Map(),  // By recording and peer.
   routes: Map<Text, List<Text>> = Map(),
+  cleared: Set<Text> = Set(),
 }
 
 type World {
@@ -130,12 +131,20 @@ fn World.store(edit self, device: Text, name: Text, pieces: Int, came_by: List<T
 }
 
 fn World.learn(edit self, device: Text, fact: Fact) {
-  edit laptop = @laptops[device]
-  laptop.knows.add(fact)
-  if must_delete(device, fact) is some(name) {
-    laptop.pieces.retain((held, _) => held != name)
-    laptop.knows.add(:receipt(name, device))
+  @laptops[device].knows.add(fact)
+  if must_delete(device, fact) is some(name) { @delete(device, name) }
+  if fact is :delivered(name)
+      and device != @archive()
+      and device != @labels[name].origin
+      and @held(device, name) > 0 {
+    @laptops[device].cleared.add(name)
+    @delete(device, name)
   }
+}
+
+fn World.delete(edit self, device: Text, name: Text) {
+  @laptops[device].pieces.retain((held, _) => held != name)
+  @laptops[device].knows.add(:receipt(name, device))
 }
 
 fn must_delete(device: Text, fact: Fact) -> Text? {
@@ -213,6 +222,7 @@ fn World.tell_changes(edit self, before: World, devices: [Text]) {
     var gone = Set<Text>()
     for fact in @laptops[device].knows.keys() {
       if before.knows(device, fact) { continue }
+      if fact is :delivered(name) and @laptops[device].cleared.has(name) { gone.add(name) }
       is_deletion =
         must_delete(device, fact) is some(name) and before.held(device, name) > 0 and gone.add(name)
       response = if is_deletion { "deletes its copy" } else { "has no copy" }
@@ -437,7 +447,9 @@ fn World.unaccounted_rows(self, name: Text) -> List<List<Text>> {
     .map(holder => {
       truth: Text = if @held(holder, name) > 0 {
         "still has {@amount(holder, name)}"
-      } else if @knows(holder, :withdrawn(name)) or @knows(holder, :dropped(name, holder)) {
+      } else if @knows(holder, :withdrawn(name))
+          or @knows(holder, :dropped(name, holder))
+          or @laptops[holder].cleared.has(name) {
         "has no copy, and its receipt is on the way"
       } else {
         "got nothing from a cut transfer, but hasn't confirmed"

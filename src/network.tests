@@ -3,6 +3,8 @@
 import random
 
 const device_count = 5
+const step_count = 600
+const archive = 0
 
 // What someone who watches every message would know. It's kept without the devices' own records.
 type Observer {
@@ -13,6 +15,9 @@ type Observer {
   // These have a recording, the dropped carrier, and the device that was told or asked.
   told_of_drop: Set<(RecordingId, DeviceId, DeviceId)> = Set(),
   drops: List<(RecordingId, DeviceId, DeviceId)> = [],
+  // These are only carriers, not the archive or the first device.
+  told_of_delivery: Set<(RecordingId, DeviceId)> = Set(),
+  told_to_clear: Set<(RecordingId, DeviceId)> = Set(),  // It had some when it was told.
 }
 
 fn Observer.was_permitted(self, recording: Recording, device: DeviceId) -> Bool {
@@ -20,11 +25,19 @@ fn Observer.was_permitted(self, recording: Recording, device: DeviceId) -> Bool 
 }
 
 fn Observer.told_to_delete(self, id: RecordingId, device: DeviceId) -> Bool {
-  @told_of_withdrawal.has((id, device)) or @told_of_drop.has((id, device, device))
+  @told_of_withdrawal.has((id, device))
+    or @told_of_drop.has((id, device, device))
+    or @told_to_clear.has((id, device))
+}
+
+fn Observer.note_delivery(edit self, id: RecordingId, told: Device) {
+  if told.id == archive or told.id == id.origin { return }
+  @told_of_delivery.add((id, told.id))
+  if told.holdings.has(id) { @told_to_clear.add((id, told.id)) }
 }
 
 fn network_with_recordings(edit rng: random.Rng) -> Network {
-  var network = Network(device_count, 0)
+  var network = Network(device_count, archive)
   for number in 0..3 {
     origin = rng.below(device_count)
     var permitted: List<DeviceId> = [origin]
@@ -94,11 +107,19 @@ fn move_message(edit network: Network, edit observer: Observer, edit rng: random
     2 => network.repeat(position)
     else => {
       envelope = network.in_flight[position]
+      receiver = network.devices[envelope.to]
       if envelope.message is :news(bulletin) {
         for item in bulletin.items {
           if item is :withdrawn(id) { observer.told_of_withdrawal.add((id, envelope.to)) }
           if item is :dropped(id, carrier) { observer.told_of_drop.add((id, carrier, envelope.to)) }
+          if item is :delivered(id) { observer.note_delivery(id, receiver) }
         }
+      }
+
+      if envelope.message is :ack(id, pieces_held)
+          and envelope.from == archive
+          and pieces_held == network.recordings[id].pieces {
+        observer.note_delivery(id, receiver)
       }
 
       network.deliver(position)
@@ -117,6 +138,7 @@ fn expect_rules_hold(network: Network, observer: Observer) {
     for id, _ in device.holdings {
       expect observer.was_permitted(network.recordings[id], device.id)
       expect not observer.told_to_delete(id, device.id)
+      expect not observer.told_of_delivery.has((id, device.id))
     }
 
     for id, confirmed in device.complete_withdrawals {
@@ -136,7 +158,7 @@ test "the rules hold in any order of events, and withdrawals complete once news 
   var rng = random.new(seed), observer = Observer {}
   var network = network_with_recordings(edit rng)
   do_lists_change = each(false, true)
-  for _ in 0..400 {
+  for _ in 0..step_count {
     if do_lists_change { maybe_change_list(edit network, edit observer, edit rng) }
     take_step(edit network, edit observer, edit rng)
     expect_rules_hold(network, observer)
@@ -162,7 +184,7 @@ test "those runs reach the hard case: a withdrawal completes while a piece is st
   var rng = random.new(1), hard_runs = 0
   for _ in 0..100 {
     var network = network_with_recordings(edit rng), observer = Observer {}, is_hard = false
-    for _ in 0..400 {
+    for _ in 0..step_count {
       take_step(edit network, edit observer, edit rng)
       is_hard = is_hard
         or network.in_flight.any(
@@ -181,7 +203,7 @@ test "they also reach a drop that completes while a piece is on its way to that 
   var rng = random.new(1), hard_runs = 0
   for _ in 0..100 {
     var network = network_with_recordings(edit rng), observer = Observer {}, is_hard = false
-    for _ in 0..400 {
+    for _ in 0..step_count {
       maybe_change_list(edit network, edit observer, edit rng)
       take_step(edit network, edit observer, edit rng)
       is_hard = is_hard or observer.drops.any(((id, carrier, at)) => {
