@@ -19,9 +19,10 @@ pub fn play_and_tell(edit simulation: Simulation, scenario: Scenario, event: Eve
   drop_count = simulation.drops.size
   outcome = simulation.play(event)
 
+  sent = Set.of(outcome.transfers.map(transfer => transfer.recording))
   var lines = List<Text>()
   for before in snapshots {
-    lines.append(discoveries(scenario, simulation.network, before))
+    lines.append(discoveries(scenario, simulation.network, before, sent))
   }
 
   for before in snapshots {
@@ -33,6 +34,10 @@ pub fn play_and_tell(edit simulation: Simulation, scenario: Scenario, event: Eve
 
   for transfer in outcome.transfers {
     lines.push(transfer_line(scenario, simulation.network, transfer))
+    if simulation.network.devices[transfer.from].has_cleared(transfer.recording) {
+      name = scenario.device_name(transfer.from)
+      lines.push("{name} learns that {cleared(scenario, transfer.recording)}")
+    }
   }
 
   if outcome.lost is some(kind) {
@@ -77,8 +82,19 @@ fn dropped(scenario: Scenario, id: RecordingId, carrier: DeviceId) -> Text {
   "{scenario.device_name(carrier)} is dropped from {scenario.recording_name(id)}"
 }
 
-// What the device has heard of speakers' requests, and what it did about them.
-fn discoveries(scenario: Scenario, network: Network, before: Snapshot) -> List<Text> {
+fn cleared(scenario: Scenario, id: RecordingId) -> Text {
+  "{scenario.recording_name(id)} is delivered, and clears its copy"
+}
+
+// What the device has heard of speakers' requests, what it did about them, and what it has cleared.
+// A recording that was `sent` in this event can only have been cleared by the archive's last ack,
+// which is told after that transfer.
+fn discoveries(
+  scenario: Scenario,
+  network: Network,
+  before: Snapshot,
+  sent: Set<RecordingId>,
+) -> List<Text> {
   name = scenario.device_name(before.device)
   device = network.devices[before.device]
   device.news.items[before.heard..].filter_map(item => {
@@ -89,6 +105,7 @@ fn discoveries(scenario: Scenario, network: Network, before: Snapshot) -> List<T
       :dropped(id, carrier) if carrier == device.id =>
         "it's dropped from {scenario.recording_name(id)}, and {response(device, id, item)}"
       :dropped(id, carrier) => dropped(scenario, id, carrier)
+      :delivered(id) if device.has_cleared(id) and not sent.has(id) => cleared(scenario, id)
       :met(_, _) | :delivered(_) | :deleted(_) => return none
     }
 

@@ -119,6 +119,52 @@ test "the diary tells of each change, deletion and completion once" with scenari
   })
 }
 
+test "the diary tells of each clearing once, where it happens" with scenarios {
+  input = """
+    archive vault
+    laptops ana ben cai
+    visit ben vault
+    visit cai vault
+    record song on ana pieces 2 permit ana ben cai vault
+    record tale on ana permit ana ben vault
+    visit ana ben
+    visit ana cai cut piece 2
+    day 2
+    visit ben vault cut ack 3
+    visit cai vault
+    visit ben vault
+    withdraw song at cai
+    """
+  entries = """
+    Day 1: ben meets vault
+    Day 1: cai meets vault
+    Day 1: ana records song
+    Day 1: ana records tale
+    Day 1: ana meets ben
+      ana sends 2 pieces of song to ben, which has a whole copy
+      ana sends 1 piece of tale to ben, which has a whole copy
+    Day 1: ana meets cai
+      ana sends 2 pieces of song to cai, which has 1 of 2 pieces
+      the link drops, and the last piece is lost
+    Day 2: ben meets vault
+      ben sends 2 pieces of song to vault, which has a whole copy
+      ben learns that song is delivered, and clears its copy
+      ben sends 1 piece of tale to vault, which has a whole copy
+      the link drops, and the last ack is lost
+    Day 2: cai meets vault
+      cai learns that song is delivered, and clears its copy
+    Day 2: ben meets vault
+      ben learns that tale is delivered, and clears its copy
+    Day 2: song is withdrawn at cai
+      cai learns that song is withdrawn, and has no copy
+    """
+  with_tool(() => {
+    plain = run_command("run -", input: input).stdout
+    expect run_command("run - --diary", input: input)
+      == CommandResult { stdout: "{entries}\n\n{plain}" }
+  })
+}
+
 test "what's invented can be run" with scenarios {
   with_tool(() => {
     invented = run_command("invent --seed 7 --laptops 3 --recordings 4 --days 9").stdout

@@ -222,7 +222,6 @@ fn World.tell_changes(edit self, before: World, devices: [Text]) {
     var gone = Set<Text>()
     for fact in @laptops[device].knows.keys() {
       if before.knows(device, fact) { continue }
-      if fact is :delivered(name) and @laptops[device].cleared.has(name) { gone.add(name) }
       is_deletion =
         must_delete(device, fact) is some(name) and before.held(device, name) > 0 and gone.add(name)
       response = if is_deletion { "deletes its copy" } else { "has no copy" }
@@ -231,6 +230,10 @@ fn World.tell_changes(edit self, before: World, devices: [Text]) {
         :allowed(name, carrier) => "{carrier} is allowed for {name}"
         :dropped(name, carrier) if carrier == device => "it's dropped from {name}, and {response}"
         :dropped(name, carrier) => "{carrier} is dropped from {name}"
+        :delivered(name) if @laptops[device].cleared.has(name) => {
+          gone.add(name)
+          "{name} is delivered, and clears its copy"
+        }
         else => continue
       }
 
@@ -297,6 +300,10 @@ fn World.hand_over(edit self, name: Text, from: Text, to: Text) {
   if count > 0 {
     pieces = if count == 1 { "1 piece" } else { "{count} pieces" }
     @diary.add("  {from} sends {pieces} of {name} to {to}, which has {@amount(to, name)}\n")
+  }
+
+  if @held(from, name) == 0 {
+    @diary.add("  {from} learns that {name} is delivered, and clears its copy\n")
   }
 
   if is_dropped { fail Dropped {} }

@@ -91,12 +91,16 @@ test "a random story agrees with the model" (seed: Int) {
 
 test "these stories agree with the model, and each hard case is in several of them" {
   set_time_limit(120s)
-  var rng = random.new(1), reports = List<Text>()
+  var rng = random.new(1), reports = List<Text>(), diaries = List<Text>()
   for _ in 0..600 {
     story = random_story(edit rng)
     expect_same_as_model(story)
-    reports.push(printed_for(story).report)
+    printed = printed_for(story)
+    reports.push(printed.report)
+    diaries.push(printed.diary)
   }
+
+  expect diaries.count(text => text.count("clears its copy") >= 3) >= 5
 
   for phrase in [
     "(withdrawn)",

@@ -49,6 +49,7 @@ awk '
 
   $1 == "Day" && $5 == "allowed" { allowed[$7, $3] }
   $2 == "learns" && $6 == "withdrawn," { confirmed[$4, $1]; delete holds[$4, $1] }
+  $2 == "learns" && $6 == "delivered," { confirmed[$4, $1]; delete holds[$4, $1] }
   $2 == "learns" && $6 == "dropped" { knows_drop[$8, $4, $1] }
   $2 == "learns" && $5 == "dropped" {
     name = bare($7)
