@@ -123,7 +123,7 @@ pub spec fn Device.has_heeded(self, item: Item) -> Bool {
 // The receipt is this device's, and what it says is so.
 pub spec fn Device.stands_by(self, receipt: Receipt) -> Bool {
   receipt.device == @id and @has_given_up(receipt.recording) and every peer: DeviceId {
-    receipt.recipients.has(peer) == @has_sent(receipt.recording, peer)
+    receipt.recipients.value.has(peer) == @has_sent(receipt.recording, peer)
   }
 }
 
@@ -341,7 +341,7 @@ fn Device.give_up(edit self, id: RecordingId, reason: Item) {
   @news.add(reason)
   if has_confirmed { return }
   if @holdings.swap_remove(id) is not none { @deleted[id] = reason }
-  @news.add(:deleted(Receipt { recording: id, device: @id, recipients: @sent_to(id) }))
+  @news.add(:deleted(Receipt { recording: id, device: @id, recipients: Frozen.of(@sent_to(id)) }))
 }
 
 // Declares each open withdrawal complete if all of its possible holders have confirmed.

@@ -245,7 +245,7 @@ test "a dropped carrier carries on until it hears, and then deletes its copy for
 
   tell(first, edit second)
   tell(second, edit first)
-  expect second.holdings.is_empty() and first.news.receipts[(song, ben)].recipients == [cai]
+  expect second.holdings.is_empty() and first.news.receipts[(song, ben)].recipients.value == [cai]
 
   piece = third.send_piece(song, ben) else panic("Cai hasn't heard")
   expect second.receive(cai, piece) is none and second.holdings.is_empty()
@@ -282,7 +282,7 @@ test "a carrier clears at the archive's last ack, and not before" {
 
   expect not home.news.has_receipt(song, ben)
   tell(carrier, edit home)
-  expect home.news.receipts[(song, ben)].recipients == [archive]
+  expect home.news.receipts[(song, ben)].recipients.value == [archive]
 }
 
 test "news of a delivery clears a whole copy or part of one, and the two keepers keep theirs" {

@@ -4,8 +4,9 @@ import ./recording { DeviceId, RecordingId }
 import ./routes { Contacts }
 
 // `device` has deleted its copy, if it had one, and will never send or accept another. So
-// `recipients` is final: it has every device that this one ever sent a piece to.
-pub data Receipt { recording: RecordingId, device: DeviceId, recipients: List<DeviceId> }
+// `recipients` is final: it has every device that this one ever sent a piece to. It's frozen so
+// that the many copies of a receipt can share one list.
+pub data Receipt { recording: RecordingId, device: DeviceId, recipients: Frozen<List<DeviceId>> }
 
 pub type Item =
   | met(DeviceId, DeviceId)
@@ -72,7 +73,7 @@ pub fn News.possible_holders(self, id: RecordingId) -> List<DeviceId> {
   claim result.has(id.origin)
   claim every holder in result {
     if @receipts.get((id, holder)) is some(receipt) {
-      every recipient in receipt.recipients { result.has(recipient) }
+      every recipient in receipt.recipients.value { result.has(recipient) }
     }
   }
 
@@ -85,7 +86,7 @@ pub fn News.possible_holders(self, id: RecordingId) -> List<DeviceId> {
   var holders: List<DeviceId> = [id.origin], followed = 0
   while followed < holders.size {
     if @receipts.get((id, holders[followed])) is some(receipt) {
-      for recipient in receipt.recipients { holders.push_unique(recipient) }
+      for recipient in receipt.recipients.value { holders.push_unique(recipient) }
     }
 
     followed += 1
@@ -96,7 +97,7 @@ pub fn News.possible_holders(self, id: RecordingId) -> List<DeviceId> {
 
 // The receipt of `sender` is here, and says that it sent a piece to `recipient`.
 pub spec fn News.names(self, id: RecordingId, sender: DeviceId, recipient: DeviceId) -> Bool {
-  @receipts.get((id, sender)) is some(receipt) and receipt.recipients.has(recipient)
+  @receipts.get((id, sender)) is some(receipt) and receipt.recipients.value.has(recipient)
 }
 
 // The first device's receipt is missing, or that of a device that another receipt names.
@@ -112,7 +113,7 @@ pub spec fn News.lacks_receipt(self, id: RecordingId) -> Bool {
 pub spec fn News.all_confirmed(self, id: RecordingId, holders: [DeviceId]) -> Bool {
   holders.has(id.origin) and every holder in holders {
     @receipts.get((id, holder)) is some(receipt)
-      and (every recipient in receipt.recipients { holders.has(recipient) })
+      and (every recipient in receipt.recipients.value { holders.has(recipient) })
       and (holder == id.origin or any sender in holders { @names(id, sender, holder) })
   }
 }
