@@ -20,7 +20,7 @@ type Exchange { told: Size = 0, heard: Size = 0 }
 
 pub type Device {
   pub readonly id: DeviceId,
-  archive: DeviceId,
+  pub readonly archive: DeviceId,
   pub readonly holdings: Map<RecordingId, Holding> = Map(),
   // What it holds and hasn't heard was delivered, in the order that it got them. Others linger here
   // until the next bulletin.
@@ -43,6 +43,18 @@ pub type Device {
     holding.recording.id == id
       and @news.changes.permits(holding.recording, @id)
       and not @news.withdrawn.has(id)
+  }
+  // A carrier that knows the archive has a recording holds none of it.
+  claim every id, _ in @holdings { @is_keeper(id) or not @news.delivered.has(id) }
+  // Only a carrier clears a recording, and only once it knows that. It writes its receipt at once.
+  claim every id, reason in @deleted {
+    if reason is :delivered(_) {
+      not @is_keeper(id) and @news.delivered.has(id) and @news.has_receipt(id, @id)
+    }
+  }
+  // The archive knows of each recording that it has all of.
+  claim every id, holding in @holdings {
+    if @id == @archive and holding.is_whole() { @news.delivered.has(id) }
   }
   // No recording drops out of the outbox while it still has to be passed on.
   claim every id, _ in @holdings { @outbox.has(id) or @news.delivered.has(id) }
@@ -68,6 +80,10 @@ pub type Device {
       if (old self).has_given_up(id) { @has_given_up(id) and not @holdings.has(id) }
     }
   }
+  // A recording leaves a device in no other way.
+  claim every method {
+    every id, _ in old @holdings { @holdings.has(id) or @has_given_up(id) }
+  }
   // A speaker's request is never dropped.
   claim every method {
     every id: RecordingId {
@@ -78,7 +94,10 @@ pub type Device {
   claim every method {
     @id == old @id and every id in old @news.withdrawn { @news.withdrawn.has(id) }
   }
-  // Nor is a receipt, or a drop.
+  // Nor is a delivery, a receipt or a drop.
+  claim every method {
+    @archive == old @archive and every id in old @news.delivered { @news.delivered.has(id) }
+  }
   claim every method {
     (old @news.receipts).keys().is_prefix_of(@news.receipts.keys())
   }
@@ -100,7 +119,7 @@ pub fn Device.knows_withdrawn(self, id: RecordingId) -> Bool { @news.withdrawn.h
 
 // The archive and a recording's first device keep it after it's delivered. The others only carry
 // it.
-fn Device.is_keeper(self, id: RecordingId) -> Bool { @id == @archive or @id == id.origin }
+pub fn Device.is_keeper(self, id: RecordingId) -> Bool { @id == @archive or @id == id.origin }
 
 // It deleted what it had of the recording on hearing that the archive has all of it.
 pub fn Device.has_cleared(self, id: RecordingId) -> Bool { @deleted.get(id) is some(:delivered(_)) }
@@ -111,9 +130,10 @@ pub fn Device.has_given_up(self, id: RecordingId) -> Bool {
   @knows_withdrawn(id) or @news.changes.is_dropped(id, @id) or @has_cleared(id)
 }
 
-// If the item tells of a withdrawal or a drop, this device knows of it.
+// If the item tells of a delivery, a withdrawal or a drop, this device knows of it.
 pub spec fn Device.has_heeded(self, item: Item) -> Bool {
   match item {
+    :delivered(id) => @news.delivered.has(id)
     :withdrawn(id) => @knows_withdrawn(id)
     :dropped(id, carrier) => @news.changes.is_dropped(id, carrier)
     else => true
@@ -136,6 +156,20 @@ pub spec fn Device.invents_nothing(self, known: [Item], heard: [Item]) -> Bool {
       else => true
     }
   }
+}
+
+// It's the archive, and has all of the recording.
+pub spec fn Device.has_archived(self, id: RecordingId) -> Bool {
+  @id == @archive and @holdings.get(id) is some(holding) and holding.is_whole()
+}
+
+// The message is the archive's ack for the last piece of a recording that this device holds.
+pub spec fn Device.is_last_ack(self, from: DeviceId, message: Message, id: RecordingId) -> Bool {
+  from == @archive
+    and @holdings.get(id) is some(holding)
+    and message is :ack(acked, pieces_held)
+    and acked == id
+    and pieces_held == holding.recording.pieces
 }
 
 // A speaker has asked here, and the withdrawal is either open or complete.
@@ -258,9 +292,21 @@ pub fn Device.send_piece(edit self, id: RecordingId, peer: DeviceId) -> Message?
 
 // Handles a message, and returns the reply if there is one.
 pub fn Device.receive(edit self, from: DeviceId, message: Message) -> Message? {
-  // A device knows of each withdrawal and each drop that it's told of.
+  // A device knows of each delivery, each withdrawal and each drop that it's told of.
   claim if message is :news(bulletin) {
     every item in bulletin.items { @has_heeded(item) }
+  }
+
+  claim every id: RecordingId {
+    if (old self).is_last_ack(from, message, id) { @news.delivered.has(id) }
+  }
+
+  // It knows of no other delivery, unless it's the archive and has all of that recording.
+  claim every id in @news.delivered {
+    (old @news.delivered).has(id)
+      or message.items().has(:delivered(id))
+      or (old self).is_last_ack(from, message, id)
+      or @has_archived(id)
   }
 
   // Only a piece brings a device a recording that it didn't have.
@@ -273,8 +319,9 @@ pub fn Device.receive(edit self, from: DeviceId, message: Message) -> Message? {
 
   claim if (old self).is_prompt() { @is_prompt() }
 
-  // A reply is never a piece.
-  claim result is none or result is some(:ack(_, _))
+  // A reply is never a piece, and an ack says how much the device has.
+  claim result is none
+    or (result is some(:ack(id, pieces_held)) and pieces_held == @pieces_held(id))
 
   match message {
     :news(bulletin) => {
@@ -298,6 +345,10 @@ fn Device.read_bulletin(edit self, from: DeviceId, bulletin: Bulletin) {
 
   claim every id, holding in @holdings { (old @holdings).get(id) == holding }
 
+  claim every id in @news.delivered {
+    (old @news.delivered).has(id) or bulletin.items.has(:delivered(id))
+  }
+
   claim @invents_nothing(old @news.items, bulletin.items)
   claim @is_prompt()
 
@@ -306,6 +357,11 @@ fn Device.read_bulletin(edit self, from: DeviceId, bulletin: Bulletin) {
     invariant every earlier in bulletin.items[..position] { @has_heeded(earlier) }
 
     invariant every id, holding in @holdings { (old @holdings).get(id) == holding }
+    invariant every id, _ in old @holdings { @holdings.has(id) or @has_given_up(id) }
+
+    invariant every id in @news.delivered {
+      (old @news.delivered).has(id) or bulletin.items.has(:delivered(id))
+    }
 
     @hear(item)
   }
@@ -337,11 +393,11 @@ fn Device.give_up(edit self, id: RecordingId, reason: Item) {
     or reason == :dropped(id, @id)
     or (reason == :delivered(id) and not @is_keeper(id) and @holdings.has(id))
 
-  has_confirmed = @has_given_up(id)
+  if @has_given_up(id) { return @news.add(reason) }
+  receipt = Receipt { recording: id, device: @id, recipients: Frozen.of(@sent_to(id)) }
   @news.add(reason)
-  if has_confirmed { return }
   if @holdings.swap_remove(id) is not none { @deleted[id] = reason }
-  @news.add(:deleted(Receipt { recording: id, device: @id, recipients: Frozen.of(@sent_to(id)) }))
+  @news.add(:deleted(receipt))
 }
 
 // Declares each open withdrawal complete if all of its possible holders have confirmed.

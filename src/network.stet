@@ -12,6 +12,7 @@ pub data Hop { from: DeviceId, depth: Size }
 
 pub type Network {
   pub readonly devices: List<Device>,
+  pub readonly archive: DeviceId,
   // Each recording, with the permissions that its speaker gave. No device can see this.
   pub readonly recordings: Map<RecordingId, Recording> = Map(),
   // Every change that a speaker has asked for, whoever has heard of it.
@@ -22,6 +23,7 @@ pub type Network {
   pub readonly trail: Map<(RecordingId, DeviceId), Hop> = Map(),
 }
   claim every id, device in @devices { device.id == id }
+  claim @archive < @devices.size and every device in @devices { device.archive == @archive }
   // No device holds any of a recording unless its speaker has listed or allowed that device.
   claim every device in @devices {
     every id, holding in device.holdings {
@@ -70,6 +72,27 @@ pub type Network {
   claim every envelope in @in_flight {
     every item in envelope.message.items() { is_true(item, @devices, @changes) }
   }
+  // The archive first counts a recording as delivered at a moment when it has all of it. No other
+  // device does before that, and no message says so.
+  claim every method {
+    @archive == old @archive and every id in @devices[@archive].news.delivered {
+      (old self).is_delivered(id) or @devices[@archive].has_archived(id)
+    }
+  }
+  claim every device in @devices {
+    every id in device.news.delivered { @is_delivered(id) }
+  }
+  claim every envelope in @in_flight {
+    every item in envelope.message.items() {
+      if item is :delivered(id) { @is_delivered(id) }
+    }
+  }
+  claim every envelope in @in_flight {
+    if envelope.message is :ack(id, pieces_held) and envelope.from == @archive {
+      @recordings.get(id) is some(recording)
+        and (pieces_held != recording.pieces or @is_delivered(id))
+    }
+  }
   // A device declares a withdrawal complete as soon as it can.
   claim every device in @devices { device.is_prompt() }
   // Nothing is undone: not a speaker's permissions, the trail, a drop, a receipt, a withdrawal or
@@ -88,6 +111,23 @@ pub type Network {
 // The speaker has listed or allowed this device.
 pub spec fn was_permitted(recording: Recording, device: DeviceId, changes: Changes) -> Bool {
   recording.permitted.has(device) or changes.is_allowed(recording.id, device)
+}
+
+// The archive has received all of the recording. It may have been withdrawn since.
+pub spec fn Network.is_delivered(self, id: RecordingId) -> Bool {
+  @archive < @devices.size and @devices[@archive].news.delivered.has(id)
+}
+
+// Nobody clears a recording before the archive has received all of it, and its first device and the
+// archive never do. Any other device that knows the archive has it holds none of it.
+pub proof fn clearing_is_safe(network: Network, device: DeviceId, id: RecordingId) {
+  require device < network.devices.size
+
+  spec is_carrier = device != network.archive and device != id.origin
+  claim if network.devices[device].has_cleared(id) { is_carrier and network.is_delivered(id) }
+  claim if is_carrier and network.devices[device].news.delivered.has(id) {
+    not network.devices[device].holdings.has(id)
+  }
 }
 
 // A possible holder is the device that a recording was made on, or one that was sent a piece of it.
@@ -310,8 +350,9 @@ proof fn trail_is_confirmed(
 
 pub fn Network.new(device_count: Size, archive: DeviceId) -> Network {
   require archive < device_count
+  claim result.archive == archive and every id: RecordingId { not result.is_delivered(id) }
 
-  Network { devices: List.filled_by(device_count, id => Device(id, archive)) }
+  Network { devices: List.filled_by(device_count, id => Device(id, archive)), archive }
 }
 
 pub fn Network.record(edit self, recording: Recording) {

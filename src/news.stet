@@ -34,6 +34,9 @@ pub type News {
       if @changes.is_allowed(id, carrier) { @items.has(:allowed(id, carrier)) }
     }
   }
+  claim every item in @items {
+    if item is :delivered(id) { @delivered.has(id) }
+  }
   claim every method { (old @receipts).keys().is_prefix_of(@receipts.keys()) }
 
 pub fn News.new() -> News { News {} }
