@@ -15,6 +15,9 @@ type Observer {
   // These have a recording, the dropped carrier, and the device that was told or asked.
   told_of_drop: Set<(RecordingId, DeviceId, DeviceId)> = Set(),
   drops: List<(RecordingId, DeviceId, DeviceId)> = [],
+  archived: Set<RecordingId> = Set(),  // The archive has been seen with all of it.
+  // The pieces that each had before the last step.
+  held: Map<(RecordingId, DeviceId), Size> = Map(),
   // These are only carriers, not the archive or the first device.
   told_of_delivery: Set<(RecordingId, DeviceId)> = Set(),
   told_to_clear: Set<(RecordingId, DeviceId)> = Set(),  // It had some when it was told.
@@ -31,6 +34,7 @@ fn Observer.told_to_delete(self, id: RecordingId, device: DeviceId) -> Bool {
 }
 
 fn Observer.note_delivery(edit self, id: RecordingId, told: Device) {
+  expect @archived.has(id)
   if told.id == archive or told.id == id.origin { return }
   @told_of_delivery.add((id, told.id))
   if told.holdings.has(id) { @told_to_clear.add((id, told.id)) }
@@ -55,7 +59,21 @@ fn network_with_recordings(edit rng: random.Rng) -> Network {
   network
 }
 
+// No device loses a piece unless it was told to, so nobody clears too soon and the keepers never
+// do.
+fn Observer.note_holdings(edit self, network: Network) {
+  for id, recording in network.recordings {
+    if network.devices[archive].pieces_held(id) == recording.pieces { @archived.add(id) }
+    for device in network.devices {
+      before = @held.get((id, device.id)) else 0
+      expect device.pieces_held(id) >= before or @told_to_delete(id, device.id)
+      @held[(id, device.id)] = device.pieces_held(id)
+    }
+  }
+}
+
 fn take_step(edit network: Network, edit observer: Observer, edit rng: random.Rng) {
+  observer.note_holdings(network)
   id = network.recordings.key_at(rng.below(network.recordings.size))
   from = rng.below(device_count)
   to = (from + 1 + rng.below(device_count - 1)) % device_count
@@ -174,6 +192,10 @@ test "the rules hold in any order of events, and withdrawals complete once news 
     }
   }
 
+  for (id, carrier) in observer.told_to_clear {
+    expect network.devices.all(device => device.news.has_receipt(id, carrier))
+  }
+
   for (id, at) in observer.requests { expect network.devices[at].complete_withdrawals.has(id) }
   for (id, carrier, at) in observer.drops {
     expect network.devices[at].news.has_receipt(id, carrier)
@@ -214,6 +236,25 @@ test "they also reach a drop that completes while a piece is on its way to that 
               and recording.id == id
           )
       })
+    }
+
+    if is_hard { hard_runs += 1 }
+  }
+
+  expect hard_runs >= 10
+}
+
+test "and a carrier that clears while a piece is on its way to it" {
+  var rng = random.new(1), hard_runs = 0
+  for _ in 0..100 {
+    var network = network_with_recordings(edit rng), observer = Observer {}, is_hard = false
+    for _ in 0..step_count {
+      take_step(edit network, edit observer, edit rng)
+      is_hard = is_hard
+        or network.in_flight.any(
+          envelope => envelope.message is :piece(recording, _)
+            and network.devices[envelope.to].has_cleared(recording.id)
+        )
     }
 
     if is_hard { hard_runs += 1 }
