@@ -227,6 +227,7 @@ proof fn link_stays_within(
     reached.has(to)
   }
 
+  // Whichever chain links them, it never leaves what was reached.
   prove every chain: Chain {
     if contacts.is_closed(reached, starts, carriers)
         and contacts.is_chain(chain, starts, to, carriers) {
@@ -335,7 +336,7 @@ proof fn bridge_links(
     link_widens(contacts, starts, a, carriers, starts, wider)
     link_goes_on(contacts, starts, a, bridge, wider)
     link_widens(contacts, [to], b, carriers, [to], wider)
-    link_goes_on(contacts, [to], b, bridge, wider)
+    link_goes_on(contacts, [to], b, bridge, wider)  // So both sides reach the bridge.
     links_join(contacts, starts, bridge, [to], wider)
   }
 }
@@ -362,14 +363,14 @@ proof fn only_bridge_links(
   }
 
   if not contacts.any_met(near, bridge) {
-    prove contacts.is_closed(near, starts, wider)
+    prove contacts.is_closed(near, starts, wider)  // The bridge adds no way out of the near side.
     link_stays_within(contacts, starts, to, wider, near)
   } else if not contacts.any_met(far, bridge) and contacts.links(starts, to, wider) {
     // The chain would run backwards from `to` to a start, without leaving the far side.
     prove contacts.is_closed(far, [to], wider)
     prove every start in starts { not contacts.links([to], start, wider) } by {
-      link_stays_within(contacts, [to], start, wider, far)
-      links_itself(contacts, starts, start, carriers)
+      link_stays_within(contacts, [to], start, wider, far)  // So the start is on the far side,
+      links_itself(contacts, starts, start, carriers)       // and was linked without the bridge.
       if far.has(start) { links_join(contacts, starts, start, [to], carriers) }
     }
 

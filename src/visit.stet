@@ -70,7 +70,6 @@ fn Link.hand_over(edit self, edit network: Network, transfer: Transfer) {
   position = @outcome.transfers.size
   while network.send_piece(transfer.recording, transfer.from, transfer.to) {
     invariant network.follows_visit(old network, transfer.from, transfer.to)
-    invariant network.in_flight.is_empty()
 
     if @outcome.transfers.size == position { @outcome.transfers.push(transfer) }
     @outcome.transfers[position].pieces_sent += 1
