@@ -1,66 +1,7 @@
 #!/bin/sh
-# Gives the built program, $PROGRAM, large scenarios of many shapes. Each takes a few seconds at
-# most, so the limit leaves room for a slower machine, and none for a slower method.
+# Limits the time for scenarios with many laptops or many visits.
 set -eu
-
-cpu_seconds=20
-
-# Prints a scenario in which any laptop may meet any other, and 7 in 10 may hold each recording.
-# The archive is visited `often`, `once` at the start, or `never`. The withdrawals are `none`, one
-# for every third recording `as_it_goes`, or one for each `at_the_end`, when nobody hears of them.
-# With `changes`, each recording has a carrier allowed and dropped. That one is `another` laptop, or
-# a `lost` one that never meets anybody, so that the drop stays open.
-scenario() {
-  awk -v laptops="$1" -v recordings="$2" -v visits="$3" -v archive="$4" -v withdrawals="$5" \
-      -v changes="${6:-}" '
-    function below(n) { return int(rand() * n) }
-
-    function record(number,   line, laptop) {
-      origin[number] = below(laptops)
-      line = "record r" number " on d" origin[number] " permit d" laptops
-      for (laptop = 0; laptop < laptops; laptop++)
-        if (laptop == origin[number] || rand() < 0.7) line = line " d" laptop
-      print line
-      if (withdrawals == "as_it_goes" && number % 3 == 0) withdraw(below(number + 1))
-      if (changes) change(number, changes == "lost" ? "lost" : "d" (origin[number] + 1) % laptops)
-    }
-
-    function change(number, carrier) {
-      print "allow " carrier " for r" number " at d" below(laptops)
-      print "drop " carrier " from r" number " at d" origin[number]
-    }
-
-    function withdraw(number) { print "withdraw r" number " at d" origin[number] }
-
-    function visit(devices,   first) {
-      first = below(devices)
-      print "visit d" first " d" (first + 1 + below(devices - 1)) % devices
-    }
-
-    BEGIN {
-      srand(1)
-      print "archive d" laptops
-      for (laptop = 0; laptop < laptops; laptop++) print "laptops d" laptop
-      if (changes == "lost") print "laptops lost"
-      if (archive == "once") print "visit d0 d" laptops
-
-      for (step = 1; step <= visits; step++) {
-        while (made < recordings * step / visits) record(made++)
-        visit(archive == "often" ? laptops + 1 : laptops)
-      }
-
-      if (withdrawals == "at_the_end") for (number = 0; number < made; number++) withdraw(number)
-    }'
-}
-
-# Runs the scenario on standard input. The diary is asked for since that does the most work.
-expect_quick() {
-  (ulimit -t $cpu_seconds; exec "$PROGRAM" run - --diary > out) ||
-    { echo "$1: no report within $cpu_seconds s of work"; exit 1; }
-  grep -q "^Copies unaccounted for: " out
-}
-
-try() { scenario "$@" | expect_quick "scenario $*"; }
+. "$(dirname "$0")/shapes.sh"
 
 # Many laptops or many recordings, however far behind the deliveries are.
 for archive in often once never; do
@@ -69,17 +10,5 @@ for archive in often once never; do
   try 10 12000 3000 $archive none
 done
 
-# A large collection, delivered or piling up, with withdrawals that complete or stay open.
-for withdrawals in none as_it_goes at_the_end; do
-  try 3 100000 30000 often $withdrawals
-  try 3 100000 100 never $withdrawals
-done
-
-# The same kinds of size, with drops that complete or stay open.
+# The same, with drops.
 try 120 150 6000 never none another
-for changes in another lost; do
-  try 3 100000 30000 often as_it_goes $changes
-  try 3 100000 100 never at_the_end $changes
-done
-
-"$PROGRAM" invent --laptops 10 --recordings 100000 --days 365 | expect_quick "100,000 recordings"
