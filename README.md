@@ -1,9 +1,10 @@
 # Recordings With Trusted Carriers
 
 `carriers` simulates offline laptops that carry language recordings to an archive, using only the
-devices that each speaker permits. A speaker can allow or drop a carrier later. A withdrawal follows
-every copy and gathers deletion receipts. The command reports deliveries, blocked recordings and
-copies that are still unaccounted for.
+devices that each speaker permits. A speaker can allow or drop a carrier later. Carriers clear a
+recording once they hear that it has arrived. A withdrawal follows every copy and gathers deletion
+receipts. The command reports deliveries, blocked recordings and copies that are still unaccounted
+for.
 
     stet build -o tmp/carriers
     tmp/carriers run examples/valley.txt
@@ -77,6 +78,11 @@ complete when it has a receipt from each.
 A carrier that hears it's dropped deletes its copy and writes the same receipt, which serves for any
 drop or withdrawal of that recording. A drop is complete when the device that was asked has it.
 
+A carrier that hears the archive has the whole recording, by news or by the archive's last ack,
+*clears* it. It deletes what it has and writes that receipt too, so a device that has the receipt
+doesn't wait for that carrier, whenever the speaker asks. The archive and the first device keep
+their copies, and a device that has none has nothing to clear.
+
 Those rules are in src/device.stet, src/news.stet, src/changes.stet and src/routes.stet.
 src/network.stet and src/visit.stet are the simulated network.
 
@@ -92,6 +98,12 @@ repeated, delayed or reordered:
 - When a device has declared a withdrawal complete, it has a receipt from the recording's first
   device and from every device that a piece was ever sent to, acknowledged or not, including those
   allowed later or dropped. From then on, no device holds any of it.
+- Nobody clears a recording before the archive has held all of it, and its first device and the
+  archive never clear it. A device that clears has written its receipt. A recording leaves a device
+  in no other way, unless it knows of a withdrawal or that it's dropped.
+- A device that has been told of a delivery never forgets it. Unless it's the archive or the first
+  device, it holds none of that recording from then on. The same goes for one that holds a recording
+  when the archive's last ack arrives.
 
 A *possible holder* is a recording's first device, or one that a sender has noted as a recipient.
 These are proved for every scenario, from its words to the rows of the report:
@@ -121,6 +133,8 @@ The proofs don't rule out a crash, and they stop short of these, which are only 
 - A recording arrives if a permitted chain keeps meeting, and receipts come back if the devices
   keep meeting, with visits that aren't cut. A sender notes nobody that it didn't send to. An
   `allow` line reaches its device, and devices choose their chains by the list as they've heard it.
+  News of a delivery or a clearing is passed on, and a device with nothing to clear writes no
+  receipt for a delivery.
 - Splitting a scenario into lines and words, reading its `day` and `visit` lines and its numbers of
   pieces, accepting every valid scenario, refusing a mistaken `allow` or `drop`, and where a cut
   falls.
@@ -133,10 +147,13 @@ src/model.tests is a plain version of the whole command that shares no code with
 the report have to match it byte for byte, on the example, on random stories with and without
 allows and drops, and on invented scenarios of up to 60 laptops. src/network.tests has the devices
 act at once on a network that loses, repeats and reorders messages. test/large.sh checks a year of
-100 laptops, test/changes.sh checks one with thousands of allows and drops, and test/speed.sh limits
-the time for large scenarios of other shapes.
+100 laptops, test/changes.sh checks one with thousands of allows and drops, and test/speed.sh and
+test/collections.sh limit the time for large scenarios of other shapes.
 
-Every device keeps every receipt, so memory grows with withdrawals times the square of the devices.
-An invented year of 30 laptops and 300 recordings takes 0.1 s and 20 MB. With 100 and 1,000 it takes
-1 s and 630 MB, and with 200 and 2,000 it takes 9 s and 4.3 GB. With 10 and 100,000 it takes 3 s
-and 1 GB. Every device also keeps every allow and drop, and each drop adds at most one receipt.
+Every device keeps every receipt, so memory grows with withdrawals times the square of the devices,
+and with clearings times the devices. An invented year of 30 laptops and 300 recordings takes 0.1 s
+and 16 MB. With 100 and 1,000 it takes 2.5 s and 750 MB, and with 200 and 2,000 it takes 21 s and
+4 GB. With 10 and 100,000 it takes 7 s and 850 MB. Clearings cost most where any laptop may meet any
+other, since each hears every receipt from every peer: 40 such laptops with 1,200 recordings and
+6,000 visits take 5 s and 180 MB. Every device also keeps every allow and drop, and each drop adds
+at most one receipt.
