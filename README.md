@@ -98,12 +98,17 @@ repeated, delayed or reordered:
 - When a device has declared a withdrawal complete, it has a receipt from the recording's first
   device and from every device that a piece was ever sent to, acknowledged or not, including those
   allowed later or dropped. From then on, no device holds any of it.
-- Nobody clears a recording before the archive has held all of it, and its first device and the
-  archive never clear it. A device that clears has written its receipt. A recording leaves a device
-  in no other way, unless it knows of a withdrawal or that it's dropped.
-- A device that has been told of a delivery never forgets it. Unless it's the archive or the first
-  device, it holds none of that recording from then on. The same goes for one that holds a recording
-  when the archive's last ack arrives.
+- Nobody clears a recording before the archive has counted all of its pieces, and its first device
+  and the archive never clear it. A device that clears has written its receipt.
+- A device deletes a recording only by clearing it, or on hearing that it's withdrawn or that the
+  device is dropped from it.
+- A device that has been told of a delivery never forgets it, and holds none of that recording from
+  then on, unless it's the archive or the first device. The archive's last ack tells it, just as
+  news does.
+
+Two things that keep a recording from being deleted by mistake are only tested: that a device counts
+just the pieces that have reached it, and that nothing is withdrawn or dropped unless a speaker
+asked.
 
 A *possible holder* is a recording's first device, or one that a sender has noted as a recipient.
 These are proved for every scenario, from its words to the rows of the report:
@@ -118,18 +123,17 @@ These are proved for every scenario, from its words to the rows of the report:
   recording then. It gives the day of the event that completed it.
 - **Waiting.** An open withdrawal names every device that hasn't confirmed, among those that the
   receipts lead to from the first device. It names at least one, and only possible holders.
-- **Copies unaccounted for** has exactly the possible holders of a withdrawn recording whose
-  receipts haven't reached a device that was asked to withdraw it, and the dropped ones whose
-  receipts haven't reached a device that was asked to drop them, whether or not they have a copy
-  now. That includes every device that still holds any of what it should have deleted.
-- **Blocked.** A recording that's neither delivered nor withdrawn is under Blocked exactly when its
-  final list lacks the archive, or else the archive has none of it and no chain of listed carriers
-  has met, from the first device or from another with a whole copy. Otherwise it's under On the way.
-  One that the archive has any of is never under Blocked.
+- **Copies unaccounted for.** Each possible holder of a withdrawn recording is listed until its
+  receipt reaches a device that was asked for the withdrawal, even if it has no copy now. The same
+  goes for a dropped possible holder and its drop. So no copy that a speaker asked to have deleted
+  is left out. Nobody else is listed, not even a carrier that has yet to clear its copy.
+- **Blocked.** A recording that's neither delivered nor withdrawn is under Blocked if its final list
+  lacks the archive, or if no chain of listed carriers that have met leads from a whole copy to the
+  archive. Otherwise it's under On the way, as it always is if the archive has part of it.
 - **Could go via.** The devices that are found are exactly those that would alone make such a chain,
   except any dropped from the recording. Their order, and putting them in the row, are only tested.
 
-The proofs don't rule out a crash, and they stop short of these, which are only tested:
+The proofs don't rule out a crash. These are also only tested:
 - A recording arrives if a permitted chain keeps meeting, and receipts come back if the devices
   keep meeting, with visits that aren't cut. A sender notes nobody that it didn't send to. An
   `allow` line reaches its device, and devices choose their chains by the list as they've heard it.
