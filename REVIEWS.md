@@ -55,3 +55,50 @@ Each of these was tried. All but the last follow from rules in NOTES.md, but cou
 8. **A large blocked backlog slows every visit.** With 100,000 blocked recordings, 10,000 visits in
    which nothing changes take 144 s. It isn't counted as a bug, since a real collection is unlikely
    to stay blocked on that scale. The speed tests try such a backlog with only 100 visits.
+
+## 2027-01-07, a second review, at 31ad3df
+No new bug was found. The code hasn't changed since the review above, so its bug and its eight
+points still stand. This one looked elsewhere.
+
+### What was tried
+- 10,000 random scenarios, checked without a model. Each diary was read line by line against the
+  spec's three rules and the rules on clearing, and the report's deliveries, routes and unaccounted
+  copies against the diary. Some recordings were made on the archive itself.
+- Each of those again with one thing changed: the laptops declared in another order with an idle one
+  added, every request made twice, the story stopped early, and a long run of visits that carry just
+  one piece. No outcome changed that shouldn't have.
+- Following "could go via" 2,323 times. It worked in all but two, which are point 12 below. Twelve
+  Blocked recordings arrived with no new allow, each by way of a dropped carrier, as in point 3.
+- The example cut short at every byte, and with 10,000 random edits. Each gave a report or exit 1.
+- Links, a loop of links, a named pipe, odd file names, closed input and output, a file replaced
+  during a run, input that pauses for five minutes, and a slow reader of an 11 MB diary.
+- `invent` with the smallest sizes, the largest and smallest seeds, and too many laptops.
+- Ten million pieces, 2,000 withdrawals that wait for a lost laptop through 20,000 visits,
+  withdrawals asked at 29 laptops each, 10,000 visits cut during the news, and 60 laptops that all
+  meet each other. None took over 4 s.
+
+### For the owner to decide
+Each of these was tried. They're numbered on from the list above.
+
+9. **Anyone at any laptop can get or destroy a recording.** The song lists only Ana and the archive.
+   After `allow ben for song at ben`, Ana hands it to Ben, who has met the archive, and the report
+   doesn't show the allow. `withdraw song at ben` deletes both her copy and the archive's, though he
+   was never listed. NOTES.md assumes that it's always the speaker who asks.
+10. **On a short link, the device named second may never get a turn.** Ana makes a two-piece
+    recording each day, and each day has `visit ana ben cut piece 2` and `visit ana vault`. Ben met
+    the archive once, before he recorded his tale. After a year all 365 of hers are delivered, and
+    no piece of his has left. With `visit ben ana`, it arrives on day 1. Every visit gets the news,
+    a piece and its ack through, so rule 4 in NOTES.md holds only once the first device runs out of
+    things to send.
+11. **A carrier sends a piece of each recording back to the device that it came from,** if that one
+    has its own chain. Ana gives Ben 100 recordings, and then he records a tale. If their visits now
+    carry one piece each, the first 100 go on pieces that Ana already has, and the tale leaves on
+    the 101st.
+12. **"Could go via" can rest on an allow that nobody has heard.** The song lists only Ana, and
+    `allow vault for song at cai` never leaves Cai. The row says "could go via ben". Allowing Ben at
+    Ana only moves it to On the way, where it stays although the chain meets. See point 2.
+13. **News of who has met whom is costly even with no recordings.** Laptops that mix freely, with
+    about 200 meetings each, take 8 s and 180 MB for 200 laptops, 23 s and 550 MB for 300, and 74 s
+    and 1.7 GB for 500 (`scenario 500 0 50000 often none`, from test/shapes.sh). The README's
+    account of memory leaves meetings out. It isn't counted as a bug, since so many laptops are
+    unlikely to mix freely.
