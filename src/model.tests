@@ -39,6 +39,9 @@ type World {
   // The kind of message that the visit under way is cut at, and how many more of them get through.
   cut_kind: Text = "",
   before_cut: Int = 0,
+  // For each pair, in alphabetical order, whose piece was the last to be acknowledged since their
+  // last uncut visit.
+  last_acknowledged: Map<List<Text>, Text> = Map(),
   diary: Text = "",
 }
 
@@ -179,9 +182,13 @@ fn World.visit(edit self, first: Text, second: Text) {
   for device in [first, second] { @learn(device, :met(first, second)) }
   {
     @swap_news(first, second)
-    for (from, to) in [(first, second), (second, first)] {
+    var turns = [(first, second), (second, first)]
+    if @last_acknowledged.get([first, second].sorted()) == first { turns.reverse() }
+    for (from, to) in turns {
       for name in @laptops[from].pieces.keys() { @hand_over(name, from, to) }
     }
+
+    _ = @last_acknowledged.swap_remove([first, second].sorted())
   } catch Dropped {} {
     @cuts += 1
     @diary.add("  the link drops, and the last {@cut_kind} is lost\n")
@@ -290,6 +297,7 @@ fn World.hand_over(edit self, name: Text, from: Text, to: Text) {
       @carry("piece")
       if index == @held(to, name) { @store(to, name, index + 1, @laptops[from].routes[name]) }
       @carry("ack")
+      @last_acknowledged[[from, to].sorted()] = from
       @laptops[from].acknowledged[(name, to)] = @held(to, name)
       if to == @archive() and @held(to, name) == label.pieces { @learn(from, :delivered(name)) }
     }

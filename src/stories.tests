@@ -236,3 +236,40 @@ test "with allows and drops, if everyone keeps meeting, all that can be done is"
   expect not output.contains("open, waiting") and not output.contains("no chain")
   expect output.contains("On the way: none") and output.ends_with("unaccounted for: none\n")
 }
+
+// A visit that gets the news and up to three pieces with their acks through. One that gets no ack
+// through may come before it.
+fn short_visits(near: Str, far: Str, chance_near_is_first: F64, edit rng: Rng) -> Text {
+  var cuts = List<Text>(), text = ""
+  if rng.chance(0.3) { cuts.push(["news", "news 3", "piece", "ack"][rng.below(4)]) }
+  cuts.push("{["piece", "ack"][rng.below(2)]} {rng.between(2, 4)}")
+  for cut in cuts {
+    pair = if rng.chance(chance_near_is_first) { "{near} {far}" } else { "{far} {near}" }
+    text.add("visit {pair} cut {cut}\n")
+  }
+
+  text
+}
+
+test "a recording crosses short links, however much the other devices have to send" (seed: Int) {
+  var rng = random.new(seed)
+  pieces = rng.between(1, 6)
+  chance_near_is_first = [0.0, 0.5, 1.0][rng.below(3)]
+  var text = "archive vault\nlaptops ana ben cai\n"
+  for laptop in ["ana", "ben", "cai"] { text.add("visit {laptop} vault\n") }
+  text.add("record tale on cai pieces {pieces} permit cai ben ana vault\n")
+
+  // The tale has two short links to cross, and may wait out every other day at each.
+  for day in 1..=4 * pieces {
+    for (near, far) in [("ben", "cai"), ("ana", "ben")] {
+      text.add("record {near}{day} on {near} pieces 5 permit {near} {far} vault\n")
+      text.add(short_visits(near, far, chance_near_is_first, edit rng))
+    }
+
+    text.add("visit ana vault\n")
+  }
+
+  story = parse(text)
+  expect simulation.run(story).deliveries.has(story.recordings["tale"].id)
+  expect_same_as_model(text)
+}
