@@ -11,8 +11,9 @@ None.
    confirmed, even one that I allowed later or dropped, or whose transfer was never acknowledged.
    From then on no device has any of it.
 4. If a chain of carriers that I permit keeps meeting, and they've heard whom I've allowed, my
-   recording reaches the archive. If the devices keep meeting, my withdrawals and drops complete.
-   That takes visits that get the news, a piece and its ack through.
+   recording reaches the archive, however much the other devices have to send. If the devices keep
+   meeting, my withdrawals and drops complete. That takes visits that get the news, a piece and its
+   ack through.
 5. The report hides nothing: every recording is in it, and so is every device that may have a copy
    that I've withdrawn or dropped it from, and whose receipt hasn't arrived, even if it has no copy
    now.
@@ -60,6 +61,7 @@ None.
   it, and keeps its copy.
 - Only a whole copy is passed on. A cut transfer resumes at the next visit, and any carrier can
   finish it. Part of a recording counts as a copy for a withdrawal or a drop.
+- A piece counts as acknowledged, for whose turn it is, once its ack has reached its sender.
 - If every ack is lost, the sender repeats the same piece, and its other recordings wait behind it.
 - A withdrawal is final, and applies to the archive too. A carrier that hasn't heard of it may still
   deliver the recording, which the report then shows as delivered and withdrawn.

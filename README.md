@@ -65,9 +65,14 @@ Events happen in the order of their lines. A word that starts with `#` begins a 
 
 ## How it works
 A visit is three messages of news, and then pieces, each with its ack. The first device named sends
-first. News says who has met whom, what has been delivered or withdrawn, who has been allowed or
-dropped, and who has confirmed. Each device goes by the permitted list as it has heard it: the
-original, plus allows, less drops.
+its news first. News says who has met whom, what has been delivered or withdrawn, who has been
+allowed or dropped, and who has confirmed. Each device goes by the permitted list as it has heard
+it: the original, plus allows, less drops.
+
+A pair takes turns on a short link. After a cut visit, the device whose piece was the last to be
+acknowledged sends its pieces second at their next visit, however they're named. A cut visit with no
+piece acknowledged leaves the turn as it was. At first, and after an uncut visit, the first device
+named sends its pieces first.
 
 A device hands a recording to a permitted peer if it has heard of a chain of permitted carriers from
 that peer to the archive. It notes the peer *before* it sends a piece. When it hears of a
@@ -134,11 +139,12 @@ These are proved for every scenario, from its words to the rows of the report:
   except any dropped from the recording. Their order, and putting them in the row, are only tested.
 
 The proofs don't rule out a crash. These are also only tested:
-- A recording arrives if a permitted chain keeps meeting, and receipts come back if the devices
-  keep meeting, with visits that aren't cut. A sender notes nobody that it didn't send to. An
-  `allow` line reaches its device, and devices choose their chains by the list as they've heard it.
-  News of a delivery or a clearing is passed on, and a device with nothing to clear writes no
-  receipt for a delivery.
+- A recording arrives if a permitted chain keeps meeting, even on short links where the other device
+  always has more to send. Whose turn it is. Receipts come back if the devices keep meeting, with
+  visits that aren't cut.
+- A sender notes nobody that it didn't send to. An `allow` line reaches its device, and devices
+  choose their chains by the list as they've heard it. News of a delivery or a clearing is passed
+  on, and a device with nothing to clear writes no receipt for a delivery.
 - Splitting a scenario into lines and words, reading its `day` and `visit` lines and its numbers of
   pieces, accepting every valid scenario, refusing a mistaken `allow` or `drop`, and where a cut
   falls.

@@ -1,11 +1,11 @@
 // Plays a scenario's events on the network, and notes when things happened. Unlike a device, it
-// sees everything, so nothing here is fed back to one.
+// sees everything, so none of its notes is fed back to one.
 import ./device { Device }
 import ./network { Network, drop_is_remembered, remembers }
 import ./recording { DeviceId, RecordingId }
 import ./routes { Contacts, link_goes_on, links_itself }
 import ./scenario { Event, Scenario, archive, permit_list }
-import ./visit { Outcome, Transfer, Visit }
+import ./visit { Outcome, Transfer, Turns, Visit }
 
 pub data Delivery { day: Int, route: List<DeviceId> }
 
@@ -17,6 +17,7 @@ pub type Drops = Map<(RecordingId, DeviceId, DeviceId), Request>
 
 pub type Simulation {
   pub readonly network: Network,
+  turns: Turns = Turns(),
   pub readonly contacts: Contacts = Contacts(),
   pub readonly visit_count: Int = 0,
   pub readonly cut_count: Int = 0,
@@ -207,7 +208,7 @@ pub fn Simulation.play(edit self, event: Event) -> Outcome {
       prove drops_are_dated(@drops, @network)
     }
     :visit(visit) => {
-      outcome = run_visit(visit, edit @network, edit @drops, event.day)
+      outcome = run_visit(visit, edit @network, edit @turns, edit @drops, event.day)
       @contacts.add(visit.first, visit.second)
       @visit_count += 1
       if outcome.lost is not none { @cut_count += 1 }
@@ -291,7 +292,13 @@ proof fn drops_stay_dated(
 }
 
 // Runs a visit, and dates the drops that it completes.
-fn run_visit(visit: Visit, edit network: Network, edit drops: Drops, day: Int) -> Outcome {
+fn run_visit(
+  visit: Visit,
+  edit network: Network,
+  edit turns: Turns,
+  edit drops: Drops,
+  day: Int,
+) -> Outcome {
   proved require drops_are_dated(drops, network)
   claim network.follows_visit(old network, visit.first, visit.second)
   claim drops_are_dated(drops, network)
@@ -302,7 +309,7 @@ fn run_visit(visit: Visit, edit network: Network, edit drops: Drops, day: Int) -
   spec undated = drops
   known_to_first = network.devices[visit.first].news.receipts.size
   known_to_second = network.devices[visit.second].news.receipts.size
-  outcome = visit.run(edit network)
+  outcome = visit.run(edit network, edit turns)
   prove every at in 0..network.devices.size {
     every key: (RecordingId, DeviceId) {
       earlier = before.devices[at].news.receipts

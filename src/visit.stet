@@ -17,8 +17,37 @@ pub data Transfer { recording: RecordingId, from: DeviceId, to: DeviceId, pieces
 // `lost` is the kind of message that was on its way, if the link dropped.
 pub data Outcome { transfers: List<Transfer> = [], lost: Kind? = none }
 
-type Link { cut: Cut?, counted: Int = 0, outcome: Outcome = Outcome {} }
+// A pair takes turns to send pieces first, so that neither can keep a short link to itself. This
+// has the device whose piece was the last to be acknowledged since each pair's last uncut visit.
+pub type Turns { last_acknowledged: Map<(DeviceId, DeviceId), DeviceId> = Map() }
+
+type Link {
+  cut: Cut?,
+  counted: Int = 0,
+  last_acknowledged: DeviceId? = none,
+  outcome: Outcome = Outcome {},
+}
+
 type Dropped {}
+
+fn pair_of(a: DeviceId, b: DeviceId) -> (DeviceId, DeviceId) { (min(a, b), max(a, b)) }
+
+pub fn Turns.new() -> Turns { Turns {} }
+
+// The two devices, in the order that they send their pieces.
+fn Turns.order(self, first: DeviceId, second: DeviceId) -> (DeviceId, DeviceId) {
+  has_had_turn = @last_acknowledged.get(pair_of(first, second)) == first
+  if has_had_turn { (second, first) } else { (first, second) }
+}
+
+fn Turns.note(edit self, visit: Visit, link: Link) {
+  pair = pair_of(visit.first, visit.second)
+  if link.outcome.lost is none {
+    _ = @last_acknowledged.swap_remove(pair)
+  } else if link.last_acknowledged is some(device) {
+    @last_acknowledged[pair] = device
+  }
+}
 
 pub spec fn Visit.joins(self, a: DeviceId, b: DeviceId) -> Bool {
   (a == @first and b == @second) or (a == @second and b == @first)
@@ -32,19 +61,26 @@ fn kind_of(message: Message) -> Kind {
   }
 }
 
-pub fn Visit.run(self, edit network: Network) -> Outcome {
+pub fn Visit.run(self, edit network: Network, edit turns: Turns) -> Outcome {
   require network.in_flight.is_empty()
   claim network.follows_visit(old network, @first, @second)
 
   var link = Link { cut: @cut }
   network.introduce(@first, @second)
-  link.converse(edit network, @first, @second) catch Dropped {} {}
+  link.converse(edit network, @first, @second, turns) catch Dropped {} {}
+  turns.note(self, link)
   link.outcome
 }
 
 // News goes first, so that neither sends a recording that the other knows to be withdrawn. The
 // third message carries the receipts that `first` wrote on reading the second.
-fn Link.converse(edit self, edit network: Network, first: DeviceId, second: DeviceId) {
+fn Link.converse(
+  edit self,
+  edit network: Network,
+  first: DeviceId,
+  second: DeviceId,
+  turns: Turns,
+) {
   proved require network.in_flight.is_empty()
   claim network.follows_visit(old network, first, second)
 
@@ -53,7 +89,8 @@ fn Link.converse(edit self, edit network: Network, first: DeviceId, second: Devi
     @carry_messages(edit network, from, to)
   }
 
-  for (from, to) in [(first, second), (second, first)] {
+  (leader, follower) = turns.order(first, second)
+  for (from, to) in [(leader, follower), (follower, leader)] {
     invariant network.follows_visit(old network, first, second) and network.in_flight.is_empty()
 
     for id in network.devices[from].recordings_for(to) {
@@ -74,6 +111,7 @@ fn Link.hand_over(edit self, edit network: Network, transfer: Transfer) {
     if @outcome.transfers.size == position { @outcome.transfers.push(transfer) }
     @outcome.transfers[position].pieces_sent += 1
     @carry_messages(edit network, transfer.from, transfer.to)
+    @last_acknowledged = transfer.from
   }
 }
 

@@ -6,16 +6,22 @@ const ben = 2
 
 const song = RecordingId { origin: ana, number: 0 }
 
+// Runs a visit in which it's the first device's turn.
+fn meet(edit network: Network, visit: Visit) -> Outcome {
+  var turns = Turns()
+  visit.run(edit network, edit turns)
+}
+
 // Ana has a song of two pieces, and Ben has been to the archive.
 fn village() -> Network {
   var network = Network(3, archive)
   network.record(Recording { id: song, permitted: [ana, ben, archive], pieces: 2 })
-  _ = Visit { first: ben, second: archive }.run(edit network)
+  _ = meet(edit network, Visit { first: ben, second: archive })
   network
 }
 
 fn ana_meets_ben(edit network: Network, cut: Cut?) -> Outcome {
-  Visit { first: ana, second: ben, cut }.run(edit network)
+  meet(edit network, Visit { first: ana, second: ben, cut })
 }
 
 fn song_sent(pieces_sent: Int, lost: Kind?) -> Outcome {
@@ -26,7 +32,7 @@ test "a visit swaps news, and then hands over what the news shows a way for" {
   var network = village()
   expect ana_meets_ben(edit network, none) == song_sent(2, none)
   expect ana_meets_ben(edit network, none) == Outcome {}
-  _ = Visit { first: archive, second: ben }.run(edit network)
+  _ = meet(edit network, Visit { first: archive, second: ben })
   expect network.devices[archive].pieces_held(song) == 2
 }
 
