@@ -784,3 +784,41 @@ test "after an uncut visit, the first named sends first again" {
 
     """
 }
+
+test "a recording whose only chain is dropped part of the way through is blocked" {
+  scenario = """
+    archive vault
+    laptops ana ben cai
+    visit ben vault
+    visit cai vault
+    visit ana cai
+    record song on ana pieces 2 permit ana ben vault
+    record tale on ana pieces 2 permit ana cai vault
+    visit ana ben
+    visit ben vault cut piece 2
+    visit ana cai
+    visit cai vault cut piece 2
+    day 2
+    drop ben from song at ana
+    visit ana ben
+    """
+  expect report_on(scenario) == """
+    After day 2: 8 visits, 2 cut short.
+
+    Delivered: none
+
+    Blocked: 1
+      song  no chain of permitted carriers  held by vault (1 of 2 pieces), ana  could go via cai
+
+    On the way: 1
+      tale  held by vault (1 of 2 pieces), ana, cai
+
+    Withdrawals: none
+
+    Dropped carriers: 1
+      song  ben dropped at ana on day 2  complete on day 2
+
+    Copies unaccounted for: none
+
+    """
+}
