@@ -9,7 +9,7 @@ pub type Status =
   | withdrawn
   | archive_not_permitted
   | no_chain
-  | waiting  // The archive has part of it, or a chain has met but hasn't got it through yet.
+  | waiting  // A chain has met, but hasn't got it through yet.
 
 // Whether `status` is true of the recording. Exactly one is.
 pub spec fn is_status(status: Status, recording: Recording, simulation: Simulation) -> Bool {
@@ -17,9 +17,7 @@ pub spec fn is_status(status: Status, recording: Recording, simulation: Simulati
   is_pending = not is_delivered and not simulation.is_withdrawn(recording.id)
   list = simulation.network.changes.list(recording)
   has_way = list.has(archive)
-    and (simulation.network.devices.get(archive) is some(device)
-        and device.holdings.has(recording.id)
-      or simulation.contacts.links(senders(recording, simulation.network), archive, list))
+    and simulation.contacts.links(senders(recording, simulation.network), archive, list)
   match status {
     :delivered(delivery) => simulation.deliveries.get(recording.id) == delivery
     :withdrawn => not is_delivered and simulation.is_withdrawn(recording.id)
@@ -49,16 +47,9 @@ fn whole_holders(recording: Recording, network: Network) -> List<DeviceId> {
 }
 
 pub fn status_of(recording: Recording, simulation: Simulation) -> Status {
-  // A recording that the archive has any of is never called blocked. Nor is one that it was ever
-  // sent any of, unless a carrier has been dropped.
+  // A recording that the archive was ever sent any of isn't called blocked, unless a carrier has
+  // been dropped.
   spec network = simulation.network
-  claim if network.recordings.get(recording.id) == recording
-      and (any device in network.devices {
-        device.id == archive and device.holdings.has(recording.id)
-      }) {
-    result is not :archive_not_permitted | :no_chain
-  }
-
   claim if network.recordings.get(recording.id) == recording
       and network.trail.has((recording.id, archive))
       and (every carrier: DeviceId { not network.changes.is_dropped(recording.id, carrier) }) {

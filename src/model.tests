@@ -378,7 +378,7 @@ fn World.report(self) -> Text {
       continue
     } else if not @list(name, @changes).has(@archive()) {
       blocked.push([name, "the archive isn't permitted", @held_by(name), ""])
-    } else if @held(@archive(), name) > 0 or @has_chain(name, @list(name, @changes)) {
+    } else if @has_chain(name, @list(name, @changes)) {
       waiting.push([name, @held_by(name)])
     } else {
       blocked.push([name, "no chain of permitted carriers", @held_by(name), @ways_round(name)])

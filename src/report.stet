@@ -4,7 +4,7 @@ import ./device { Device }
 import ./findings { awaited, is_owed, is_status, status_of, unaccounted, ways_round }
 import ./network { completion_is_exact, receipt_means_gone }
 import ./recording { DeviceId, Recording, RecordingId }
-import ./scenario { Scenario, archive }
+import ./scenario { Scenario }
 import ./simulation { Simulation }
 
 type Row = List<Text>
@@ -38,14 +38,6 @@ fn recording_rows(scenario: Scenario, simulation: Simulation) -> RecordingRows {
   // Each recording is under the heading that's true of it, and under no other.
   claim every name, recording in scenario.recordings {
     result.has_placed(name, recording, simulation)
-  }
-
-  // A recording that the archive has any of is never under Blocked.
-  claim every name, recording in scenario.recordings {
-    if simulation.network.devices.get(archive) is some(device)
-        and device.holdings.has(recording.id) {
-      not lists(result.blocked, name)
-    }
   }
 
   var rows = RecordingRows {}
