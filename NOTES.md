@@ -17,7 +17,8 @@ None.
 5. The report hides nothing: every recording is in it, and so is every device that may have a copy
    that I've withdrawn or dropped it from, and whose receipt hasn't arrived, even if it has no copy
    now.
-6. I'm never told that my recording is blocked when the archive has part of it.
+6. If my recording is neither delivered nor withdrawn, I'm told that it's blocked exactly when its
+   final list lacks the archive or leaves it no chain, even if the archive has part of it.
 7. A device that knows I've dropped a carrier never sends it that recording. Once the drop is
    complete, that carrier has none of it, and never will again.
 8. Nobody clears my recording before the archive has received all of it, and my first device and the
@@ -70,7 +71,7 @@ None.
   Asking again at the same device changes nothing. All of that goes for a drop too.
 - Blocked goes by the final list, with every change, heard or not. A recording is blocked if that
   list lacks the archive, or if no listed device with a whole copy has a chain to the archive.
-  Otherwise it's on the way, as it always is if the archive has part of it.
+  Otherwise it's on the way.
 - "Could go via" names each device that would alone unblock a recording with no chain, in the order
   declared, except those dropped from it. It has "or" between each, as in "ben or cai or dev".
 - A delivery's route is the way that its last piece came.

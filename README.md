@@ -134,7 +134,7 @@ These are proved for every scenario, from its words to the rows of the report:
   is left out. Nobody else is listed, not even a carrier that has yet to clear its copy.
 - **Blocked.** A recording that's neither delivered nor withdrawn is under Blocked if its final list
   lacks the archive, or if no chain of listed carriers that have met leads from a whole copy to the
-  archive. Otherwise it's under On the way, as it always is if the archive has part of it.
+  archive. That holds even if the archive has part of it. Otherwise it's under On the way.
 - **Could go via.** The devices that are found are exactly those that would alone make such a chain,
   except any dropped from the recording. Their order, and putting them in the row, are only tested.
 

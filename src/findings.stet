@@ -72,7 +72,6 @@ pub fn status_of(recording: Recording, simulation: Simulation) -> Status {
   // This is the final list, with every change, heard or not.
   carriers = simulation.network.changes.carriers(recording)
   if not carriers.has(archive) { return :archive_not_permitted }
-  if simulation.network.devices[archive].holdings.has(recording.id) { return :waiting }
   if simulation.contacts.has_chain(
     whole_holders(recording, simulation.network),
     archive,

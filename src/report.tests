@@ -117,7 +117,7 @@ test "an open withdrawal names every device that it's waiting for" {
     .contains("  open, waiting for cai, vault, dev\n")
 }
 
-test "a recording that the archive has part of is on the way" {
+test "a recording that the archive has part of is on the way if it has a chain" {
   expect report_along_chain("visit ana dev\nvisit dev vault cut piece 2").contains("""
     Delivered: none
 
@@ -259,7 +259,7 @@ test "each request to drop a carrier has one row, and the copies that it passed 
     """
 }
 
-test "a recording that the archive has part of is on the way, even if its only chain is dropped" {
+test "a recording that the archive has part of is blocked as soon as its only chain is dropped" {
   expect report_on("""
     archive vault
     laptops ana ben
@@ -269,7 +269,7 @@ test "a recording that the archive has part of is on the way, even if its only c
     visit ben vault cut piece 2
     drop ben from song at ana
     """)
-    .contains("On the way: 1\n  song  held by vault (1 of 2 pieces), ana, ben\n")
+    .contains("  song  no chain of permitted carriers  held by vault (1 of 2 pieces), ana, ben\n")
 }
 
 test "a chain doesn't count from a dropped carrier, or from one with only part of the recording" {
@@ -303,11 +303,11 @@ test "a dropped carrier is unaccounted for until its receipt reaches the device 
 
     Delivered: none
 
-    Blocked: 1
-      song  no chain of permitted carriers  held by ana
+    Blocked: 2
+      song    no chain of permitted carriers  held by ana
+      lament  no chain of permitted carriers  held by vault (1 of 2 pieces), ana
 
-    On the way: 1
-      lament  held by vault (1 of 2 pieces), ana
+    On the way: none
 
     Withdrawals: none
 
@@ -552,10 +552,10 @@ test "a carrier keeps its copy while the archive has only part" {
 
     Delivered: none
 
-    Blocked: none
+    Blocked: 1
+      song  no chain of permitted carriers  held by vault (1 of 2 pieces), ana, ben
 
-    On the way: 1
-      song  held by vault (1 of 2 pieces), ana, ben
+    On the way: none
 
     Withdrawals: none
 

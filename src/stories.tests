@@ -221,6 +221,29 @@ test "these stories with allows and drops agree too, and each hard case is in se
   }
 }
 
+// Random stories seldom strand a recording that the archive has part of.
+test "stories that leave part of a recording at the archive agree too, blocked or not" {
+  var rng = random.new(1), blocked = 0, waiting = 0
+  for _ in 0..200 {
+    var plain = "archive {devices[0]}\nlaptops {devices[1..].join(" ")}\n"
+    for index in 1..devices.size { plain.add("visit {devices[index]} {devices[index - 1]}\n") }
+    plain.add(random_record("song", edit rng))
+    for index in reverse 2..devices.size {
+      plain.add("visit {devices[index]} {devices[index - 1]}\n")
+    }
+
+    plain.add("visit {devices[1]} {devices[0]} cut piece 2\n")
+
+    story = with_changes(plain, edit rng)
+    expect_same_as_model(story)
+    output = printed_for(story).report
+    blocked += output.count("no chain of permitted carriers  held by vault (")
+    waiting += output.count("song  held by vault (")
+  }
+
+  expect blocked >= 5 and waiting >= 5
+}
+
 test "with allows and drops, if everyone keeps meeting, all that can be done is" (seed: Int) {
   var rng = random.new(seed)
   plain = random_story(edit rng)
