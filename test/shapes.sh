@@ -1,6 +1,5 @@
-# For speed.sh and collections.sh, which give the built program, $PROGRAM, large scenarios of many
-# shapes. Each takes a few seconds at most, so the limit leaves room for a slower machine, and none
-# for a slower method.
+# For the scripts that give the built program, $PROGRAM, large scenarios of many shapes. Most take a
+# few seconds, so the limit leaves room for a slower machine, and none for a slower method.
 cpu_seconds=20
 
 # Prints a scenario in which any laptop may meet any other, and 7 in 10 may hold each recording.
