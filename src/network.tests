@@ -72,6 +72,19 @@ fn Observer.note_holdings(edit self, network: Network) {
   }
 }
 
+fn last_news(network: Network) -> List<Item> {
+  :news(bulletin) = network.in_flight[network.in_flight.size - 1].message else panic("not news")
+  bulletin.items
+}
+
+// The news that was just sent has all that its receiver lacks, in the order that its sender heard.
+fn expect_nothing_left_out(network: Network) {
+  Envelope { from, to, .. } = network.in_flight[network.in_flight.size - 1]
+  known = network.devices[to].news.items
+  expect last_news(network).filter(item => not known.has(item))
+    == network.devices[from].news.items.filter(item => not known.has(item))
+}
+
 fn take_step(edit network: Network, edit observer: Observer, edit rng: random.Rng) {
   observer.note_holdings(network)
   id = network.recordings.key_at(rng.below(network.recordings.size))
@@ -83,7 +96,10 @@ fn take_step(edit network: Network, edit observer: Observer, edit rng: random.Rn
       observer.told_of_withdrawal.add((id, from))
       observer.requests.push((id, from))
     }
-    1..=20 => network.send_news(from, to)
+    1..=20 => {
+      network.send_news(from, to)
+      expect_nothing_left_out(network)
+    }
     21..=55 => if network.send_piece(id, from, to) {
       expect observer.was_permitted(network.recordings[id], to)
       expect not observer.told_to_delete(id, from) and not observer.told_of_drop.has((id, to, from))
@@ -261,4 +277,43 @@ test "and a carrier that clears while a piece is on its way to it" {
   }
 
   expect hard_runs >= 10
+}
+
+// Makes a recording, and has one thing happen to it that's news.
+fn make_news(edit network: Network, edit rng: random.Rng) {
+  count = network.devices.size
+  (origin, carrier, at) = (rng.between(1, count - 1), rng.between(1, count - 1), rng.below(count))
+  id = RecordingId { origin, number: network.recordings.size }
+  network.record(Recording { id, permitted: [origin, carrier, archive], pieces: 1 })
+  match rng.below(5) {
+    0 => network.withdraw(id, at)
+    1 => network.allow(id, carrier, at)
+    2 => network.drop(id, carrier, at)
+    3 => network.introduce(origin, archive)
+    else => for (from, to) in [(origin, carrier), (carrier, archive)] {
+      _ = network.send_piece(id, from, to)
+      while not network.in_flight.is_empty() { network.deliver(0) }
+    }
+  }
+}
+
+// Otherwise the work grows with the news, times the devices, times their peers.
+test "a device is told each item once for each witness, however many peers it has" (seed: u64) {
+  count = 12
+  var rng = random.new(seed), network = Network(count, archive), told = Map<(DeviceId, Text), Int>()
+  for _ in 0..300 {
+    if rng.chance(0.1) { make_news(edit network, edit rng) }
+    from = rng.below(count)
+    to = (from + 1 + rng.below(count - 1)) % count
+    network.send_news(from, to)
+    for item in last_news(network) {
+      // Both devices witness a meeting, and the archive and its sender both witness a delivery.
+      witnesses = if item is :met(_, _) | :delivered(_) { 2 } else { 1 }
+      edit times = told.get_or_insert((to, "{item}"), 0)
+      times += 1
+      expect times <= witnesses
+    }
+
+    network.deliver(0)
+  }
 }
