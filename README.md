@@ -67,7 +67,8 @@ Events happen in the order of their lines. A word that starts with `#` begins a 
 A visit is three messages of news, and then pieces, each with its ack. The first device named sends
 its news first. News says who has met whom, what has been delivered or withdrawn, who has been
 allowed or dropped, and who has confirmed. Each device goes by the permitted list as it has heard
-it: the original, plus allows, less drops.
+it: the original, plus allows, less drops. A device says how much of each other device's news it has
+heard, by any route, and is only told the rest.
 
 A pair takes turns on a short link. After a cut visit, the device whose piece was the last to be
 acknowledged sends its pieces second at their next visit, however they're named. A cut visit with no

@@ -1,22 +1,12 @@
 // The rules that each device follows. A device sees only its own state and the messages that reach
 // it, and any message may be lost, repeated or late.
-import ./news { Item, News, Receipt }
+import ./news { Bulletin, Entry, Item, News, Progress, Receipt, items_of }
 import ./recording { DeviceId, Holding, Recording, RecordingId }
 
 pub type Message =
   | news(Bulletin)
   | piece(Recording, index: Size)
   | ack(RecordingId, pieces_held: Size)
-
-// The news that a peer isn't known to have heard.
-pub data Bulletin {
-  items: List<Item>,
-  total: Size,  // The number of items that the sender has. `items` are the last of them.
-  heard: Size,  // How many of the receiver's items the sender has heard.
-}
-
-// How much news has got through between a device and one peer, in each direction.
-type Exchange { told: Size = 0, heard: Size = 0 }
 
 pub type Device {
   pub readonly id: DeviceId,
@@ -31,8 +21,7 @@ pub type Device {
   pub readonly recipients: Map<RecordingId, List<DeviceId>> = Map(),
   // How many pieces each recipient has acknowledged, which is where a transfer resumes.
   acknowledged: Map<(RecordingId, DeviceId), Size> = Map(),
-  pub readonly news: News = News(),
-  exchanges: Map<DeviceId, Exchange> = Map(),
+  pub readonly news: News,
   // The withdrawals that speakers asked for here. A complete one lists the devices that confirmed.
   open_withdrawals: Set<RecordingId> = Set(),
   pub readonly complete_withdrawals: Map<RecordingId, List<DeviceId>> = Map(),
@@ -105,7 +94,9 @@ pub type Device {
     every key in old @news.changes.dropped { @news.changes.dropped.has(key) }
   }
 
-pub fn Device.new(id: DeviceId, archive: DeviceId) -> Device { Device { id, archive } }
+pub fn Device.new(id: DeviceId, archive: DeviceId) -> Device {
+  Device { id, archive, news: News(id) }
+}
 
 pub fn Device.sent_to(self, id: RecordingId) -> List<DeviceId> { @recipients.get(id) else [] }
 
@@ -149,7 +140,7 @@ pub spec fn Device.stands_by(self, receipt: Receipt) -> Bool {
 
 // Each allow that it has is in `known` or `heard`, and so is each receipt but its own.
 pub spec fn Device.invents_nothing(self, known: [Item], heard: [Item]) -> Bool {
-  every item in @news.items {
+  every item in @news.items() {
     known.has(item) or heard.has(item) or match item {
       :allowed(_, _) => false
       :deleted(receipt) => @stands_by(receipt)
@@ -183,7 +174,7 @@ pub spec fn Device.is_prompt(self) -> Bool {
 }
 
 pub spec fn Message.items(self) -> [Item] {
-  if self is :news(bulletin) { bulletin.items } else { [] }
+  if self is :news(bulletin) { items_of(bulletin.entries) } else { [] }
 }
 
 fn Device.may_hold(self, recording: Recording) -> Bool {
@@ -203,40 +194,38 @@ pub fn Device.record(edit self, recording: Recording) {
 pub fn Device.withdraw(edit self, id: RecordingId) {
   claim @knows_withdrawn(id) and @was_asked(id)
   claim if (old self).is_prompt() { @is_prompt() }
-  claim @invents_nothing(old @news.items, [])
+  claim @invents_nothing((old @news).items(), [])
 
-  @hear(:withdrawn(id))
+  @hear(@news.witnessed(:withdrawn(id)))
   @review_withdrawal(id)
 }
 
 // Takes a speaker's request to add a carrier to the list.
 pub fn Device.allow(edit self, id: RecordingId, carrier: DeviceId) {
   claim @news.changes.is_allowed(id, carrier)
-  claim @invents_nothing(old @news.items, [:allowed(id, carrier)])
+  claim @invents_nothing((old @news).items(), [:allowed(id, carrier)])
 
-  @hear(:allowed(id, carrier))
+  @hear(@news.witnessed(:allowed(id, carrier)))
 }
 
 // Takes a speaker's request to drop a carrier. It's complete once that carrier's receipt is here.
 pub fn Device.drop(edit self, id: RecordingId, carrier: DeviceId) {
   claim @news.changes.is_dropped(id, carrier)
   claim if (old self).is_prompt() { @is_prompt() }
-  claim @invents_nothing(old @news.items, [])
+  claim @invents_nothing((old @news).items(), [])
 
-  @hear(:dropped(id, carrier))
+  @hear(@news.witnessed(:dropped(id, carrier)))
 }
 
-pub fn Device.meet(edit self, peer: DeviceId) { @news.add(:met(@id, peer)) }
+pub fn Device.meet(edit self, peer: DeviceId) {
+  if not @news.contacts.have_met(@id, peer) { @news.add(@news.witnessed(:met(@id, peer))) }
+}
 
-pub fn Device.news_for(self, peer: DeviceId) -> Message {
+// A peer asks for news by saying how much it has heard.
+pub fn Device.news_for(self, peer: Progress) -> Message {
   claim result is :news(_)
 
-  exchange = @exchanges.get(peer) else Exchange {}
-  :news(Bulletin {
-    items: @news.items[exchange.told..],
-    total: @news.items.size,
-    heard: exchange.heard,
-  })
+  :news(@news.bulletin_for(peer))
 }
 
 // The recordings that are worth sending to `peer`, in the order that this device got them.
@@ -294,7 +283,7 @@ pub fn Device.send_piece(edit self, id: RecordingId, peer: DeviceId) -> Message?
 pub fn Device.receive(edit self, from: DeviceId, message: Message) -> Message? {
   // A device knows of each delivery, each withdrawal and each drop that it's told of.
   claim if message is :news(bulletin) {
-    every item in bulletin.items { @has_heeded(item) }
+    every item in items_of(bulletin.entries) { @has_heeded(item) }
   }
 
   claim every id: RecordingId {
@@ -315,7 +304,7 @@ pub fn Device.receive(edit self, from: DeviceId, message: Message) -> Message? {
       or (message is :piece(recording, _) and holding.recording == recording)
   }
 
-  claim @invents_nothing(old @news.items, message.items())
+  claim @invents_nothing((old @news).items(), message.items())
 
   claim if (old self).is_prompt() { @is_prompt() }
 
@@ -341,46 +330,42 @@ pub fn Device.receive(edit self, from: DeviceId, message: Message) -> Message? {
 }
 
 fn Device.read_bulletin(edit self, from: DeviceId, bulletin: Bulletin) {
-  claim every item in bulletin.items { @has_heeded(item) }
+  claim every item in items_of(bulletin.entries) { @has_heeded(item) }
 
   claim every id, holding in @holdings { (old @holdings).get(id) == holding }
 
   claim every id in @news.delivered {
-    (old @news.delivered).has(id) or bulletin.items.has(:delivered(id))
+    (old @news.delivered).has(id) or items_of(bulletin.entries).has(:delivered(id))
   }
 
-  claim @invents_nothing(old @news.items, bulletin.items)
+  claim @invents_nothing((old @news).items(), items_of(bulletin.entries))
   claim @is_prompt()
 
-  for position, item in bulletin.items {
-    invariant @invents_nothing(old @news.items, bulletin.items)
-    invariant every earlier in bulletin.items[..position] { @has_heeded(earlier) }
+  for position, entry in bulletin.entries {
+    invariant @invents_nothing((old @news).items(), items_of(bulletin.entries))
+    invariant every earlier in bulletin.entries[..position] { @has_heeded(earlier.item) }
 
     invariant every id, holding in @holdings { (old @holdings).get(id) == holding }
     invariant every id, _ in old @holdings { @holdings.has(id) or @has_given_up(id) }
 
     invariant every id in @news.delivered {
-      (old @news.delivered).has(id) or bulletin.items.has(:delivered(id))
+      (old @news.delivered).has(id) or items_of(bulletin.entries).has(:delivered(id))
     }
 
-    @hear(item)
+    @hear(entry)
   }
 
+  @news.note_progress(from, bulletin)
   @declare_complete()
   @outbox.retain(id => @holdings.has(id) and not @news.delivered.has(id))
-
-  // An old bulletin may arrive after a newer one.
-  edit exchange = @exchanges.get_or_insert(from, Exchange {})
-  exchange.heard = max(exchange.heard, bulletin.total)
-  exchange.told = max(exchange.told, bulletin.heard)
 }
 
-fn Device.hear(edit self, item: Item) {
-  match item {
-    :withdrawn(id) => @give_up(id, item)
-    :dropped(id, carrier) if carrier == @id => @give_up(id, item)
-    :delivered(id) if not @is_keeper(id) and @holdings.has(id) => @give_up(id, item)
-    else => @news.add(item)
+fn Device.hear(edit self, entry: Frozen<Entry>) {
+  match entry.item {
+    :withdrawn(id) => @give_up(id, entry)
+    :dropped(id, carrier) if carrier == @id => @give_up(id, entry)
+    :delivered(id) if not @is_keeper(id) and @holdings.has(id) => @give_up(id, entry)
+    else => @news.add(entry)
   }
 }
 
@@ -388,16 +373,16 @@ fn Device.hear(edit self, item: Item) {
 // can't know whether a piece was sent to it and lost, or is still on its way. A carrier that clears
 // writes the same receipt, so that a withdrawal can still follow the copies that it passed on. That
 // one receipt serves for any later reason too.
-fn Device.give_up(edit self, id: RecordingId, reason: Item) {
-  proved require reason == :withdrawn(id)
-    or reason == :dropped(id, @id)
-    or (reason == :delivered(id) and not @is_keeper(id) and @holdings.has(id))
+fn Device.give_up(edit self, id: RecordingId, reason: Frozen<Entry>) {
+  proved require reason.item == :withdrawn(id)
+    or reason.item == :dropped(id, @id)
+    or (reason.item == :delivered(id) and not @is_keeper(id) and @holdings.has(id))
 
   if @has_given_up(id) { return @news.add(reason) }
   receipt = Receipt { recording: id, device: @id, recipients: Frozen.of(@sent_to(id)) }
   @news.add(reason)
-  if @holdings.swap_remove(id) is not none { @deleted[id] = reason }
-  @news.add(:deleted(receipt))
+  if @holdings.swap_remove(id) is not none { @deleted[id] = reason.item }
+  @news.add(@news.witnessed(:deleted(receipt)))
 }
 
 // Declares each open withdrawal complete if all of its possible holders have confirmed.
@@ -430,13 +415,15 @@ fn Device.store(edit self, holding: Holding) {
 
   if not @holdings.has(holding.recording.id) { @outbox.push(holding.recording.id) }
   @holdings[holding.recording.id] = holding
-  if @id == @archive and holding.is_whole() { @news.add(:delivered(holding.recording.id)) }
+  if @id == @archive and holding.is_whole() {
+    @news.add(@news.witnessed(:delivered(holding.recording.id)))
+  }
 }
 
 fn Device.note_ack(edit self, from: DeviceId, id: RecordingId, pieces_held: Size) {
   edit acknowledged = @acknowledged.get_or_insert((id, from), 0)
   acknowledged = max(acknowledged, pieces_held)  // An old ack may arrive after a newer one.
   if from == @archive and @holdings.get(id)?.recording.pieces == pieces_held {
-    @hear(:delivered(id))
+    @hear(@news.witnessed(:delivered(id)))
   }
 }

@@ -80,7 +80,7 @@ test "part of a recording isn't passed on, and another carrier can finish it" {
 }
 
 fn tell(sender: Device, edit receiver: Device) {
-  _ = receiver.receive(sender.id, sender.news_for(receiver.id))
+  _ = receiver.receive(sender.id, sender.news_for(receiver.news.progress))
 }
 
 test "a recording is offered once there's news of a chain to the archive" {
@@ -119,15 +119,30 @@ test "the archive's last ack, or news of it, stops the copying" {
   expect sender.recordings_for(archive).is_empty()
 }
 
+fn news_between(teller: Device, listener: Device) -> List<Item> {
+  :news(bulletin) = teller.news_for(listener.news.progress) else panic("not news")
+  bulletin.entries.map(entry => entry.item)
+}
+
 test "news is repeated until the peer says that it has heard" {
   var teller = laptop(ana), listener = laptop(ben)
   teller.meet(cai)
-  tell(teller, edit listener)
-  expect teller.news_for(ben) is :news(unanswered) and unanswered.items == [:met(ana, cai)]
+  _ = news_between(teller, listener)
+  expect news_between(teller, listener) == [:met(ana, cai)]
 
-  tell(listener, edit teller)
+  tell(teller, edit listener)
   teller.meet(archive)
-  expect teller.news_for(ben) is :news(answered) and answered.items == [:met(ana, archive)]
+  expect news_between(teller, listener) == [:met(ana, archive)]
+}
+
+test "news that a peer has heard from another device isn't repeated, or told back" {
+  var witness = laptop(ana), teller = laptop(ben), listener = laptop(cai)
+  witness.allow(song, ben)
+  tell(witness, edit listener)
+  witness.allow(song, cai)
+  tell(witness, edit teller)
+  expect news_between(teller, listener) == [:allowed(song, cai)]
+  expect news_between(teller, witness).is_empty()
 }
 
 fn is_complete(device: Device) -> Bool { device.complete_withdrawals.has(song) }

@@ -59,7 +59,11 @@ fn participants(action: Action) -> List<DeviceId> {
 
 fn snapshot(network: Network, id: DeviceId) -> Snapshot {
   device = network.devices[id]
-  Snapshot { device: id, heard: device.news.items.size, complete: device.complete_withdrawals.size }
+  Snapshot {
+    device: id,
+    heard: device.news.entries.size,
+    complete: device.complete_withdrawals.size,
+  }
 }
 
 fn headline(scenario: Scenario, action: Action) -> Text {
@@ -97,7 +101,8 @@ fn discoveries(
 ) -> List<Text> {
   name = scenario.device_name(before.device)
   device = network.devices[before.device]
-  device.news.items[before.heard..].filter_map(item => {
+  device.news.entries[before.heard..].filter_map(entry => {
+    item = entry.item
     fact = match item {
       :withdrawn(id) =>
         "{scenario.recording_name(id)} is withdrawn, and {response(device, id, item)}"
@@ -139,8 +144,8 @@ fn completed_drops(
     return if news.has_receipt(id, carrier) { [(id, carrier)] } else { [] }
   }
 
-  news.items[before.heard..].filter_map(item => {
-    :deleted(Receipt { recording: id, device: carrier, .. }) = item else return none
+  news.entries[before.heard..].filter_map(entry => {
+    :deleted(Receipt { recording: id, device: carrier, .. }) = entry.item else return none
     if simulation.drops.has((id, carrier, before.device)) { (id, carrier) } else { none }
   })
 }

@@ -67,7 +67,7 @@ pub type Network {
   }
   // Every allow and every receipt is true, wherever it has got to.
   claim every device in @devices {
-    every item in device.news.items { is_true(item, @devices, @changes) }
+    every item in device.news.items() { is_true(item, @devices, @changes) }
   }
   claim every envelope in @in_flight {
     every item in envelope.message.items() { is_true(item, @devices, @changes) }
@@ -239,8 +239,10 @@ pub proof fn complete_means_gone(
     device == id.origin or network.may_have_held(id, device)
   }
 
+  receipts_are_exact(network, at, id)
   if network.trail.has((id, device)) {
     trail_is_confirmed(network, at, id, network.devices[at].complete_withdrawals[id], device)
+    receipt_means_gone(network, at, id, device)
   }
 }
 
@@ -437,8 +439,10 @@ pub fn Network.introduce(edit self, a: DeviceId, b: DeviceId) {
   @devices[b].meet(a)
 }
 
+// The receiver's request isn't a message of its own, since losing it is like losing the answer.
 pub fn Network.send_news(edit self, from: DeviceId, to: DeviceId) {
-  @in_flight.push(Envelope { from, to, message: @devices[from].news_for(to) })
+  message = @devices[from].news_for(@devices[to].news.progress)
+  @in_flight.push(Envelope { from, to, message })
 }
 
 // Asks `from` to send the next piece, and returns whether it did.

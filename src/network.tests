@@ -72,17 +72,19 @@ fn Observer.note_holdings(edit self, network: Network) {
   }
 }
 
+fn heard_by(device: Device) -> List<Item> { device.news.entries.map(entry => entry.item) }
+
 fn last_news(network: Network) -> List<Item> {
   :news(bulletin) = network.in_flight[network.in_flight.size - 1].message else panic("not news")
-  bulletin.items
+  bulletin.entries.map(entry => entry.item)
 }
 
 // The news that was just sent has all that its receiver lacks, in the order that its sender heard.
 fn expect_nothing_left_out(network: Network) {
   Envelope { from, to, .. } = network.in_flight[network.in_flight.size - 1]
-  known = network.devices[to].news.items
+  known = heard_by(network.devices[to])
   expect last_news(network).filter(item => not known.has(item))
-    == network.devices[from].news.items.filter(item => not known.has(item))
+    == heard_by(network.devices[from]).filter(item => not known.has(item))
 }
 
 fn take_step(edit network: Network, edit observer: Observer, edit rng: random.Rng) {
@@ -143,7 +145,7 @@ fn move_message(edit network: Network, edit observer: Observer, edit rng: random
       envelope = network.in_flight[position]
       receiver = network.devices[envelope.to]
       if envelope.message is :news(bulletin) {
-        for item in bulletin.items {
+        for item in bulletin.entries.map(entry => entry.item) {
           if item is :withdrawn(id) { observer.told_of_withdrawal.add((id, envelope.to)) }
           if item is :dropped(id, carrier) { observer.told_of_drop.add((id, carrier, envelope.to)) }
           if item is :delivered(id) { observer.note_delivery(id, receiver) }
@@ -299,7 +301,7 @@ fn make_news(edit network: Network, edit rng: random.Rng) {
 
 // Otherwise the work grows with the news, times the devices, times their peers.
 test "a device is told each item once for each witness, however many peers it has" (seed: u64) {
-  count = 12
+  count = 20
   var rng = random.new(seed), network = Network(count, archive), told = Map<(DeviceId, Text), Int>()
   for _ in 0..300 {
     if rng.chance(0.1) { make_news(edit network, edit rng) }

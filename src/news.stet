@@ -16,10 +16,29 @@ pub type Item =
   | dropped(RecordingId, carrier: DeviceId)
   | deleted(Receipt)
 
-// Items are only ever added, so a count says how much of them a peer has heard. The other fields
-// index them.
+// An item, the device that first noted it, and its position in that device's news. News is passed
+// on in order, so whoever has heard an entry has also heard all that its witness had before it.
+pub data Entry { item: Item, witness: DeviceId, position: Size }
+
+// How many of each device's entries are known to have been heard, from it or through others. The
+// counts are in pages: a Map of single ones slows a long chain of laptops, and one list would take
+// room for every device that was never heard of.
+pub type Progress { pages: Map<Int, [Size; page_size]> = Map() }
+
+const page_size = 16
+
+// The news that a peer isn't known to have heard.
+pub data Bulletin {
+  entries: List<Frozen<Entry>>,
+  total: Size,  // The number of entries that the sender has.
+}
+
+// Entries are only ever added, and are frozen so that all the devices can share them. The fields
+// after `progress` index them.
 pub type News {
-  pub readonly items: List<Item> = [],
+  owner: DeviceId,
+  pub readonly entries: List<Frozen<Entry>> = [],
+  pub readonly progress: Progress = Progress {},
   pub readonly contacts: Contacts = Contacts(),
   pub readonly delivered: Set<RecordingId> = Set(),
   pub readonly withdrawn: Set<RecordingId> = Set(),
@@ -27,19 +46,34 @@ pub type News {
   pub readonly receipts: Map<(RecordingId, DeviceId), Receipt> = Map(),
 }
   claim every key, receipt in @receipts {
-    key == (receipt.recording, receipt.device) and @items.has(:deleted(receipt))
+    key == (receipt.recording, receipt.device) and @items().has(:deleted(receipt))
   }
   claim every id: RecordingId {
     every carrier: DeviceId {
-      if @changes.is_allowed(id, carrier) { @items.has(:allowed(id, carrier)) }
+      if @changes.is_allowed(id, carrier) { @items().has(:allowed(id, carrier)) }
     }
   }
-  claim every item in @items {
+  claim every item in @items() {
     if item is :delivered(id) { @delivered.has(id) }
   }
   claim every method { (old @receipts).keys().is_prefix_of(@receipts.keys()) }
 
-pub fn News.new() -> News { News {} }
+pub spec fn items_of(entries: [Frozen<Entry>]) -> [Item] { entries.map(entry => entry.item) }
+
+pub spec fn News.items(self) -> [Item] { items_of(@entries) }
+
+fn Progress.count(self, device: DeviceId) -> Size {
+  page = @pages.get(device / page_size) else return 0
+  page[device % page_size]
+}
+
+fn Progress.advance(edit self, device: DeviceId, count: Size) {
+  edit page = @pages.get_or_insert(device / page_size, [0; page_size])
+  edit known = page[device % page_size]
+  known = max(known, count)  // An old bulletin may arrive after a newer one.
+}
+
+pub fn News.new(owner: DeviceId) -> News { News { owner } }
 
 pub fn News.has_receipt(self, id: RecordingId, device: DeviceId) -> Bool {
   @receipts.has((id, device))
@@ -56,10 +90,16 @@ fn News.has(self, item: Item) -> Bool {
   }
 }
 
-pub fn News.add(edit self, item: Item) {
-  if @has(item) { return }
-  @items.push(item)
-  match item {
+// The entry for something that this device has just witnessed. It has to be the next one added.
+pub fn News.witnessed(self, take item: Item) -> Frozen<Entry> {
+  Frozen.of(Entry { item, witness: @owner, position: @entries.size })
+}
+
+pub fn News.add(edit self, entry: Frozen<Entry>) {
+  if @has(entry.item) { return }
+  @entries.push(entry)
+  if entry.witness == @owner { @progress.advance(@owner, @entries.size) }
+  match entry.item {
     :met(a, b) => @contacts.add(a, b)
     :delivered(id) => @delivered.add(id)
     :withdrawn(id) => @withdrawn.add(id)
@@ -67,6 +107,20 @@ pub fn News.add(edit self, item: Item) {
     :dropped(id, carrier) => @changes.drop(id, carrier)
     :deleted(receipt) => @receipts[(receipt.recording, receipt.device)] = receipt
   }
+}
+
+// Leaves out what the peer has heard from anyone, or each device would hear everything from every
+// peer.
+pub fn News.bulletin_for(self, peer: Progress) -> Bulletin {
+  unheard =
+    @entries[peer.count(@owner)..].filter(entry => entry.position >= peer.count(entry.witness))
+  Bulletin { entries: unheard, total: @entries.size }
+}
+
+// Notes that all of a bulletin has been heard, including what was already known.
+pub fn News.note_progress(edit self, from: DeviceId, bulletin: Bulletin) {
+  for entry in bulletin.entries { @progress.advance(entry.witness, entry.position + 1) }
+  @progress.advance(from, bulletin.total)
 }
 
 // Follows the receipts from the device that a recording was made on, and returns that device and

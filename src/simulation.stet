@@ -317,6 +317,8 @@ fn run_visit(
       earlier.size <= now.size
         and now.has(key) == (earlier.has(key) or now.keys()[earlier.size..].has(key))
     }
+  } by {
+    drop_is_remembered(network.devices[at], before.devices[at], key.0, key.1)
   }
 
   date_drops(edit drops, network.devices[visit.first], known_to_first, day)
