@@ -175,6 +175,9 @@ test "an allow opens a way once it's heard, and revives nothing" {
     On the way: 1
       tale  held by ana
 
+    Allows not yet heard: 1
+      tale  ben allowed at cai on day 2  ana hasn't heard
+
     Withdrawals: 1
       gossip  asked at ana on day 1  complete on day 1, confirmed by ana
 
@@ -817,6 +820,77 @@ test "a recording whose only chain is dropped part of the way through is blocked
 
     Dropped carriers: 1
       song  ben dropped at ana on day 2  complete on day 2
+
+    Copies unaccounted for: none
+
+    """
+}
+
+test "each allow that the first device hasn't heard has one row, in the order asked" {
+  scenario = """
+    archive vault
+    laptops ana ben cai dev
+    visit ana ben
+    visit ben vault
+    record song on ana permit ana
+    record tale on ben permit ben
+    allow vault for tale at dev
+    allow vault for song at cai
+    day 2
+    allow vault for song at cai  # The same again.
+    allow vault for song at dev
+    """
+  expect report_on(scenario) == """
+    After day 2: 2 visits, 0 cut short.
+
+    Delivered: none
+
+    Blocked: 1
+      song  no chain of permitted carriers  held by ana  could go via ben
+
+    On the way: 1
+      tale  held by ben
+
+    Allows not yet heard: 3
+      tale  vault allowed at dev on day 1  ben hasn't heard
+      song  vault allowed at cai on day 1  ana hasn't heard
+      song  vault allowed at dev on day 2  ana hasn't heard
+
+    Withdrawals: none
+
+    Copies unaccounted for: none
+
+    """
+}
+
+test "an allow has no row if its carrier is listed, dropped, or heard of by another request" {
+  scenario = """
+    archive vault
+    laptops ana ben cai dev
+    record song on ana permit ana ben vault
+    record tale on ana permit ana vault
+    allow ben for song at cai  # He's on the original list.
+    allow dev for song at cai
+    drop dev from song at ana
+    allow ben for tale at cai
+    allow ben for tale at dev
+    visit dev ana  # Ana has now heard that Ben is allowed for the tale.
+    """
+  expect report_on(scenario) == """
+    After day 1: 1 visit, 0 cut short.
+
+    Delivered: none
+
+    Blocked: 2
+      song  no chain of permitted carriers  held by ana
+      tale  no chain of permitted carriers  held by ana
+
+    On the way: none
+
+    Withdrawals: none
+
+    Dropped carriers: 1
+      song  dev dropped at ana on day 1  complete on day 1
 
     Copies unaccounted for: none
 
