@@ -12,6 +12,7 @@ type Fact =
 
 data Label { origin: Text, pieces: Int, permitted: List<Text> }
 data Request { recording: Text, at: Text, asked_on: Int, completed_on: Int? = none }
+data Allow { recording: Text, carrier: Text, at: Text, asked_on: Int }
 data Drop { recording: Text, carrier: Text, at: Text, asked_on: Int, completed_on: Int? = none }
 
 type Laptop {
@@ -31,6 +32,7 @@ type World {
   changes: Set<Fact> = Set(),
   requests: List<Request> = [],
   completed: List<(Text, Text)> = [],  // A recording, and the device that declared it.
+  allows: List<Allow> = [],
   drops: List<Drop> = [],
   completed_drops: List<Drop> = [],
   delivered_on: Map<Text, Int> = Map(),
@@ -97,6 +99,12 @@ fn World.play(edit self, words: [Text]) {
       (carrier, name, at) = (words[1], words[3], words[5])
       @diary.add("Day {@day}: {carrier} is allowed for {name} at {at}\n")
       before = @snapshot([at])
+      if not @allows.any(
+        allow => (allow.recording, allow.carrier, allow.at) == (name, carrier, at)
+      ) {
+        @allows.push(Allow { recording: name, carrier, at, asked_on: @day })
+      }
+
       @changes.add(:allowed(name, carrier))
       @learn(at, :allowed(name, carrier))
       @tell_changes(before, [at])
@@ -385,11 +393,13 @@ fn World.report(self) -> Text {
     }
   }
 
+  unheard = @allows.filter_map(allow => @unheard_row(allow))
   visits = "{@visits.with_commas()} visit{if @visits == 1 { "" } else { "s" }}"
   "After day {@day}: {visits}, {@cuts.with_commas()} cut short.\n"
     + section("Delivered", delivered)
     + section("Blocked", blocked)
     + section("On the way", waiting)
+    + (if unheard.is_empty() { "" } else { section("Allows not yet heard", unheard) })
     + section("Withdrawals", @requests.map(request => @request_row(request)))
     + (if @drops.is_empty() { "" } else { section("Dropped carriers", @drops.map(drop_row)) })
     + section("Copies unaccounted for", @labels.keys().flat_map(name => @unaccounted_rows(name)))
@@ -417,6 +427,25 @@ fn World.held_by(self, name: Text) -> Text {
   })
 
   "held by {holders.join(", ")}"
+}
+
+fn World.unheard_row(self, allow: Allow) -> List<Text>? {
+  Allow { recording: name, carrier, at, asked_on } = allow
+  label = @labels[name]
+  if @knows(label.origin, :allowed(name, carrier))
+      or @delivered_on.has(name)
+      or @requests.any(request => request.recording == name)
+      or label.permitted.has(carrier)
+      or @changes.has(:dropped(name, carrier)) {
+    return none
+  }
+
+  row: List<Text> = [
+    name,
+    "{carrier} allowed at {at} on day {asked_on}",
+    "{label.origin} hasn't heard",
+  ]
+  row
 }
 
 fn World.request_row(self, request: Request) -> List<Text> {

@@ -209,6 +209,7 @@ test "these stories with allows and drops agree too, and each hard case is in se
     ("it's dropped", "has no copy"),
     (" dropped at ", "complete on day"),
     (" dropped at ", "open, waiting for"),
+    (" allowed at ", "hasn't heard"),
     ("could go via", " or "),
     ("no chain", " pieces)"),
   ] {
@@ -258,6 +259,41 @@ test "with allows and drops, if everyone keeps meeting, all that can be done is"
   output = report(story, simulation.run(story))
   expect not output.contains("open, waiting") and not output.contains("no chain")
   expect output.contains("On the way: none") and output.ends_with("unaccounted for: none\n")
+}
+
+fn names_under(heading: Str, output: Str) -> List<Text> {
+  section = output.split_text("\n\n").first_where(part => part.starts_with(heading)) else return []
+  section.lines()[1..].map(line => "{line.trim().cut(' ').0}")
+}
+
+test "a recording that will never arrive isn't left on the way with nothing for its speaker to do" {
+  var rng = random.new(1), stuck = 0
+  for _ in 0..300 {
+    // One laptop meets nobody, so whatever is asked there goes nowhere.
+    loner = devices[rng.between(1, devices.size - 1)]
+    plain = random_story(edit rng)
+      .lines()
+      .filter(line => not (line.starts_with("visit") and line.words().has(loner)))
+      .join("\n")
+    var text = with_changes(plain, edit rng)
+
+    // The same pairs go on meeting, until news and then copies have had time to cross.
+    visits = Set.of(
+      plain.lines()
+        .filter(line => line.starts_with("visit"))
+        .map(line => line.words().list()[..3].join(" "))
+    )
+    text.add("{visits.keys().join("\n")}\n".repeat(2 * devices.size))
+
+    story = parse(text)
+    output = report(story, simulation.run(story))
+    for name in names_under("On the way", output) {
+      expect names_under("Allows not yet heard", output).has(name)
+      stuck += 1
+    }
+  }
+
+  expect stuck >= 5
 }
 
 // A visit that gets the news and up to three pieces with their acks through. One that gets no ack
