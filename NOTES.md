@@ -72,6 +72,8 @@ None.
 - Blocked goes by the final list, with every change, heard or not. A recording is blocked if that
   list lacks the archive, or if no listed device with a whole copy has a chain to the archive.
   Otherwise it's on the way.
+- An unheard allow is listed even if its recording is blocked, or has another chain. It's left out
+  once the recording is withdrawn or the carrier dropped at any device, heard or not.
 - "Could go via" names each device that would alone unblock a recording with no chain, in the order
   declared, except those dropped from it. It has "or" between each, as in "ben or cai or dev".
 - A delivery's route is the way that its last piece came.

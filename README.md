@@ -38,8 +38,19 @@ The example's report is:
 missing, so it may not name every holder. The last section is the simulation's own view, so it also
 has Cai, whom Ana won't know of until Ben's receipt arrives.
 
-"Could go via" names each device that would alone unblock a recording if it were allowed. If any
-carrier has been dropped, another section follows Withdrawals, with a row for each request:
+"Could go via" names each device that would alone unblock a recording if it were allowed.
+
+Blocked goes by the final list, so a recording can be on the way by an allow that its first device
+hasn't heard of. If there's any such allow, a section after On the way lists each request in the
+order asked, so that the speaker can ask again at that device:
+
+    Allows not yet heard: 1
+      song  vault allowed at cai on day 1  ana hasn't heard
+
+It leaves out recordings that are delivered or withdrawn, and carriers that are on the original list
+or have been dropped. Asking again at the same device adds no row, and keeps the first day.
+
+If any carrier has been dropped, another section follows Withdrawals, with a row for each request:
 
     Dropped carriers: 2
       song  ben dropped at ana on day 2  complete on day 3
@@ -138,6 +149,10 @@ These are proved for every scenario, from its words to the rows of the report:
   archive. That holds even if the archive has part of it. Otherwise it's under On the way.
 - **Could go via.** The devices that are found are exactly those that would alone make such a chain,
   except any dropped from the recording. Their order, and putting them in the row, are only tested.
+- **Allows not yet heard.** An `allow` line's request is found whenever the recording is neither
+  delivered nor withdrawn, its carrier isn't dropped, and the first device knows of that carrier
+  neither from the original list nor from any allow. That no others are found, their order and days,
+  and putting them in the rows, are only tested.
 
 The proofs don't rule out a crash. These are also only tested:
 - A recording arrives if a permitted chain keeps meeting, even on short links where the other device

@@ -1,4 +1,4 @@
-// Where each recording and each withdrawn copy stands when a simulation ends.
+// Where each recording, each allow and each withdrawn copy stands when a simulation ends.
 import ./network { Network, confirmed_means_complete, receipts_are_exact, trail_is_exact }
 import ./recording { DeviceId, Recording, RecordingId }
 import ./scenario { archive }
@@ -115,6 +115,34 @@ pub fn ways_round(recording: Recording, simulation: Simulation) -> List<DeviceId
   }
 
   ways
+}
+
+// The allows that a speaker should ask for again, in the order asked. Each has the recording, the
+// carrier and the device that was asked.
+pub fn unheard_allows(simulation: Simulation) -> List<(RecordingId, DeviceId, DeviceId)> {
+  // Until a recording is delivered or withdrawn, its first device knows of everyone on its final
+  // list, or else each request for that carrier is here.
+  claim every event in simulation.played {
+    if event.action is :allow(id, carrier, at)
+        and simulation.network.recordings.get(id) is some(recording)
+        and simulation.network.devices.get(id.origin) is some(first)
+        and not simulation.deliveries.has(id)
+        and not simulation.is_withdrawn(id)
+        and not simulation.network.changes.is_dropped(id, carrier) {
+      recording.permitted.has(carrier)
+        or first.news.changes.is_allowed(id, carrier)
+        or result.has((id, carrier, at))
+    }
+  }
+
+  network = simulation.network
+  simulation.allows.keys().filter(((id, carrier, _)) => {
+    not simulation.deliveries.has(id)
+      and not network.devices[id.origin].news.changes.is_allowed(id, carrier)
+      and not network.recordings[id].permitted.has(carrier)
+      and not network.changes.is_dropped(id, carrier)
+      and simulation.asked_at(id).is_empty()
+  })
 }
 
 // The possible holders whose receipts the device `at` knows that it's missing.

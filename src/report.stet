@@ -1,7 +1,9 @@
 // The report, in words.
 import unicode
 import ./device { Device }
-import ./findings { awaited, is_owed, is_status, status_of, unaccounted, ways_round }
+import ./findings {
+  awaited, is_owed, is_status, status_of, unaccounted, unheard_allows, ways_round,
+}
 import ./network { completion_is_exact, receipt_means_gone }
 import ./recording { DeviceId, Recording, RecordingId }
 import ./scenario { Scenario }
@@ -13,14 +15,14 @@ pub fn report(scenario: Scenario, simulation: Simulation) -> Text {
   proved require simulation.played == scenario.events
 
   recordings = recording_rows(scenario, simulation)
-  drops = drop_rows(scenario, simulation)
   visits = simulation.visit_count.with_noun("visit", "visits")
   "After day {scenario.last_day}: {visits}, {simulation.cut_count.with_commas()} cut short.\n"
     + section("Delivered", recordings.delivered)
     + section("Blocked", recordings.blocked)
     + section("On the way", recordings.waiting)
+    + section_if_any("Allows not yet heard", allow_rows(scenario, simulation))
     + section("Withdrawals", withdrawal_rows(scenario, simulation))
-    + (if drops.is_empty() { "" } else { section("Dropped carriers", drops) })
+    + section_if_any("Dropped carriers", drop_rows(scenario, simulation))
     + section("Copies unaccounted for", unaccounted_rows(scenario, simulation))
 }
 
@@ -28,6 +30,10 @@ fn section(title: Str, rows: [Row]) -> Text {
   var text = "\n{title}: {if rows.is_empty() { "none" } else { rows.size.with_commas() }}\n"
   for line in unicode.format_table(rows, []).lines() { text.add("  {line}\n") }
   text
+}
+
+fn section_if_any(title: Str, rows: [Row]) -> Text {
+  if rows.is_empty() { "" } else { section(title, rows) }
 }
 
 data RecordingRows { delivered: List<Row> = [], blocked: List<Row> = [], waiting: List<Row> = [] }
@@ -126,6 +132,17 @@ fn holders(scenario: Scenario, simulation: Simulation, id: RecordingId) -> Text 
   }
 
   names.join(", ")
+}
+
+fn allow_rows(scenario: Scenario, simulation: Simulation) -> List<Row> {
+  unheard_allows(simulation).map(((id, carrier, at)) => {
+    day = simulation.allows[(id, carrier, at)]
+    [
+      scenario.recording_name(id),
+      "{scenario.device_name(carrier)} allowed at {scenario.device_name(at)} on day {day}",
+      "{scenario.device_name(id.origin)} hasn't heard",
+    ]
+  })
 }
 
 fn withdrawal_rows(scenario: Scenario, simulation: Simulation) -> List<Row> {

@@ -25,6 +25,8 @@ pub type Simulation {
   // By recording, and the device where the speaker asked.
   pub readonly withdrawals: Map<(RecordingId, DeviceId), Request> = Map(),
   pub readonly drops: Drops = Map(),
+  // The day that each allow was first asked for, by recording, carrier and the device asked.
+  pub readonly allows: Map<(RecordingId, DeviceId, DeviceId), Int> = Map(),
   // The way that each whole copy's last piece came.
   routes: Map<(RecordingId, DeviceId), List<DeviceId>> = Map(),
   // The events so far. Only claims read it, and it isn't stored.
@@ -37,7 +39,8 @@ pub type Simulation {
       :visit(visit) => @contacts.have_met(visit.first, visit.second)
         and @contacts.have_met(visit.second, visit.first)
       :withdraw(id, at) => @withdrawals.has((id, at))
-      :allow(id, carrier, _) => @network.changes.is_allowed(id, carrier)
+      :allow(id, carrier, at) =>
+        @network.changes.is_allowed(id, carrier) and @allows.has((id, carrier, at))
       :drop(id, carrier, at) => @drops.has((id, carrier, at))
     }
   }
@@ -226,6 +229,7 @@ pub fn Simulation.play(edit self, event: Event) -> Outcome {
     }
     :allow(id, carrier, at) => {
       @network.allow(id, carrier, at)
+      _ = @allows.get_or_insert((id, carrier, at), event.day)
       proof drops_stay_dated(@drops, before, @network, id, at)
       prove withdrawals_are_dated(@withdrawals, @network)
       prove drops_are_dated(@drops, @network)

@@ -261,6 +261,26 @@ test "with allows and drops, if everyone keeps meeting, all that can be done is"
   expect output.contains("On the way: none") and output.ends_with("unaccounted for: none\n")
 }
 
+// One laptop meets nobody, and each recording has a device that's allowed there and not listed.
+fn story_with_loner(edit rng: Rng) -> Text {
+  loner = devices[rng.between(1, devices.size - 1)]
+  var text = ""
+  for line in random_story(edit rng).lines() {
+    words = line.words().map(word => "{word}")
+    if words[0] == "record" {
+      start = if words[4] == "pieces" { 7 } else { 5 }
+      carrier = devices[rng.below(devices.size)]
+      permitted = words[start..].filter(device => device == words[3] or device != carrier)
+      text.add("{(words[..start] + permitted).join(" ")}\n")
+      text.add("allow {carrier} for {words[1]} at {loner}\n")
+    } else if words[0] != "visit" or not words.has(loner) {
+      text.add("{line}\n")
+    }
+  }
+
+  text
+}
+
 fn names_under(heading: Str, output: Str) -> List<Text> {
   section = output.split_text("\n\n").first_where(part => part.starts_with(heading)) else return []
   section.lines()[1..].map(line => "{line.trim().cut(' ').0}")
@@ -269,12 +289,7 @@ fn names_under(heading: Str, output: Str) -> List<Text> {
 test "a recording that will never arrive isn't left on the way with nothing for its speaker to do" {
   var rng = random.new(1), stuck = 0
   for _ in 0..300 {
-    // One laptop meets nobody, so whatever is asked there goes nowhere.
-    loner = devices[rng.between(1, devices.size - 1)]
-    plain = random_story(edit rng)
-      .lines()
-      .filter(line => not (line.starts_with("visit") and line.words().has(loner)))
-      .join("\n")
+    plain = story_with_loner(edit rng)
     var text = with_changes(plain, edit rng)
 
     // The same pairs go on meeting, until news and then copies have had time to cross.
