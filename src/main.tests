@@ -165,6 +165,49 @@ test "the diary tells of each clearing once, where it happens" with scenarios {
   })
 }
 
+test "nothing is sent back to where it came from, or to its first device" with scenarios {
+  input = """
+    archive vault
+    laptops ana ben cai
+    visit ana vault
+    visit ben vault
+    visit cai vault
+    record song on ana pieces 2 permit ana ben cai vault
+    visit ana ben
+    visit ben cai  # Cai sends nothing back to Ben.
+    visit cai ana  # Nor anything to the song's first device.
+    """
+  stdout = """
+    Day 1: ana meets vault
+    Day 1: ben meets vault
+    Day 1: cai meets vault
+    Day 1: ana records song
+    Day 1: ana meets ben
+      ana sends 2 pieces of song to ben, which has a whole copy
+    Day 1: ben meets cai
+      ben sends 2 pieces of song to cai, which has a whole copy
+    Day 1: cai meets ana
+      ana sends 1 piece of song to cai, which has a whole copy
+
+    After day 1: 6 visits, 0 cut short.
+
+    Delivered: none
+
+    Blocked: none
+
+    On the way: 1
+      song  held by ana, ben, cai
+
+    Withdrawals: none
+
+    Copies unaccounted for: none
+
+    """
+  with_tool(() => {
+    expect run_command("run - --diary", input: input) == CommandResult { stdout }
+  })
+}
+
 test "what's invented can be run" with scenarios {
   with_tool(() => {
     invented = run_command("invent --seed 7 --laptops 3 --recordings 4 --days 9").stdout
