@@ -261,6 +261,9 @@ pub fn Device.send_piece(edit self, id: RecordingId, peer: DeviceId) -> Message?
   // A device that knows of a drop never sends that carrier the recording.
   claim if old @news.changes.is_dropped(id, peer) { result is none }
 
+  // It never sends a recording to its first device.
+  claim if peer == id.origin { result is none }
+
   // A piece goes only to a device that was listed or allowed, which is remembered.
   claim if result is some(message) {
     message is :piece(recording, _)

@@ -19,6 +19,7 @@ type Laptop {
   knows: Set<Fact> = Set(),
   pieces: Map<Text, Int> = Map(),
   acknowledged: Map<(Text, Text), Int> = Map(),  // By recording and peer.
+  arrived_from: Set<(Text, Text)> = Set(),       // A recording, and the sender of a piece.
   routes: Map<Text, List<Text>> = Map(),
   cleared: Set<Text> = Set(),
 }
@@ -291,6 +292,8 @@ fn World.hand_over(edit self, name: Text, from: Text, to: Text) {
   label = copy @labels[name]
   others = @list(name, @laptops[from].knows).filter(device => device != from)
   if @held(from, name) < label.pieces
+      or to == label.origin
+      or @laptops[from].arrived_from.has((name, to))
       or @knows(from, :delivered(name))
       or not is_linked(to, @archive(), others, @laptops[from].knows) {
     return
@@ -303,6 +306,7 @@ fn World.hand_over(edit self, name: Text, from: Text, to: Text) {
       count += 1
       @sent.add((name, from, to))
       @carry("piece")
+      @laptops[to].arrived_from.add((name, from))
       if index == @held(to, name) { @store(to, name, index + 1, @laptops[from].routes[name]) }
       @carry("ack")
       @last_acknowledged[[from, to].sorted()] = from

@@ -9,6 +9,8 @@ const archive = 0
 // What someone who watches every message would know. It's kept without the devices' own records.
 type Observer {
   addressed: Set<(RecordingId, DeviceId)> = Set(),
+  // A recording, a device that a piece of it has reached, and that piece's sender.
+  arrived: Set<(RecordingId, DeviceId, DeviceId)> = Set(),
   told_of_withdrawal: Set<(RecordingId, DeviceId)> = Set(),
   requests: List<(RecordingId, DeviceId)> = [],
   allowed: Set<(RecordingId, DeviceId)> = Set(),
@@ -105,6 +107,7 @@ fn take_step(edit network: Network, edit observer: Observer, edit rng: random.Rn
     21..=55 => if network.send_piece(id, from, to) {
       expect observer.was_permitted(network.recordings[id], to)
       expect not observer.told_to_delete(id, from) and not observer.told_of_drop.has((id, to, from))
+      expect to != id.origin and not observer.arrived.has((id, from, to))
       observer.addressed.add((id, to))
     }
     else => if not network.in_flight.is_empty() {
@@ -152,6 +155,10 @@ fn move_message(edit network: Network, edit observer: Observer, edit rng: random
         }
       }
 
+      if envelope.message is :piece(recording, _) {
+        observer.arrived.add((recording.id, envelope.to, envelope.from))
+      }
+
       if envelope.message is :ack(id, pieces_held)
           and envelope.from == archive
           and pieces_held == network.recordings[id].pieces {
@@ -164,6 +171,12 @@ fn move_message(edit network: Network, edit observer: Observer, edit rng: random
 }
 
 fn expect_rules_hold(network: Network, observer: Observer) {
+  // Nothing is lost by not sending a recording back, since its sender never needs it again.
+  for (id, _, sender) in observer.arrived {
+    expect network.devices[sender].pieces_held(id) == network.recordings[id].pieces
+      or observer.told_to_delete(id, sender)
+  }
+
   for (id, carrier, at) in observer.drops {
     if network.devices[at].news.has_receipt(id, carrier) {
       expect observer.told_to_delete(id, carrier) and not network.devices[carrier].holdings.has(id)
