@@ -56,7 +56,8 @@ None.
 - An open withdrawal names only the holders that the receipts lead to from the first device.
 - One meeting counts as a link for good, even if it was cut at once or came before the recording.
 - A device hands a copy to every permitted peer with a chain that doesn't come back through itself,
-  and not only to the one with the shortest.
+  and not only to the one with the shortest. The exceptions are the first device, and any peer from
+  which a piece has arrived, even a repeat or one whose ack was lost. A lost piece doesn't count.
 - A carrier keeps its copy after passing it on, until it hears of a withdrawal, that it's dropped or
   that the archive has it. The first device stops passing it on when it hears that the archive has
   it, and keeps its copy.

@@ -87,10 +87,11 @@ piece acknowledged leaves the turn as it was. At first, and after an uncut visit
 named sends its pieces first.
 
 A device hands a recording to a permitted peer if it has heard of a chain of permitted carriers from
-that peer to the archive. It notes the peer *before* it sends a piece. When it hears of a
-withdrawal, it deletes its copy and writes a receipt that names everyone it sent to. The device that
-was asked follows those names from the recording's first device, and declares the withdrawal
-complete when it has a receipt from each.
+that peer to the archive. It never sends one to its first device, or to a device from which a piece
+of it has arrived. It notes the peer *before* it sends a piece. When it hears of a withdrawal, it
+deletes its copy and writes a receipt that names everyone it sent to. The device that was asked
+follows those names from the recording's first device, and declares the withdrawal complete when it
+has a receipt from each.
 
 A carrier that hears it's dropped deletes its copy and writes the same receipt, which serves for any
 drop or withdrawal of that recording. A drop is complete when the device that was asked has it.
@@ -112,6 +113,8 @@ repeated, delayed or reordered:
   sends none.
 - A device that has been told of a drop never forgets it, and never sends that carrier the
   recording. Once any device has the carrier's receipt, the carrier has none of it, and never will.
+- A device never sends a recording to its first device, or to one from which a piece of it has
+  arrived.
 - When a device has declared a withdrawal complete, it has a receipt from the recording's first
   device and from every device that a piece was ever sent to, acknowledged or not, including those
   allowed later or dropped. From then on, no device holds any of it.

@@ -19,8 +19,9 @@ pub type Device {
   pub readonly deleted: Map<RecordingId, Item> = Map(),
   // Every device that was ever sent a piece, whether or not it answered.
   pub readonly recipients: Map<RecordingId, List<DeviceId>> = Map(),
-  // How many pieces each recipient has acknowledged, which is where a transfer resumes.
-  acknowledged: Map<(RecordingId, DeviceId), Size> = Map(),
+  // How many pieces each peer is known to have had, which is where a transfer resumes. One that has
+  // sent a piece had them all, since only a whole copy is passed on.
+  peer_pieces: Map<(RecordingId, DeviceId), Size> = Map(),
   pub readonly news: News,
   // The withdrawals that speakers asked for here. A complete one lists the devices that confirmed.
   open_withdrawals: Set<RecordingId> = Set(),
@@ -62,6 +63,10 @@ pub type Device {
         }
       }
     }
+  }
+  // It never forgets how much a peer has had.
+  claim every method {
+    every (id, peer), pieces in old @peer_pieces { @pieces_had_by(id, peer) >= pieces }
   }
   // It never takes back a recording that it has given up.
   claim every method {
@@ -105,6 +110,10 @@ pub spec fn Device.has_sent(self, id: RecordingId, peer: DeviceId) -> Bool {
 }
 
 pub fn Device.pieces_held(self, id: RecordingId) -> Size { @holdings.get(id)?.pieces else 0 }
+
+fn Device.pieces_had_by(self, id: RecordingId, peer: DeviceId) -> Size {
+  @peer_pieces.get((id, peer)) else 0
+}
 
 pub fn Device.knows_withdrawn(self, id: RecordingId) -> Bool { @news.withdrawn.has(id) }
 
@@ -239,9 +248,10 @@ pub fn Device.recordings_for(self, peer: DeviceId) -> List<RecordingId> {
 
 // This is asked first, since a search costs much more.
 fn Device.may_be_needed(self, recording: Recording, peer: DeviceId) -> Bool {
-  not @news.delivered.has(recording.id)
+  peer != recording.id.origin
+    and not @news.delivered.has(recording.id)
     and @news.changes.permits(recording, peer)
-    and @acknowledged.get((recording.id, peer)) != recording.pieces
+    and @pieces_had_by(recording.id, peer) < recording.pieces
 }
 
 // A peer is a way forward if permitted carriers link it to the archive without coming back through
@@ -261,8 +271,9 @@ pub fn Device.send_piece(edit self, id: RecordingId, peer: DeviceId) -> Message?
   // A device that knows of a drop never sends that carrier the recording.
   claim if old @news.changes.is_dropped(id, peer) { result is none }
 
-  // It never sends a recording to its first device.
+  // It never sends a recording to its first device, or to one that's known to have had all of it.
   claim if peer == id.origin { result is none }
+  claim if result is some(:piece(recording, _)) { old @pieces_had_by(id, peer) < recording.pieces }
 
   // A piece goes only to a device that was listed or allowed, which is remembered.
   claim if result is some(message) {
@@ -272,9 +283,10 @@ pub fn Device.send_piece(edit self, id: RecordingId, peer: DeviceId) -> Message?
       and @has_sent(id, peer)
   }
 
+  if peer == id.origin { return none }
   holding = try @holdings.get(id)
   if not holding.is_whole() or not @news.changes.permits(holding.recording, peer) { return none }
-  index = @acknowledged.get((id, peer)) else 0
+  index = @pieces_had_by(id, peer)
   if index >= holding.pieces { return none }
 
   // The peer is noted before the piece leaves, since it may arrive and its ack be lost.
@@ -301,6 +313,11 @@ pub fn Device.receive(edit self, from: DeviceId, message: Message) -> Message? {
       or @has_archived(id)
   }
 
+  // Once a piece has arrived, its sender is known to have had them all, and so is never sent any.
+  claim if message is :piece(recording, _) {
+    @pieces_had_by(recording.id, from) >= recording.pieces
+  }
+
   // Only a piece brings a device a recording that it didn't have.
   claim every id, holding in @holdings {
     (old @holdings).get(id) == holding
@@ -321,6 +338,7 @@ pub fn Device.receive(edit self, from: DeviceId, message: Message) -> Message? {
       none
     }
     :piece(recording, index) => {
+      @note_pieces(from, recording.id, recording.pieces)
       if not @may_hold(recording) { return none }
       @store_piece(recording, index)
       :ack(recording.id, @pieces_held(recording.id))
@@ -423,9 +441,13 @@ fn Device.store(edit self, holding: Holding) {
   }
 }
 
+fn Device.note_pieces(edit self, peer: DeviceId, id: RecordingId, pieces: Size) {
+  edit known = @peer_pieces.get_or_insert((id, peer), 0)
+  known = max(known, pieces)  // An old ack may arrive after a newer one.
+}
+
 fn Device.note_ack(edit self, from: DeviceId, id: RecordingId, pieces_held: Size) {
-  edit acknowledged = @acknowledged.get_or_insert((id, from), 0)
-  acknowledged = max(acknowledged, pieces_held)  // An old ack may arrive after a newer one.
+  @note_pieces(from, id, pieces_held)
   if from == @archive and @holdings.get(id)?.recording.pieces == pieces_held {
     @hear(@news.witnessed(:delivered(id)))
   }

@@ -2,6 +2,7 @@ const archive = 0
 const ana = 1
 const ben = 2
 const cai = 3
+const dev = 4
 
 const song = RecordingId { origin: ana, number: 0 }
 
@@ -77,6 +78,17 @@ test "part of a recording isn't passed on, and another carrier can finish it" {
   pass_song(edit first, edit second)
   pass_song(edit second, edit third)
   expect third.pieces_held(song) == 2
+}
+
+test "nothing goes to the first device, or to a sender once even a repeated piece has arrived" {
+  var first = ana_with_song([ana, ben, cai]), second = laptop(ben), third = laptop(cai)
+  pass_song(edit first, edit second)
+  pass_song(edit first, edit third)
+  piece = second.send_piece(song, cai) else panic("no piece")
+  expect third.send_piece(song, ben) is not none
+
+  _ = third.receive(ben, piece)
+  expect third.send_piece(song, ben) is none and third.send_piece(song, ana) is none
 }
 
 fn tell(sender: Device, edit receiver: Device) {
@@ -199,13 +211,19 @@ test "a withdrawal at another device waits for the first device, and what it sen
 }
 
 test "copies that went round in a circle are each counted once" {
-  var first = ana_with_song([ana, ben]), second = laptop(ben)
+  var first = ana_with_song([ana, ben, cai, dev])
+  var second = laptop(ben), third = laptop(cai), fourth = laptop(dev)
   pass_song(edit first, edit second)
-  pass_song(edit second, edit first)
+  pass_song(edit second, edit third)
+  pass_song(edit third, edit fourth)
+  expect pass_piece(edit fourth, edit second)
+
   second.withdraw(song)
   tell(second, edit first)
-  tell(first, edit second)
-  expect second.complete_withdrawals.get(song) == [ana, ben]
+  tell(first, edit third)
+  tell(third, edit fourth)
+  tell(fourth, edit second)
+  expect second.complete_withdrawals.get(song) == [ana, ben, cai, dev]
 }
 
 test "a withdrawal leaves other recordings alone" {
@@ -253,8 +271,10 @@ test "a chain through a dropped carrier doesn't count" {
 }
 
 test "a dropped carrier carries on until it hears, and then deletes its copy for good" {
-  var first = ana_with_song([ana, ben, cai]), second = laptop(ben), third = laptop(cai)
+  var first = ana_with_song([ana, ben, cai, dev])
+  var second = laptop(ben), third = laptop(cai), fourth = laptop(dev)
   pass_song(edit first, edit second)
+  pass_song(edit first, edit fourth)
   first.drop(song, ben)
   pass_song(edit second, edit third)
 
@@ -262,10 +282,11 @@ test "a dropped carrier carries on until it hears, and then deletes its copy for
   tell(second, edit first)
   expect second.holdings.is_empty() and first.news.receipts[(song, ben)].recipients.value == [cai]
 
-  piece = third.send_piece(song, ben) else panic("Cai hasn't heard")
-  expect second.receive(cai, piece) is none and second.holdings.is_empty()
+  piece = fourth.send_piece(song, ben) else panic("Dev hasn't heard")
+  expect second.receive(dev, piece) is none and second.holdings.is_empty()
   tell(second, edit third)
-  expect third.pieces_held(song) == 2 and third.send_piece(song, ben) is none
+  tell(second, edit fourth)
+  expect third.pieces_held(song) == 2 and fourth.send_piece(song, ben) is none
 }
 
 test "the receipt for a drop serves for a later withdrawal, which still follows its copies" {

@@ -89,6 +89,21 @@ fn expect_nothing_left_out(network: Network) {
     == heard_by(network.devices[from]).filter(item => not known.has(item))
 }
 
+fn ask_to_send(
+  edit network: Network,
+  edit observer: Observer,
+  id: RecordingId,
+  from: DeviceId,
+  to: DeviceId,
+) -> Bool {
+  if not network.send_piece(id, from, to) { return false }
+  expect observer.was_permitted(network.recordings[id], to)
+  expect not observer.told_to_delete(id, from) and not observer.told_of_drop.has((id, to, from))
+  expect to != id.origin and not observer.arrived.has((id, from, to))
+  observer.addressed.add((id, to))
+  true
+}
+
 fn take_step(edit network: Network, edit observer: Observer, edit rng: random.Rng) {
   observer.note_holdings(network)
   id = network.recordings.key_at(rng.below(network.recordings.size))
@@ -104,11 +119,10 @@ fn take_step(edit network: Network, edit observer: Observer, edit rng: random.Rn
       network.send_news(from, to)
       expect_nothing_left_out(network)
     }
-    21..=55 => if network.send_piece(id, from, to) {
-      expect observer.was_permitted(network.recordings[id], to)
-      expect not observer.told_to_delete(id, from) and not observer.told_of_drop.has((id, to, from))
-      expect to != id.origin and not observer.arrived.has((id, from, to))
-      observer.addressed.add((id, to))
+    // Many peers are refused, so the others are tried in turn, to keep pieces on their way.
+    21..=55 => for offset in 0..device_count {
+      peer = (to + offset) % device_count
+      if peer != from and ask_to_send(edit network, edit observer, id, from, peer) { break }
     }
     else => if not network.in_flight.is_empty() {
       move_message(edit network, edit observer, edit rng)
