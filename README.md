@@ -74,6 +74,9 @@ Events happen in the order of their lines. A word that starts with `#` begins a 
 | `allow CARRIER for RECORDING at DEVICE` | Adds a laptop or the archive to the list, unless an earlier line dropped it. |
 | `drop CARRIER from RECORDING at DEVICE` | Takes a permitted or allowed laptop off the list for good. It can't be the recording's first device. |
 
+The program takes every request to be the speaker's own, and checks nobody's identity. So a
+`withdraw`, `allow` or `drop` is obeyed at any device, even one that the recording doesn't list.
+
 ## How it works
 A visit is three messages of news, and then pieces, each with its ack. The first device named sends
 its news first. News says who has met whom, what has been delivered or withdrawn, who has been
@@ -164,6 +167,7 @@ The proofs don't rule out a crash. These are also only tested:
 - A sender notes nobody that it didn't send to. An `allow` line reaches its device, and devices
   choose their chains by the list as they've heard it. News of a delivery or a clearing is passed
   on, and a device with nothing to clear writes no receipt for a delivery.
+- News leaves out only what its receiver has already heard.
 - Splitting a scenario into lines and words, reading its `day` and `visit` lines and its numbers of
   pieces, accepting every valid scenario, refusing a mistaken `allow` or `drop`, and where a cut
   falls.
@@ -176,13 +180,12 @@ src/model.tests is a plain version of the whole command that shares no code with
 the report have to match it byte for byte, on the example, on random stories with and without
 allows and drops, and on invented scenarios of up to 60 laptops. src/network.tests has the devices
 act at once on a network that loses, repeats and reorders messages. test/large.sh checks a year of
-100 laptops, test/changes.sh checks one with thousands of allows and drops, and test/speed.sh and
-test/collections.sh limit the time for large scenarios of other shapes.
+100 laptops, test/changes.sh checks one with thousands of allows and drops, and test/speed.sh,
+test/mixing.sh and test/collections.sh limit the time for large scenarios of other shapes.
 
 Every device keeps every receipt, so memory grows with withdrawals times the square of the devices,
-and with clearings times the devices. An invented year of 30 laptops and 300 recordings takes 0.1 s
-and 16 MB. With 100 and 1,000 it takes 2.5 s and 750 MB, and with 200 and 2,000 it takes 21 s and
-4 GB. With 10 and 100,000 it takes 7 s and 850 MB. Clearings cost most where any laptop may meet any
-other, since each hears every receipt from every peer: 40 such laptops with 1,200 recordings and
-6,000 visits take 5 s and 180 MB. Every device also keeps every allow and drop, and each drop adds
-at most one receipt.
+and with clearings times the devices. An invented year of 30 laptops and 300 recordings takes under
+0.1 s and 14 MB. With 100 and 1,000 it takes 0.5 s and 500 MB, and with 200 and 2,000 it takes 4 s
+and 2.9 GB. With 10 and 100,000 it takes 2 s and 750 MB. There are most clearings where any laptop
+may meet any other: 200 such laptops with 2,000 recordings and 20,000 visits take 12 s and 4.2 GB.
+Every device also keeps every allow and drop, and each drop adds at most one receipt.
