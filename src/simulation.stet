@@ -334,7 +334,6 @@ fn run_visit(
       and drops.get((id, carrier, at))
         == earlier.dated(network.devices[at].news.receipts.has((id, carrier)), day)
   } by {
-    prove at < network.devices.size and network.devices[at].id == at
     drop_is_remembered(network.devices[at], before.devices[at], id, carrier)
     if at == visit.first {
       prove drops.get((id, carrier, at)) == earlier.dated(
