@@ -1,23 +1,7 @@
-import ./scenario { Mistake, parse }
-import ./simulation
+import ./rules/helpers { report_after, report_along_chain, report_on, whole_report }
+import ./scenario { Mistake }
 
 const valley: [u8] = embed "../examples/valley.txt"
-
-fn report_on(text: Str) -> Text {
-  story = parse(text)
-  report(story, simulation.run(story))
-}
-
-// Ana's song is on offer to Ben, who has been to the vault.
-fn report_after(events: Str) -> Text {
-  report_on("""
-    archive vault
-    laptops ana ben cai
-    record song on ana permit ana ben vault
-    visit ben vault
-    {events}
-    """)
-}
 
 test "an empty scenario has every heading" {
   expect report_on("archive vault") == """
@@ -65,19 +49,6 @@ test "a withdrawal that's complete at one device accounts for every copy" {
 
     Copies unaccounted for: none
 
-    """)
-}
-
-// The song can go from Ana to Ben, Cai, Dev and the vault, and each of them has heard so.
-fn report_along_chain(events: Str) -> Text {
-  report_on("""
-    archive vault
-    laptops ana ben cai dev
-    visit dev vault
-    visit cai dev
-    visit ben cai
-    record song on ana pieces 2 permit ana ben cai dev vault
-    {events}
     """)
 }
 
@@ -163,14 +134,12 @@ test "an allow opens a way once it's heard, and revives nothing" {
     day 4
     visit ben vault
     """
-  expect report_on(scenario) == """
+  expect report_on(scenario) == whole_report("""
     After day 4: 5 visits, 0 cut short.
 
     Delivered: 2
       song      day 4  ana > ben > vault
       ceremony  day 4  ana > ben > vault
-
-    Blocked: none
 
     On the way: 1
       tale  held by ana
@@ -180,10 +149,7 @@ test "an allow opens a way once it's heard, and revives nothing" {
 
     Withdrawals: 1
       gossip  asked at ana on day 1  complete on day 1, confirmed by ana
-
-    Copies unaccounted for: none
-
-    """
+    """)
 }
 
 test "a carrier that confirmed its drop and vanished holds up no withdrawal" {
@@ -204,24 +170,15 @@ test "a carrier that confirmed its drop and vanished holds up no withdrawal" {
     day 4
     visit ana cai
     """
-  expect report_on(scenario) == """
+  expect report_on(scenario) == whole_report("""
     After day 4: 6 visits, 1 cut short.
-
-    Delivered: none
-
-    Blocked: none
-
-    On the way: none
 
     Withdrawals: 1
       song  asked at ana on day 3  complete on day 4, confirmed by ana, ben, cai
 
     Dropped carriers: 1
       song  ben dropped at ana on day 2  complete on day 2
-
-    Copies unaccounted for: none
-
-    """
+    """)
 }
 
 test "each request to drop a carrier has one row, and the copies that it passed on stay" {
@@ -241,25 +198,16 @@ test "each request to drop a carrier has one row, and the copies that it passed 
     day 4
     drop ben from song at cai
     """
-  expect report_on(scenario) == """
+  expect report_on(scenario) == whole_report("""
     After day 4: 5 visits, 0 cut short.
-
-    Delivered: none
-
-    Blocked: none
 
     On the way: 1
       song  held by ana, cai
 
-    Withdrawals: none
-
     Dropped carriers: 2
       song  ben dropped at ana on day 2  complete on day 3
       song  ben dropped at cai on day 4  open, waiting for ben
-
-    Copies unaccounted for: none
-
-    """
+    """)
 }
 
 test "a recording that the archive has part of is blocked as soon as its only chain is dropped" {
@@ -301,18 +249,12 @@ test "a dropped carrier is unaccounted for until its receipt reaches the device 
     visit dev ben cut news 2  # Ben deletes the lament, but Dev doesn't get the receipt.
     visit ben vault
     """
-  expect report_on(scenario) == """
+  expect report_on(scenario) == whole_report("""
     After day 4: 7 visits, 2 cut short.
-
-    Delivered: none
 
     Blocked: 2
       song    no chain of permitted carriers  held by ana
       lament  no chain of permitted carriers  held by vault (1 of 2 pieces), ana
-
-    On the way: none
-
-    Withdrawals: none
 
     Dropped carriers: 2
       song    ben dropped at ana on day 2  complete on day 3
@@ -320,8 +262,7 @@ test "a dropped carrier is unaccounted for until its receipt reaches the device 
 
     Copies unaccounted for: 1
       lament  ben  has no copy, and its receipt is on the way
-
-    """
+    """)
 }
 
 test "a holder that's both dropped and withdrawn from is listed once, until both have its receipt" {
@@ -348,24 +289,15 @@ test "a recording with no chain names each device that would alone unblock it" {
     record riddles on eli permit eli ben vault
     record ceremony on ana permit ana ben
     """
-  expect report_on(scenario) == """
+  expect report_on(scenario) == whole_report("""
     After day 1: 6 visits, 0 cut short.
-
-    Delivered: none
 
     Blocked: 4
       song      no chain of permitted carriers  held by ana  could go via ben or dev
       tale      no chain of permitted carriers  held by eli
       riddles   no chain of permitted carriers  held by eli  could go via cai
       ceremony  the archive isn't permitted     held by ana
-
-    On the way: none
-
-    Withdrawals: none
-
-    Copies unaccounted for: none
-
-    """
+    """)
 }
 
 test "a dropped carrier isn't offered as a way round, and is unaccounted for if it was sent any" {
@@ -384,17 +316,11 @@ test "a dropped carrier isn't offered as a way round, and is unaccounted for if 
     drop ben from song at ana
     drop dev from song at ana  # Dev was never sent anything.
     """
-  expect report_on(scenario) == """
+  expect report_on(scenario) == whole_report("""
     After day 2: 6 visits, 2 cut short.
-
-    Delivered: none
 
     Blocked: 1
       song  no chain of permitted carriers  held by ana, ben (2 of 3 pieces)  could go via eli
-
-    On the way: none
-
-    Withdrawals: none
 
     Dropped carriers: 3
       song  cai dropped at ana on day 2  open, waiting for cai
@@ -404,8 +330,7 @@ test "a dropped carrier isn't offered as a way round, and is unaccounted for if 
     Copies unaccounted for: 2
       song  ben  still has 2 of 3 pieces
       song  cai  got nothing from a cut transfer, but hasn't confirmed
-
-    """
+    """)
 }
 
 test "the ways round are in the order declared, and may lead from any listed whole copy" {
@@ -443,22 +368,15 @@ test "a carrier that cleared and vanished holds up no withdrawal" {
     day 5
     visit ana vault
     """
-  expect report_on(scenario) == """
+  expect report_on(scenario) == whole_report("""
     After day 5: 5 visits, 0 cut short.
 
     Delivered: 1
       song  day 2  ana > ben > vault  (withdrawn)
 
-    Blocked: none
-
-    On the way: none
-
     Withdrawals: 1
       song  asked at ana on day 4  complete on day 5, confirmed by ana, ben, vault
-
-    Copies unaccounted for: none
-
-    """
+    """)
 }
 
 test "a carrier clears at the archive's last ack, and is waited for until word of it arrives" {
@@ -475,16 +393,12 @@ test "a carrier clears at the archive's last ack, and is waited for until word o
     withdraw song at vault
     withdraw tale at vault
     """
-  expect report_on(scenario) == """
+  expect report_on(scenario) == whole_report("""
     After day 3: 3 visits, 1 cut short.
 
     Delivered: 2
       song  day 2  ana > ben > vault  (withdrawn)
       tale  day 2  ana > ben > vault  (withdrawn)
-
-    Blocked: none
-
-    On the way: none
 
     Withdrawals: 2
       song  asked at vault on day 3  open, waiting for ana
@@ -495,8 +409,7 @@ test "a carrier clears at the archive's last ack, and is waited for until word o
       song  ben  has no copy, and its receipt is on the way
       tale  ana  still has a whole copy
       tale  ben  still has a whole copy
-
-    """
+    """)
 }
 
 test "word that a carrier has cleared starts with its next news" {
@@ -515,17 +428,11 @@ test "word that a carrier has cleared starts with its next news" {
     drop cai from song at vault
     drop ben from song at vault
     """
-  expect report_on(scenario) == """
+  expect report_on(scenario) == whole_report("""
     After day 3: 6 visits, 1 cut short.
 
     Delivered: 1
       song  day 2  ana > ben > vault
-
-    Blocked: none
-
-    On the way: none
-
-    Withdrawals: none
 
     Dropped carriers: 2
       song  cai dropped at vault on day 3  complete on day 3
@@ -533,8 +440,7 @@ test "word that a carrier has cleared starts with its next news" {
 
     Copies unaccounted for: 1
       song  ben  has no copy, and its receipt is on the way
-
-    """
+    """)
 }
 
 test "a carrier keeps its copy while the archive has only part" {
@@ -550,25 +456,18 @@ test "a carrier keeps its copy while the archive has only part" {
     day 3
     drop ben from song at ana
     """
-  expect report_on(scenario) == """
+  expect report_on(scenario) == whole_report("""
     After day 3: 4 visits, 1 cut short.
-
-    Delivered: none
 
     Blocked: 1
       song  no chain of permitted carriers  held by vault (1 of 2 pieces), ana, ben
-
-    On the way: none
-
-    Withdrawals: none
 
     Dropped carriers: 1
       song  ben dropped at ana on day 3  open, waiting for ben
 
     Copies unaccounted for: 1
       song  ben  still has a whole copy
-
-    """
+    """)
 }
 
 test "the first device keeps its copy, and a device with none has nothing to clear" {
@@ -583,16 +482,12 @@ test "the first device keeps its copy, and a device with none has nothing to cle
     drop dev from song at vault
     withdraw tale at vault
     """
-  expect report_on(scenario) == """
+  expect report_on(scenario) == whole_report("""
     After day 2: 2 visits, 0 cut short.
 
     Delivered: 2
       song  day 1  ana > vault
       tale  day 1  ana > vault  (withdrawn)
-
-    Blocked: none
-
-    On the way: none
 
     Withdrawals: 1
       tale  asked at vault on day 2  open, waiting for ana
@@ -602,8 +497,7 @@ test "the first device keeps its copy, and a device with none has nothing to cle
 
     Copies unaccounted for: 1
       tale  ana  still has a whole copy
-
-    """
+    """)
 }
 
 test "news of a delivery and of a clearing both pass through a device that isn't listed" {
@@ -626,22 +520,15 @@ test "news of a delivery and of a clearing both pass through a device that isn't
     day 5
     visit eli ana
     """
-  expect report_on(scenario) == """
+  expect report_on(scenario) == whole_report("""
     After day 5: 9 visits, 0 cut short.
 
     Delivered: 1
       song  day 2  ana > ben > cai > vault  (withdrawn)
 
-    Blocked: none
-
-    On the way: none
-
     Withdrawals: 1
       song  asked at ana on day 4  complete on day 5, confirmed by ana, ben, cai, vault
-
-    Copies unaccounted for: none
-
-    """
+    """)
 }
 
 test "an allow doesn't put a cleared recording back" {
@@ -658,24 +545,15 @@ test "an allow doesn't put a cleared recording back" {
     day 3
     drop ben from song at ana
     """
-  expect report_on(scenario) == """
+  expect report_on(scenario) == whole_report("""
     After day 3: 4 visits, 0 cut short.
 
     Delivered: 1
       song  day 1  ana > ben > vault
 
-    Blocked: none
-
-    On the way: none
-
-    Withdrawals: none
-
     Dropped carriers: 1
       song  ben dropped at ana on day 3  complete on day 3
-
-    Copies unaccounted for: none
-
-    """
+    """)
 }
 
 test "the device named second gets its turn, though the first records more every day" {
@@ -704,23 +582,14 @@ test "a cut visit with no piece acknowledged doesn't change whose turn it is" {
     visit ana ben cut piece 2
     visit ana vault
     """
-  expect report_on(scenario) == """
+  expect report_on(scenario) == whole_report("""
     After day 2: 6 visits, 3 cut short.
 
     Delivered: 3
       tale    day 2  ben > ana > vault
       song    day 1  ana > vault
       riddle  day 2  ana > vault
-
-    Blocked: none
-
-    On the way: none
-
-    Withdrawals: none
-
-    Copies unaccounted for: none
-
-    """
+    """)
 }
 
 test "a piece whose ack is lost doesn't use up a turn" {
@@ -736,23 +605,14 @@ test "a piece whose ack is lost doesn't use up a turn" {
     record riddle on ana permit ana ben vault
     visit ana ben cut piece 3
     """
-  expect report_on(scenario) == """
+  expect report_on(scenario) == whole_report("""
     After day 2: 4 visits, 2 cut short.
-
-    Delivered: none
-
-    Blocked: none
 
     On the way: 3
       song    held by ana, ben
       tale    held by ana (2 of 3 pieces), ben
       riddle  held by ana
-
-    Withdrawals: none
-
-    Copies unaccounted for: none
-
-    """
+    """)
 }
 
 test "after an uncut visit, the first named sends first again" {
@@ -769,23 +629,14 @@ test "after an uncut visit, the first named sends first again" {
     record riddle on ana permit ana ben vault
     visit ana ben cut piece 2
     """
-  expect report_on(scenario) == """
+  expect report_on(scenario) == whole_report("""
     After day 2: 5 visits, 2 cut short.
-
-    Delivered: none
-
-    Blocked: none
 
     On the way: 3
       song    held by ana, ben
       tale    held by ben
       riddle  held by ana, ben
-
-    Withdrawals: none
-
-    Copies unaccounted for: none
-
-    """
+    """)
 }
 
 test "a recording whose only chain is dropped part of the way through is blocked" {
@@ -805,10 +656,8 @@ test "a recording whose only chain is dropped part of the way through is blocked
     drop ben from song at ana
     visit ana ben
     """
-  expect report_on(scenario) == """
+  expect report_on(scenario) == whole_report("""
     After day 2: 8 visits, 2 cut short.
-
-    Delivered: none
 
     Blocked: 1
       song  no chain of permitted carriers  held by vault (1 of 2 pieces), ana  could go via cai
@@ -816,14 +665,9 @@ test "a recording whose only chain is dropped part of the way through is blocked
     On the way: 1
       tale  held by vault (1 of 2 pieces), ana, cai
 
-    Withdrawals: none
-
     Dropped carriers: 1
       song  ben dropped at ana on day 2  complete on day 2
-
-    Copies unaccounted for: none
-
-    """
+    """)
 }
 
 test "each allow that the first device hasn't heard has one row, in the order asked" {
@@ -840,10 +684,8 @@ test "each allow that the first device hasn't heard has one row, in the order as
     allow vault for song at cai  # The same again.
     allow vault for song at dev
     """
-  expect report_on(scenario) == """
+  expect report_on(scenario) == whole_report("""
     After day 2: 2 visits, 0 cut short.
-
-    Delivered: none
 
     Blocked: 1
       song  no chain of permitted carriers  held by ana  could go via ben
@@ -855,12 +697,7 @@ test "each allow that the first device hasn't heard has one row, in the order as
       tale  vault allowed at dev on day 1  ben hasn't heard
       song  vault allowed at cai on day 1  ana hasn't heard
       song  vault allowed at dev on day 2  ana hasn't heard
-
-    Withdrawals: none
-
-    Copies unaccounted for: none
-
-    """
+    """)
 }
 
 test "an allow has no row if its carrier is listed, dropped, or heard of by another request" {
@@ -876,25 +713,16 @@ test "an allow has no row if its carrier is listed, dropped, or heard of by anot
     allow ben for tale at dev
     visit dev ana  # Ana has now heard that Ben is allowed for the tale.
     """
-  expect report_on(scenario) == """
+  expect report_on(scenario) == whole_report("""
     After day 1: 1 visit, 0 cut short.
-
-    Delivered: none
 
     Blocked: 2
       song  no chain of permitted carriers  held by ana
       tale  no chain of permitted carriers  held by ana
 
-    On the way: none
-
-    Withdrawals: none
-
     Dropped carriers: 1
       song  dev dropped at ana on day 1  complete on day 1
-
-    Copies unaccounted for: none
-
-    """
+    """)
 }
 
 test "a carrier sends nothing back, so a visit that's cut after one piece runs to its end" {
@@ -912,23 +740,14 @@ test "a carrier sends nothing back, so a visit that's cut after one piece runs t
     day 3
     visit ana vault
     """
-  expect report_on(scenario) == """
+  expect report_on(scenario) == whole_report("""
     After day 3: 5 visits, 0 cut short.
 
     Delivered: 3
       song    day 3  ana > vault
       riddle  day 3  ana > vault
       tale    day 3  ben > ana > vault
-
-    Blocked: none
-
-    On the way: none
-
-    Withdrawals: none
-
-    Copies unaccounted for: none
-
-    """
+    """)
 }
 
 test "a new recording leaves at once, however many its laptop was given by the other" {
