@@ -180,8 +180,8 @@ src/model.tests is a plain version of the whole command that shares no code with
 the report have to match it byte for byte, on the example, on random stories with and without
 allows and drops, and on invented scenarios of up to 60 laptops. src/network.tests has the devices
 act at once on a network that loses, repeats and reorders messages. test/large.sh checks a year of
-100 laptops, test/changes.sh checks one with thousands of allows and drops, and test/speed.sh,
-test/mixing.sh and test/collections.sh limit the time for large scenarios of other shapes.
+100 laptops, test/changes.sh checks one with thousands of allows and drops, and the scripts named
+test/time_limit_*.sh limit the time for large scenarios of other shapes.
 
 Every device keeps every receipt, so memory grows with withdrawals times the square of the devices,
 and with clearings times the devices. An invented year of 30 laptops and 300 recordings takes under

@@ -1,6 +1,7 @@
 // Whole invented scenarios, checked against what their events alone say should happen.
 import ./invent { Sizes, invent }
 import ./report { report }
+import ./rules/helpers { rows_under }
 import ./scenario { Event, Scenario, parse }
 import ./simulation { run }
 import ./visit { Visit }
@@ -33,13 +34,6 @@ fn linked(scenario: Scenario, start: DeviceId, allowed: [DeviceId]) -> Set<Devic
 
 fn is_withdrawn(scenario: Scenario, id: RecordingId) -> Bool {
   scenario.events.any(event => event.action is :withdraw(withdrawn, _) and withdrawn == id)
-}
-
-// The names that begin each row under a heading of the report.
-fn rows_under(text: Str, heading: Str, columns: Int) -> List<Text> {
-  section = text.split_text("\n\n").first_where(part => part.starts_with(heading))
-    else panic("no {heading}")
-  section.lines()[1..].map(line => line.words().list()[..columns].join(" "))
 }
 
 test "if the same pairs keep meeting, all that can be delivered is, and withdrawals complete" (
@@ -78,17 +72,18 @@ test "the report has every recording, and every copy of a withdrawn one" (seed: 
   scenario = parse(invent(sizes, seed))
   simulation = run(scenario)
   text = report(scenario, simulation)
-  delivered = rows_under(text, "Delivered", 1)
-  undelivered = rows_under(text, "Blocked", 1) + rows_under(text, "On the way", 1)
+  delivered = rows_under(text, "Delivered")
+  undelivered = rows_under(text, "Blocked") + rows_under(text, "On the way")
 
   for name, recording in scenario.recordings {
     withdrawn = is_withdrawn(scenario, recording.id)
-    expect rows_under(text, "Withdrawals", 1).has(name) == withdrawn
+    expect rows_under(text, "Withdrawals").has(name) == withdrawn
     if withdrawn {
       expect not undelivered.has(name)
       for device in simulation.network.devices {
         if device.holdings.has(recording.id) {
-          expect rows_under(text, "Copies", 2).has("{name} {scenario.device_name(device.id)}")
+          expect rows_under(text, "Copies", words: 2)
+            .has("{name} {scenario.device_name(device.id)}")
         }
       }
     } else {

@@ -8,6 +8,15 @@ fn with_tool(scene: fn()) {
   scenarios.run(main, autostart: false, files: [("valley.txt", valley.utf8_lossy())], scene)
 }
 
+// With --diary, the command prints these entries, and then the report that it prints without.
+fn expect_diary(input: Str, entries: Str) {
+  with_tool(() => {
+    plain = run_command("run -", input: input).stdout
+    expect run_command("run - --diary", input: input)
+      == CommandResult { stdout: "{entries}\n\n{plain}" }
+  })
+}
+
 test "the example's report, from a file or from standard input" with scenarios {
   stdout = """
     After day 7: 13 visits, 4 cut short.
@@ -69,11 +78,7 @@ test "the diary comes before the same report" with scenarios {
       ben learns that song is withdrawn, and deletes its copy
       vault declares the withdrawal of song complete
     """
-  with_tool(() => {
-    plain = run_command("run -", input: input).stdout
-    expect run_command("run - --diary", input: input)
-      == CommandResult { stdout: "{entries}\n\n{plain}" }
-  })
+  expect_diary(input, entries)
 }
 
 test "the diary tells of each change, deletion and completion once" with scenarios {
@@ -112,11 +117,7 @@ test "the diary tells of each change, deletion and completion once" with scenari
     Day 2: ben is dropped from song at ben
       ben declares the drop of ben from song complete
     """
-  with_tool(() => {
-    plain = run_command("run -", input: input).stdout
-    expect run_command("run - --diary", input: input)
-      == CommandResult { stdout: "{entries}\n\n{plain}" }
-  })
+  expect_diary(input, entries)
 }
 
 test "the diary tells of each clearing once, where it happens" with scenarios {
@@ -158,11 +159,7 @@ test "the diary tells of each clearing once, where it happens" with scenarios {
     Day 2: song is withdrawn at cai
       cai learns that song is withdrawn, and has no copy
     """
-  with_tool(() => {
-    plain = run_command("run -", input: input).stdout
-    expect run_command("run - --diary", input: input)
-      == CommandResult { stdout: "{entries}\n\n{plain}" }
-  })
+  expect_diary(input, entries)
 }
 
 test "nothing is sent back to where it came from, or to its first device" with scenarios {

@@ -247,63 +247,58 @@ test "the rules hold in any order of events, and withdrawals complete once news 
   }
 }
 
-test "those runs reach the hard case: a withdrawal completes while a piece is still on its way" {
+// How many of 100 random runs reach a hard case. The test above shows little unless some do.
+fn runs_that_reach(
+  is_hard_case: fn(Network, Observer) -> Bool,
+  do_lists_change: Bool = false,
+) -> Int {
   var rng = random.new(1), hard_runs = 0
   for _ in 0..100 {
     var network = network_with_recordings(edit rng), observer = Observer {}, is_hard = false
     for _ in 0..step_count {
+      if do_lists_change { maybe_change_list(edit network, edit observer, edit rng) }
       take_step(edit network, edit observer, edit rng)
-      is_hard = is_hard
-        or network.in_flight.any(
-          envelope => envelope.message is :piece(recording, _)
-            and network.devices.any(device => device.complete_withdrawals.has(recording.id))
-        )
+      is_hard = is_hard or is_hard_case(network, observer)
     }
 
     if is_hard { hard_runs += 1 }
   }
+
+  hard_runs
+}
+
+// Whether a piece is on its way whose recording and recipient pass the test.
+fn any_piece_in_flight(network: Network, matches: fn(RecordingId, DeviceId) -> Bool) -> Bool {
+  network.in_flight.any(
+    envelope => envelope.message is :piece(recording, _) and matches(recording.id, envelope.to)
+  )
+}
+
+test "in some random runs, a withdrawal completes while a piece is still on its way" {
+  hard_runs = runs_that_reach((network, _) => {
+    any_piece_in_flight(network, (id, _) => {
+      network.devices.any(device => device.complete_withdrawals.has(id))
+    })
+  })
 
   expect hard_runs >= 10
 }
 
-test "they also reach a drop that completes while a piece is on its way to that carrier" {
-  var rng = random.new(1), hard_runs = 0
-  for _ in 0..100 {
-    var network = network_with_recordings(edit rng), observer = Observer {}, is_hard = false
-    for _ in 0..step_count {
-      maybe_change_list(edit network, edit observer, edit rng)
-      take_step(edit network, edit observer, edit rng)
-      is_hard = is_hard or observer.drops.any(((id, carrier, at)) => {
-        network.devices[at].news.has_receipt(id, carrier)
-          and network.in_flight.any(
-            envelope => envelope.to == carrier
-              and envelope.message is :piece(recording, _)
-              and recording.id == id
-          )
-      })
-    }
-
-    if is_hard { hard_runs += 1 }
-  }
+test "in some random runs, a drop completes while a piece is on its way to that carrier" {
+  hard_runs = runs_that_reach((network, observer) => {
+    observer.drops.any(((dropped_from, carrier, at)) => {
+      network.devices[at].news.has_receipt(dropped_from, carrier)
+        and any_piece_in_flight(network, (id, to) => id == dropped_from and to == carrier)
+    })
+  }, do_lists_change: true)
 
   expect hard_runs >= 10
 }
 
-test "and a carrier that clears while a piece is on its way to it" {
-  var rng = random.new(1), hard_runs = 0
-  for _ in 0..100 {
-    var network = network_with_recordings(edit rng), observer = Observer {}, is_hard = false
-    for _ in 0..step_count {
-      take_step(edit network, edit observer, edit rng)
-      is_hard = is_hard
-        or network.in_flight.any(
-          envelope => envelope.message is :piece(recording, _)
-            and network.devices[envelope.to].has_cleared(recording.id)
-        )
-    }
-
-    if is_hard { hard_runs += 1 }
-  }
+test "in some random runs, a carrier clears while a piece is on its way to it" {
+  hard_runs = runs_that_reach((network, _) => {
+    any_piece_in_flight(network, (id, to) => network.devices[to].has_cleared(id))
+  })
 
   expect hard_runs >= 10
 }

@@ -4,6 +4,7 @@ import ./diary
 import ./invent { Sizes, invent }
 import ./model { Printed, printed_for }
 import ./report { report }
+import ./rules/helpers { report_on, rows_under }
 import ./scenario { parse }
 import ./simulation { Simulation }
 
@@ -89,7 +90,7 @@ test "a random story agrees with the model" (seed: Int) {
   expect_same_as_model(random_story(edit rng))
 }
 
-test "these stories agree with the model, and each hard case is in several of them" {
+test "600 stories agree with the model, and each hard case is in several of them" {
   set_time_limit(120s)
   var rng = random.new(1), reports = List<Text>(), diaries = List<Text>()
   for _ in 0..600 {
@@ -120,6 +121,20 @@ test "these stories agree with the model, and each hard case is in several of th
   expect rows.count(row => row.count(" > ") >= 3) >= 5
 }
 
+// A `record` line. Its opening is the words up to and including `permit`.
+data RecordLine { name: Text, origin: Text, opening: List<Text>, permitted: List<Text> }
+
+fn record_line(words: [Text]) -> RecordLine? {
+  ["record", name, "on", origin, ..] = words else return none
+
+  // A device may be named "permit" too, so the first one may not be the keyword.
+  up_to_origin: List<Text> = ["record", name, "on", origin]
+  list_start = up_to_origin.size + (try words[up_to_origin.size..].find("permit")) + 1
+  RecordLine { name, origin, opening: words[..list_start], permitted: words[list_start..] }
+}
+
+fn RecordLine.with_list(self, permitted: [Text]) -> Text { "{(@opening + permitted).join(" ")}\n" }
+
 // A recording's list, as the lines so far have left it.
 data Listed { name: Text, origin: Text, permitted: List<Text>, dropped: List<Text> = [] }
 
@@ -141,11 +156,10 @@ fn with_changes(story: Str, edit rng: Rng) -> Text {
       }
     }
 
-    if words.first() == "record" {
-      start = if words[4] == "pieces" { 7 } else { 5 }
-      permitted = words[start..].filter(device => device == words[3] or rng.chance(0.85))
-      lists.push(Listed { name: words[1], origin: words[3], permitted })
-      text.add("{(words[..start] + permitted).join(" ")}\n")
+    if record_line(words) is some(record) {
+      permitted = record.permitted.filter(device => device == record.origin or rng.chance(0.85))
+      lists.push(Listed { name: record.name, origin: record.origin, permitted })
+      text.add(record.with_list(permitted))
     } else if has_withdrawals or words.first() != "withdraw" {
       text.add("{line}\n")
     }
@@ -192,7 +206,7 @@ test "a random story with allows and drops agrees with the model" (seed: Int) {
   expect_same_as_model(with_changes(story, edit rng))
 }
 
-test "these stories with allows and drops agree too, and each hard case is in several" {
+test "600 stories with allows and drops agree with the model, and each hard case is in several" {
   set_time_limit(120s)
   var rng = random.new(1), outputs = List<Text>()
   for _ in 0..600 {
@@ -223,7 +237,7 @@ test "these stories with allows and drops agree too, and each hard case is in se
 }
 
 // Random stories seldom strand a recording that the archive has part of.
-test "stories that leave part of a recording at the archive agree too, blocked or not" {
+test "stories that leave part of a recording at the archive agree with the model, blocked or not" {
   var rng = random.new(1), blocked = 0, waiting = 0
   for _ in 0..200 {
     var plain = "archive {devices[0]}\nlaptops {devices[1..].join(" ")}\n"
@@ -255,8 +269,7 @@ test "with allows and drops, if everyone keeps meeting, all that can be done is"
     }
   }
 
-  story = parse(text)
-  output = report(story, simulation.run(story))
+  output = report_on(text)
   expect not output.contains("open, waiting") and not output.contains("no chain")
   expect output.contains("On the way: none") and output.ends_with("unaccounted for: none\n")
 }
@@ -267,23 +280,17 @@ fn story_with_loner(edit rng: Rng) -> Text {
   var text = ""
   for line in random_story(edit rng).lines() {
     words = line.words().map(word => "{word}")
-    if words[0] == "record" {
-      start = if words[4] == "pieces" { 7 } else { 5 }
+    if record_line(words) is some(record) {
       carrier = devices[rng.below(devices.size)]
-      permitted = words[start..].filter(device => device == words[3] or device != carrier)
-      text.add("{(words[..start] + permitted).join(" ")}\n")
-      text.add("allow {carrier} for {words[1]} at {loner}\n")
+      permitted = record.permitted.filter(device => device == record.origin or device != carrier)
+      text.add(record.with_list(permitted))
+      text.add("allow {carrier} for {record.name} at {loner}\n")
     } else if words[0] != "visit" or not words.has(loner) {
       text.add("{line}\n")
     }
   }
 
   text
-}
-
-fn names_under(heading: Str, output: Str) -> List<Text> {
-  section = output.split_text("\n\n").first_where(part => part.starts_with(heading)) else return []
-  section.lines()[1..].map(line => "{line.trim().cut(' ').0}")
 }
 
 test "a recording that will never arrive isn't left on the way with nothing for its speaker to do" {
@@ -300,10 +307,9 @@ test "a recording that will never arrive isn't left on the way with nothing for 
     )
     text.add("{visits.keys().join("\n")}\n".repeat(2 * devices.size))
 
-    story = parse(text)
-    output = report(story, simulation.run(story))
-    for name in names_under("On the way", output) {
-      expect names_under("Allows not yet heard", output).has(name)
+    output = report_on(text)
+    for name in rows_under(output, "On the way") {
+      expect rows_under(output, "Allows not yet heard").has(name)
       stuck += 1
     }
   }

@@ -59,3 +59,10 @@ pub fn whole_report(shown: Str) -> Text {
   expect next == parts.size
   text
 }
+
+// The first `words` words of each row under a heading, which the report has to have.
+pub fn rows_under(text: Str, heading: Str, words: Int = 1) -> List<Text> {
+  section = text.split_text("\n\n").first_where(part => part.starts_with(heading))
+    else panic("no {heading}")
+  section.lines()[1..].map(line => line.words().list()[..words].join(" "))
+}
