@@ -47,6 +47,41 @@ test "the example's report, from a file or from standard input" with scenarios {
   })
 }
 
+test "a file from Windows is read, and names in other scripts line up" with scenarios {
+  lines = """
+    archive lab#1  # in town
+    laptops Kaʻiu ben
+
+    day 2
+    record 子守歌 on Kaʻiu permit Kaʻiu lab#1
+    record oli on Kaʻiu pieces 2 permit Kaʻiu lab#1
+    record mele on ben permit ben
+    visit Kaʻiu lab#1
+
+    """
+  stdout = """
+    After day 2: 1 visit, 0 cut short.
+
+    Delivered: 2
+      子守歌  day 2  Kaʻiu > lab#1
+      oli     day 2  Kaʻiu > lab#1
+
+    Blocked: 1
+      mele  the archive isn't permitted  held by ben
+
+    On the way: none
+
+    Withdrawals: none
+
+    Copies unaccounted for: none
+
+    """
+  contents = "\u{feff}{lines.replace("\n", "\r\n")}"
+  scenarios.run(main, autostart: false, files: [("field/trip.txt", contents)], () => {
+    expect run_command("run field/trip.txt") == CommandResult { stdout }
+  })
+}
+
 test "the diary comes before the same report" with scenarios {
   input = """
     archive vault
@@ -162,6 +197,79 @@ test "the diary tells of each clearing once, where it happens" with scenarios {
   expect_diary(input, entries)
 }
 
+test "the diary tells of a song's allow, drop, clearing and withdrawal in order" with scenarios {
+  input = """
+    archive vault
+    laptops ana ben cai
+    visit ben vault
+    visit cai vault
+    record song on ana pieces 2 permit ana cai vault
+    allow ben for song at ana
+    visit ana ben
+    visit ana cai cut ack
+    day 2
+    drop cai from song at ana
+    visit ben vault
+    day 3
+    withdraw song at ana
+    visit ana cai
+    visit ben vault
+    visit ana vault
+    """
+  stdout = """
+    Day 1: ben meets vault
+    Day 1: cai meets vault
+    Day 1: ana records song
+    Day 1: ben is allowed for song at ana
+      ana learns that ben is allowed for song
+    Day 1: ana meets ben
+      ben learns that ben is allowed for song
+      ana sends 2 pieces of song to ben, which has a whole copy
+    Day 1: ana meets cai
+      cai learns that ben is allowed for song
+      ana sends 1 piece of song to cai, which has 1 of 2 pieces
+      the link drops, and the last ack is lost
+    Day 2: cai is dropped from song at ana
+      ana learns that cai is dropped from song
+    Day 2: ben meets vault
+      vault learns that ben is allowed for song
+      ben sends 2 pieces of song to vault, which has a whole copy
+      ben learns that song is delivered, and clears its copy
+    Day 3: song is withdrawn at ana
+      ana learns that song is withdrawn, and deletes its copy
+    Day 3: ana meets cai
+      cai learns that it's dropped from song, and deletes its copy
+      cai learns that song is withdrawn, and has no copy
+      ana declares the drop of cai from song complete
+    Day 3: ben meets vault
+    Day 3: ana meets vault
+      vault learns that cai is dropped from song
+      vault learns that song is withdrawn, and deletes its copy
+      ana declares the withdrawal of song complete
+
+    After day 3: 8 visits, 1 cut short.
+
+    Delivered: 1
+      song  day 2  ana > ben > vault  (withdrawn)
+
+    Blocked: none
+
+    On the way: none
+
+    Withdrawals: 1
+      song  asked at ana on day 3  complete on day 3, confirmed by ana, ben, cai, vault
+
+    Dropped carriers: 1
+      song  cai dropped at ana on day 2  complete on day 3
+
+    Copies unaccounted for: none
+
+    """
+  with_tool(() => {
+    expect run_command("run - --diary", input: input) == CommandResult { stdout }
+  })
+}
+
 test "nothing is sent back to where it came from, or to its first device" with scenarios {
   input = """
     archive vault
@@ -205,6 +313,33 @@ test "nothing is sent back to where it came from, or to its first device" with s
   })
 }
 
+test "a seed always invents the same scenario" with scenarios {
+  stdout = """
+    archive vault
+    laptops ana ben cai
+
+    day 1
+
+    day 2
+    record riddle-4 on cai pieces 3 permit vault cai
+
+    day 3
+    record story-2 on ana pieces 1 permit vault ana
+    visit ben vault cut ack 2
+
+    day 4
+    record song-1 on cai pieces 1 permit ana ben cai
+    record lullaby-3 on ben pieces 1 permit ben cai
+    withdraw lullaby-3 at ben
+    visit ana vault
+
+    """
+  with_tool(() => {
+    expect run_command("invent --seed 3 --laptops 3 --recordings 4 --days 4")
+      == CommandResult { stdout }
+  })
+}
+
 test "what's invented can be run" with scenarios {
   with_tool(() => {
     invented = run_command("invent --seed 7 --laptops 3 --recordings 4 --days 9").stdout
@@ -233,6 +368,26 @@ test "each exit code" with scenarios {
       == CommandResult { exit_code: 2, stderr: "carriers: \"x\": no such file or folder\n" }
     expect run_command("").exit_code == 2
     expect run_command("--help").stdout.contains("usage")
+  })
+}
+
+test "a withdrawal that a stray line break would hide is refused" with scenarios {
+  input = """
+    archive vault
+    laptops ana
+    record song on ana permit ana vault
+    # She has changed her mind.\rwithdraw song at ana
+    """
+  stderr = "carriers: line 4: the line has a line break in it that isn't LF or CR LF\n"
+  with_tool(() => {
+    expect run_command("run -", input: input) == CommandResult { exit_code: 1, stderr }
+  })
+}
+
+test "a missing file is named" with scenarios {
+  stderr = "carriers: \"missing.txt\": no such file or folder\n"
+  with_tool(() => {
+    expect run_command("run missing.txt") == CommandResult { exit_code: 2, stderr }
   })
 }
 

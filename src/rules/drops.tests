@@ -75,6 +75,38 @@ test "a holder that's both dropped and withdrawn from is listed once, until both
   expect report_after("{events}\nvisit {first} ben\nvisit {second} ben").ends_with("for: none\n")
 }
 
+test "a dropped carrier can be unaccounted for beside a complete withdrawal" {
+  scenario = """
+    archive vault
+    laptops ana ben cai
+    visit ben vault cut news  # They still know that they've met.
+    record song on ana permit ana ben vault
+    record tale on vault permit vault
+    visit ana ben cut piece 2  # There's only one piece, so this isn't cut.
+    day 2
+    drop ben from song at cai
+    withdraw song at ana
+    withdraw tale at vault
+    visit ana ben  # The withdrawal is complete, but Cai lacks Ben's receipt.
+    """
+  expect report_on(scenario) == whole_report("""
+    After day 2: 3 visits, 1 cut short.
+
+    Delivered: 1
+      tale  day 1  vault  (withdrawn)
+
+    Withdrawals: 2
+      song  asked at ana on day 2    complete on day 2, confirmed by ana, ben
+      tale  asked at vault on day 2  complete on day 2, confirmed by vault
+
+    Dropped carriers: 1
+      song  ben dropped at cai on day 2  open, waiting for ben
+
+    Copies unaccounted for: 1
+      song  ben  has no copy, and its receipt is on the way
+    """)
+}
+
 test "a carrier that confirmed its drop and vanished holds up no withdrawal" {
   scenario = """
     archive vault

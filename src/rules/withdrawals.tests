@@ -1,5 +1,5 @@
 // A withdrawal waits for every possible holder, and each is unaccounted for until it has confirmed.
-import ./helpers { report_after, report_along_chain }
+import ./helpers { report_after, report_along_chain, report_on, whole_report }
 
 test "a lost piece and a lost ack both leave a withdrawal waiting" {
   (cut, truth) = each(
@@ -66,5 +66,67 @@ test "a withdrawal that's complete at one device accounts for every copy" {
 
     Copies unaccounted for: none
 
+    """)
+}
+
+test "two requests can each wait for a receipt that the other has, with no copy unaccounted for" {
+  scenario = """
+    archive vault
+    laptops ana ben cai
+    visit ben vault
+    record song on ana permit ana ben vault
+    visit ana ben
+    day 2
+    withdraw song at ana
+    withdraw song at cai
+    visit cai ben  # Ana has her own receipt, and Cai has Ben's.
+    day 3
+    withdraw song at ana  # Asking again changes nothing.
+    """
+  expect report_on(scenario) == whole_report("""
+    After day 3: 3 visits, 0 cut short.
+
+    Withdrawals: 2
+      song  asked at ana on day 2  open, waiting for ben
+      song  asked at cai on day 2  open, waiting for ana
+    """)
+}
+
+test "a withdrawal follows a recording along a line of 18 laptops, and gathers every receipt" {
+  laptops: List<Text> = List.filled_by(18, index => "l{index + 1}")
+  var outward = List<Text>()
+  for index, laptop in laptops {
+    nearer = if index == 0 { "vault" } else { laptops[index - 1] }
+    outward.push("visit {laptop} {nearer}\n")
+  }
+
+  scenario = """
+    archive vault
+    laptops {laptops.join(" ")}
+    {outward.join("")}
+    day 2
+    record song on l18 permit vault {laptops.join(" ")}
+    record tale on l17 permit l17 l16 vault
+    record riddle on l18 permit vault {laptops.filter(laptop => laptop != "l16").join(" ")}
+    {outward.reversed().join("")}
+    day 3
+    withdraw song at vault
+    {outward.join("")}
+    day 4
+    {outward.reversed().join("")}
+    """
+  route = laptops.reversed() + ["vault"]
+  expect report_on(scenario) == whole_report("""
+    After day 4: 72 visits, 0 cut short.
+
+    Delivered: 1
+      song  day 2  {route.join(" > ")}  (withdrawn)
+
+    Blocked: 2
+      tale    no chain of permitted carriers  held by l17
+      riddle  no chain of permitted carriers  held by l18  could go via l16
+
+    Withdrawals: 1
+      song  asked at vault on day 3  complete on day 4, confirmed by {route.join(", ")}
     """)
 }
