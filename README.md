@@ -104,7 +104,7 @@ A carrier that hears the archive has the whole recording, by news or by the arch
 doesn't wait for that carrier, whenever the speaker asks. The archive and the first device keep
 their copies, and a device that has none has nothing to clear.
 
-Those rules are in src/device.stet, src/news.stet, src/changes.stet and src/routes.stet.
+Those rules are in src/device.stet, src/news.stet, src/changes.stet and src/chains.stet.
 src/network.stet and src/visit.stet are the simulated network.
 
 ## What's proved, and what's only tested

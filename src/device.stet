@@ -1,6 +1,6 @@
 // The rules that each device follows. A device sees only its own state and the messages that reach
 // it, and any message may be lost, repeated or late.
-import ./news { Bulletin, Entry, Item, News, Progress, Receipt, items_of }
+import ./news { Bulletin, Entry, Item, News, HeardCounts, Receipt, items_of }
 import ./recording { DeviceId, Holding, Recording, RecordingId }
 
 pub type Message =
@@ -46,7 +46,7 @@ pub type Device {
   claim every id, holding in @holdings {
     if @id == @archive and holding.is_whole() { @news.delivered.has(id) }
   }
-  // No recording drops out of the outbox while it still has to be passed on.
+  // No recording leaves the outbox while it still has to be passed on.
   claim every id, _ in @holdings { @outbox.has(id) or @news.delivered.has(id) }
   claim every id in @open_withdrawals { @news.withdrawn.has(id) }
   claim every id, holders in @complete_withdrawals { @news.all_confirmed(id, holders) }
@@ -78,7 +78,7 @@ pub type Device {
   claim every method {
     every id, _ in old @holdings { @holdings.has(id) or @has_given_up(id) }
   }
-  // A speaker's request is never dropped.
+  // A speaker's request is never forgotten.
   claim every method {
     every id: RecordingId {
       if (old self).was_asked(id) { @was_asked(id) }
@@ -152,7 +152,7 @@ pub spec fn Device.invents_nothing(self, known: [Item], heard: [Item]) -> Bool {
   every item in @news.items() {
     known.has(item) or heard.has(item) or match item {
       :allowed(_, _) => false
-      :deleted(receipt) => @stands_by(receipt)
+      :receipt(receipt) => @stands_by(receipt)
       else => true
     }
   }
@@ -231,7 +231,7 @@ pub fn Device.meet(edit self, peer: DeviceId) {
 }
 
 // A peer asks for news by saying how much it has heard.
-pub fn Device.news_for(self, peer: Progress) -> Message {
+pub fn Device.news_for(self, peer: HeardCounts) -> Message {
   claim result is :news(_)
 
   :news(@news.bulletin_for(peer))
@@ -263,7 +263,7 @@ fn Device.is_way_forward(self, recording: Recording, peer: DeviceId) -> Bool {
 }
 
 // Returns the next piece that `peer` lacks, or none if it has them all or mustn't be sent any.
-// Nothing else makes a piece, so no mistake in choosing a route can leak a recording.
+// Nothing else makes a piece, so no mistake in choosing a chain can leak a recording.
 pub fn Device.send_piece(edit self, id: RecordingId, peer: DeviceId) -> Message? {
   // A device that knows of a withdrawal never passes that recording on.
   claim if old @knows_withdrawn(id) { result is none }
@@ -376,7 +376,7 @@ fn Device.read_bulletin(edit self, from: DeviceId, bulletin: Bulletin) {
     @hear(entry)
   }
 
-  @news.note_progress(from, bulletin)
+  @news.note_heard(from, bulletin)
   @declare_complete()
   @outbox.retain(id => @holdings.has(id) and not @news.delivered.has(id))
 }
@@ -403,7 +403,7 @@ fn Device.give_up(edit self, id: RecordingId, reason: Frozen<Entry>) {
   receipt = Receipt { recording: id, device: @id, recipients: Frozen.of(@sent_to(id)) }
   @news.add(reason)
   if @holdings.swap_remove(id) is not none { @deleted[id] = reason.item }
-  @news.add(@news.witnessed(:deleted(receipt)))
+  @news.add(@news.witnessed(:receipt(receipt)))
 }
 
 // Declares each open withdrawal complete if all of its possible holders have confirmed.

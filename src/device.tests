@@ -92,7 +92,7 @@ test "nothing goes to the first device, or to a sender once even a repeated piec
 }
 
 fn tell(sender: Device, edit receiver: Device) {
-  _ = receiver.receive(sender.id, sender.news_for(receiver.news.progress))
+  _ = receiver.receive(sender.id, sender.news_for(receiver.news.heard_counts))
 }
 
 test "a recording is offered once there's news of a chain to the archive" {
@@ -132,7 +132,7 @@ test "the archive's last ack, or news of it, stops the copying" {
 }
 
 fn news_between(teller: Device, listener: Device) -> List<Item> {
-  :news(bulletin) = teller.news_for(listener.news.progress) else panic("not news")
+  :news(bulletin) = teller.news_for(listener.news.heard_counts) else panic("not news")
   bulletin.entries.map(entry => entry.item)
 }
 

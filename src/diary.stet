@@ -111,7 +111,7 @@ fn discoveries(
         "it's dropped from {scenario.recording_name(id)}, and {response(device, id, item)}"
       :dropped(id, carrier) => dropped(scenario, id, carrier)
       :delivered(id) if device.has_cleared(id) and not sent.has(id) => cleared(scenario, id)
-      :met(_, _) | :delivered(_) | :deleted(_) => return none
+      :met(_, _) | :delivered(_) | :receipt(_) => return none
     }
 
     "{name} learns that {fact}"
@@ -145,7 +145,7 @@ fn completed_drops(
   }
 
   news.entries[before.heard..].filter_map(entry => {
-    :deleted(Receipt { recording: id, device: carrier, .. }) = entry.item else return none
+    :receipt(Receipt { recording: id, device: carrier, .. }) = entry.item else return none
     if simulation.drops.has((id, carrier, before.device)) { (id, carrier) } else { none }
   })
 }

@@ -5,8 +5,8 @@ import system
 import ./diary
 import ./invent { AtLeastOne, Sizes, invent }
 import ./report { report }
-import ./scenario { Mistake, parse }
-import ./simulation { Simulation }
+import ./scenario { Mistake, Scenario, parse }
+import ./simulation { Simulation, run }
 
 // Simulates laptops that carry language recordings to an archive, through permitted carriers only.
 type Command =
@@ -31,7 +31,7 @@ Run is cli.Cli { file as "FILE" }
 
 type Failure = bad_scenario(Text) | read_failed(Text) | write_failed(Text)
 
-fn read_scenario(file: cli.FileOrDash) -> scenario.Scenario {
+fn read_scenario(file: cli.FileOrDash) -> Scenario {
   input = io.reader_or_stdin(file.path()).read_all() catch e { fail Failure.read_failed("{e}") }
   text = input.utf8() else fail Failure.bad_scenario("the scenario isn't UTF-8")
   parse(text) catch Mistake(mistake) {
@@ -45,13 +45,16 @@ fn print(text: Str) {
   }
 }
 
-fn run(options: Run) {
-  story = read_scenario(options.file)
-  if not options.diary { return print(report(story, simulation.run(story))) }
+fn run_scenario(options: Run) {
+  scenario = read_scenario(options.file)
+  if not options.diary { return print(report(scenario, run(scenario))) }
 
-  var world = Simulation(story), entries = ""
-  for event in story.events { entries.add(diary.play_and_tell(edit world, story, event)) }
-  print("{entries}\n{report(story, world)}")
+  var simulation = Simulation(scenario), entries = ""
+  for event in scenario.events {
+    entries.add(diary.play_and_tell(edit simulation, scenario, event))
+  }
+
+  print("{entries}\n{report(scenario, simulation)}")
 }
 
 fn report_error(exit_code: u8, message: Str) -> u8 {
@@ -62,7 +65,7 @@ fn main() -> u8 {
   command = cli.read<Command>("carriers") catch e { return cli.report(e) }
   {
     match command {
-      :run(options) => run(options)
+      :run(options) => run_scenario(options)
       :invent(Invent { seed, laptops, recordings, days }) =>
         print(invent(Sizes { laptops, recordings, days }, seed))
     }

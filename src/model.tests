@@ -176,11 +176,11 @@ fn World.complete_drops(edit self) {
   }
 }
 
-type Dropped {}
+type LinkCut {}
 
 fn World.carry(edit self, kind: Str) {
   if kind != @cut_kind { return }
-  if @before_cut == 0 { fail Dropped {} }
+  if @before_cut == 0 { fail LinkCut {} }
   @before_cut -= 1
 }
 
@@ -198,7 +198,7 @@ fn World.visit(edit self, first: Text, second: Text) {
     }
 
     _ = @last_acknowledged.swap_remove([first, second].sorted())
-  } catch Dropped {} {
+  } catch LinkCut {} {
     @cuts += 1
     @diary.add("  the link drops, and the last {@cut_kind} is lost\n")
   }
@@ -208,9 +208,9 @@ fn World.visit(edit self, first: Text, second: Text) {
 fn World.swap_news(edit self, first: Text, second: Text) {
   before = @snapshot([first, second])
   for (from, to) in [(first, second), (second, first), (first, second)] {
-    @carry("news") catch dropped {
+    @carry("news") catch cut {
       @tell_changes(before, [first, second])
-      fail dropped
+      fail cut
     }
 
     for fact in @laptops[from].knows.keys() {
@@ -299,7 +299,7 @@ fn World.hand_over(edit self, name: Text, from: Text, to: Text) {
     return
   }
 
-  var count = 0, is_dropped = false
+  var count = 0, is_cut = false
   {
     while (@laptops[from].acknowledged.get((name, to)) else 0) < label.pieces {
       index = @laptops[from].acknowledged.get((name, to)) else 0
@@ -313,8 +313,8 @@ fn World.hand_over(edit self, name: Text, from: Text, to: Text) {
       @laptops[from].acknowledged[(name, to)] = @held(to, name)
       if to == @archive() and @held(to, name) == label.pieces { @learn(from, :delivered(name)) }
     }
-  } catch Dropped {} {
-    is_dropped = true
+  } catch LinkCut {} {
+    is_cut = true
   }
 
   if count > 0 {
@@ -326,7 +326,7 @@ fn World.hand_over(edit self, name: Text, from: Text, to: Text) {
     @diary.add("  {from} learns that {name} is delivered, and clears its copy\n")
   }
 
-  if is_dropped { fail Dropped {} }
+  if is_cut { fail LinkCut {} }
 }
 
 fn is_linked(from: Text, to: Text, carriers: [Text], facts: Set<Fact>) -> Bool {

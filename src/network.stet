@@ -1,4 +1,4 @@
-// The simulated world: every device, and the messages on their way between them. It decides
+// The simulated network: every device, and the messages on their way between them. It decides
 // nothing. Its caller chooses who speaks, and which messages arrive and in what order.
 import ./changes { Changes }
 import ./device { Device, Message }
@@ -210,7 +210,7 @@ pub spec fn remembers(device: Device, before: Device) -> Bool {
 spec fn is_true(item: Item, devices: [Device], changes: Changes) -> Bool {
   match item {
     :allowed(id, carrier) => changes.is_allowed(id, carrier)
-    :deleted(receipt) =>
+    :receipt(receipt) =>
       receipt.device < devices.size and devices[receipt.device].stands_by(receipt)
     else => true
   }
@@ -441,7 +441,7 @@ pub fn Network.introduce(edit self, a: DeviceId, b: DeviceId) {
 
 // The receiver's request isn't a message of its own, since losing it is like losing the answer.
 pub fn Network.send_news(edit self, from: DeviceId, to: DeviceId) {
-  message = @devices[from].news_for(@devices[to].news.progress)
+  message = @devices[from].news_for(@devices[to].news.heard_counts)
   @in_flight.push(Envelope { from, to, message })
 }
 

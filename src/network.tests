@@ -1,5 +1,5 @@
 // All the devices act at once here, on a network that loses, repeats and reorders their messages.
-// They're asked to send anything to anyone, whatever the routes say.
+// They're asked to send anything to anyone, whether or not there's a chain.
 import random
 
 const device_count = 5

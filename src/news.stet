@@ -1,7 +1,7 @@
 // What a device has heard. News passes through every device, so it never holds a recording.
+import ./chains { Contacts }
 import ./changes { Changes }
 import ./recording { DeviceId, RecordingId }
-import ./routes { Contacts }
 
 // `device` has deleted its copy, if it had one, and will never send or accept another. So
 // `recipients` is final: it has every device that this one ever sent a piece to. It's frozen so
@@ -14,7 +14,7 @@ pub type Item =
   | withdrawn(RecordingId)
   | allowed(RecordingId, carrier: DeviceId)
   | dropped(RecordingId, carrier: DeviceId)
-  | deleted(Receipt)
+  | receipt(Receipt)
 
 // An item, the device that first noted it, and its position in that device's news. News is passed
 // on in order, so whoever has heard an entry has also heard all that its witness had before it.
@@ -23,7 +23,7 @@ pub data Entry { item: Item, witness: DeviceId, position: Size }
 // How many of each device's entries are known to have been heard, from it or through others. The
 // counts are in pages: a Map of single ones slows a long chain of laptops, and one list would take
 // room for every device that was never heard of.
-pub type Progress { pages: Map<Int, [Size; page_size]> = Map() }
+pub type HeardCounts { pages: Map<Int, [Size; page_size]> = Map() }
 
 const page_size = 16
 
@@ -34,11 +34,11 @@ pub data Bulletin {
 }
 
 // Entries are only ever added, and are frozen so that all the devices can share them. The fields
-// after `progress` index them.
+// after `heard_counts` index them.
 pub type News {
   owner: DeviceId,
   pub readonly entries: List<Frozen<Entry>> = [],
-  pub readonly progress: Progress = Progress {},
+  pub readonly heard_counts: HeardCounts = HeardCounts {},
   pub readonly contacts: Contacts = Contacts(),
   pub readonly delivered: Set<RecordingId> = Set(),
   pub readonly withdrawn: Set<RecordingId> = Set(),
@@ -46,7 +46,7 @@ pub type News {
   pub readonly receipts: Map<(RecordingId, DeviceId), Receipt> = Map(),
 }
   claim every key, receipt in @receipts {
-    key == (receipt.recording, receipt.device) and @items().has(:deleted(receipt))
+    key == (receipt.recording, receipt.device) and @items().has(:receipt(receipt))
   }
   claim every id: RecordingId {
     every carrier: DeviceId {
@@ -62,12 +62,12 @@ pub spec fn items_of(entries: [Frozen<Entry>]) -> [Item] { entries.map(entry => 
 
 pub spec fn News.items(self) -> [Item] { items_of(@entries) }
 
-fn Progress.count(self, device: DeviceId) -> Size {
+fn HeardCounts.count(self, device: DeviceId) -> Size {
   page = @pages.get(device / page_size) else return 0
   page[device % page_size]
 }
 
-fn Progress.advance(edit self, device: DeviceId, count: Size) {
+fn HeardCounts.advance(edit self, device: DeviceId, count: Size) {
   edit page = @pages.get_or_insert(device / page_size, [0; page_size])
   edit known = page[device % page_size]
   known = max(known, count)  // An old bulletin may arrive after a newer one.
@@ -86,7 +86,7 @@ fn News.has(self, item: Item) -> Bool {
     :withdrawn(id) => @withdrawn.has(id)
     :allowed(id, carrier) => @changes.is_allowed(id, carrier)
     :dropped(id, carrier) => @changes.is_dropped(id, carrier)
-    :deleted(receipt) => @has_receipt(receipt.recording, receipt.device)
+    :receipt(receipt) => @has_receipt(receipt.recording, receipt.device)
   }
 }
 
@@ -98,29 +98,29 @@ pub fn News.witnessed(self, take item: Item) -> Frozen<Entry> {
 pub fn News.add(edit self, entry: Frozen<Entry>) {
   if @has(entry.item) { return }
   @entries.push(entry)
-  if entry.witness == @owner { @progress.advance(@owner, @entries.size) }
+  if entry.witness == @owner { @heard_counts.advance(@owner, @entries.size) }
   match entry.item {
     :met(a, b) => @contacts.add(a, b)
     :delivered(id) => @delivered.add(id)
     :withdrawn(id) => @withdrawn.add(id)
     :allowed(id, carrier) => @changes.allow(id, carrier)
     :dropped(id, carrier) => @changes.drop(id, carrier)
-    :deleted(receipt) => @receipts[(receipt.recording, receipt.device)] = receipt
+    :receipt(receipt) => @receipts[(receipt.recording, receipt.device)] = receipt
   }
 }
 
 // Leaves out what the peer has heard from anyone, or each device would hear everything from every
 // peer.
-pub fn News.bulletin_for(self, peer: Progress) -> Bulletin {
+pub fn News.bulletin_for(self, peer: HeardCounts) -> Bulletin {
   unheard =
     @entries[peer.count(@owner)..].filter(entry => entry.position >= peer.count(entry.witness))
   Bulletin { entries: unheard, total: @entries.size }
 }
 
 // Notes that all of a bulletin has been heard, including what was already known.
-pub fn News.note_progress(edit self, from: DeviceId, bulletin: Bulletin) {
-  for entry in bulletin.entries { @progress.advance(entry.witness, entry.position + 1) }
-  @progress.advance(from, bulletin.total)
+pub fn News.note_heard(edit self, from: DeviceId, bulletin: Bulletin) {
+  for entry in bulletin.entries { @heard_counts.advance(entry.witness, entry.position + 1) }
+  @heard_counts.advance(from, bulletin.total)
 }
 
 // Follows the receipts from the device that a recording was made on, and returns that device and

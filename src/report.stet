@@ -154,17 +154,22 @@ fn withdrawal_rows(scenario: Scenario, simulation: Simulation) -> List<Row> {
     row.size == 3
       and row[0] == scenario.recording_name(id)
       and row[1] == "asked at {scenario.device_name(at)} on day {withdrawal.asked_on}"
-      and row[2] == progress(scenario, simulation, id, at)
+      and row[2] == withdrawal_progress(scenario, simulation, id, at)
   }
 
   simulation.withdrawals.keys().map(((id, at)) => [
     scenario.recording_name(id),
     "asked at {scenario.device_name(at)} on day {simulation.withdrawals[(id, at)].asked_on}",
-    progress(scenario, simulation, id, at),
+    withdrawal_progress(scenario, simulation, id, at),
   ])
 }
 
-fn progress(scenario: Scenario, simulation: Simulation, id: RecordingId, at: DeviceId) -> Text {
+fn withdrawal_progress(
+  scenario: Scenario,
+  simulation: Simulation,
+  id: RecordingId,
+  at: DeviceId,
+) -> Text {
   require simulation.withdrawals.has((id, at))
 
   // A speaker reads "complete" exactly when every possible holder's receipt has reached the device

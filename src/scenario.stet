@@ -1,4 +1,4 @@
-// A scenario is the story to simulate. README.md describes its text, which is read a line at a
+// A scenario is the events to simulate. README.md describes its text, which is read a line at a
 // time.
 import ./changes { Changes }
 import ./recording { DeviceId, Recording, RecordingId }

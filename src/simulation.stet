@@ -1,9 +1,9 @@
 // Plays a scenario's events on the network, and notes when things happened. Unlike a device, it
 // sees everything, so none of its notes is fed back to one.
+import ./chains { Contacts, link_goes_on, links_itself }
 import ./device { Device }
 import ./network { Network, drop_is_remembered, remembers }
 import ./recording { DeviceId, RecordingId }
-import ./routes { Contacts, link_goes_on, links_itself }
 import ./scenario { Event, Scenario, archive, permit_list }
 import ./visit { Outcome, Transfer, Turns, Visit }
 

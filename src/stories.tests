@@ -1,4 +1,5 @@
-// Whole scenarios, whose diary and report have to be the plain model's, byte for byte.
+// Whole scenarios, whose diary and report have to be the plain model's, byte for byte. A
+// story is the text of a random one.
 import random { Rng }
 import ./diary
 import ./invent { Sizes, invent }
@@ -6,7 +7,7 @@ import ./model { Printed, printed_for }
 import ./report { report }
 import ./rules/helpers { report_on, rows_under }
 import ./scenario { parse }
-import ./simulation { Simulation }
+import ./simulation { Simulation, run }
 
 const valley: [u8] = embed "../examples/valley.txt"
 
@@ -14,13 +15,15 @@ const valley: [u8] = embed "../examples/valley.txt"
 const devices: List<Text> = ["vault", "ana", "anabel", "Ana", "permit", "on", "cai"]
 
 fn expect_same_as_model(text: Str) {
-  story = parse(text)
-  var world = Simulation(story), entries = ""
-  for event in story.events { entries.add(diary.play_and_tell(edit world, story, event)) }
+  scenario = parse(text)
+  var simulation = Simulation(scenario), entries = ""
+  for event in scenario.events {
+    entries.add(diary.play_and_tell(edit simulation, scenario, event))
+  }
 
   expected = printed_for(text)
-  expect Printed { diary: entries, report: report(story, world) } == expected
-  expect report(story, simulation.run(story)) == expected.report
+  expect Printed { diary: entries, report: report(scenario, simulation) } == expected
+  expect report(scenario, run(scenario)) == expected.report
 }
 
 // Unlike `invent`, this withdraws a recording several times, records at the archive, and permits a
@@ -349,7 +352,7 @@ test "a recording crosses short links, however much the other devices have to se
     text.add("visit ana vault\n")
   }
 
-  story = parse(text)
-  expect simulation.run(story).deliveries.has(story.recordings["tale"].id)
+  scenario = parse(text)
+  expect run(scenario).deliveries.has(scenario.recordings["tale"].id)
   expect_same_as_model(text)
 }

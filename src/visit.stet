@@ -5,7 +5,7 @@ import ./recording { DeviceId, RecordingId }
 
 pub type Kind = news | piece | ack
 
-// The link drops during the visit's `nth` message of this kind, which is lost. The visit ends
+// The link is cut during the visit's `nth` message of this kind, which is lost. The visit ends
 // there.
 pub data Cut { kind: Kind, nth: Int } where nth >= 1
 
@@ -14,7 +14,7 @@ pub data Visit { first: DeviceId, second: DeviceId, cut: Cut? = none } where fir
 // `pieces_sent` includes one that was lost.
 pub data Transfer { recording: RecordingId, from: DeviceId, to: DeviceId, pieces_sent: Int = 0 }
 
-// `lost` is the kind of message that was on its way, if the link dropped.
+// `lost` is the kind of message that was on its way, if the link was cut.
 pub data Outcome { transfers: List<Transfer> = [], lost: Kind? = none }
 
 // A pair takes turns to send pieces first, so that neither can keep a short link to itself. This
@@ -28,7 +28,7 @@ type Link {
   outcome: Outcome = Outcome {},
 }
 
-type Dropped {}
+type LinkCut {}
 
 fn pair_of(a: DeviceId, b: DeviceId) -> (DeviceId, DeviceId) { (min(a, b), max(a, b)) }
 
@@ -67,7 +67,7 @@ pub fn Visit.run(self, edit network: Network, edit turns: Turns) -> Outcome {
 
   var link = Link { cut: @cut }
   network.introduce(@first, @second)
-  link.converse(edit network, @first, @second, turns) catch Dropped {} {}
+  link.converse(edit network, @first, @second, turns) catch LinkCut {} {}
   turns.note(self, link)
   link.outcome
 }
@@ -131,7 +131,7 @@ fn Link.carry_messages(edit self, edit network: Network, from: DeviceId, to: Dev
       if @counted == cut.nth {
         @outcome.lost = cut.kind
         network.lose(0)
-        fail Dropped {}
+        fail LinkCut {}
       }
     }
 
