@@ -8,6 +8,11 @@ pub type Message =
   | piece(Recording, index: Size)
   | ack(RecordingId, pieces_held: Size)
 
+// What a peer is to this device, for one recording.
+type Role =
+  | source                        // It's the first device, or a piece has arrived from it.
+  | receiver(acknowledged: Size)  // It has said that it has this many pieces.
+
 pub type Device {
   pub readonly id: DeviceId,
   pub readonly archive: DeviceId,
@@ -19,9 +24,8 @@ pub type Device {
   pub readonly deleted: Map<RecordingId, Item> = Map(),
   // Every device that was ever sent a piece, whether or not it answered.
   pub readonly recipients: Map<RecordingId, List<DeviceId>> = Map(),
-  // How many pieces each peer is known to have had, which is where a transfer resumes. One that has
-  // sent a piece had them all, since only a whole copy is passed on.
-  peer_pieces: Map<(RecordingId, DeviceId), Size> = Map(),
+  // The role of each peer from which a piece or an ack has arrived.
+  roles: Map<(RecordingId, DeviceId), Role> = Map(),
   pub readonly news: News,
   // The withdrawals that speakers asked for here. A complete one lists the devices that confirmed.
   open_withdrawals: Set<RecordingId> = Set(),
@@ -64,9 +68,9 @@ pub type Device {
       }
     }
   }
-  // It never forgets how much a peer has had.
+  // It never forgets a source, or how much a receiver has acknowledged.
   claim every method {
-    every (id, peer), pieces in old @peer_pieces { @pieces_had_by(id, peer) >= pieces }
+    every key, before in old @roles { @roles.get(key) is some(role) and role.follows(before) }
   }
   // It never takes back a recording that it has given up.
   claim every method {
@@ -111,8 +115,12 @@ pub spec fn Device.has_sent(self, id: RecordingId, peer: DeviceId) -> Bool {
 
 pub fn Device.pieces_held(self, id: RecordingId) -> Size { @holdings.get(id)?.pieces else 0 }
 
-fn Device.pieces_had_by(self, id: RecordingId, peer: DeviceId) -> Size {
-  @peer_pieces.get((id, peer)) else 0
+fn Device.role_of(self, id: RecordingId, peer: DeviceId) -> Role {
+  if peer == id.origin { :source } else { @roles.get((id, peer)) else :receiver(0) }
+}
+
+spec fn Role.follows(self, before: Role) -> Bool {
+  self is :source or (self is :receiver(now) and before is :receiver(earlier) and now >= earlier)
 }
 
 pub fn Device.knows_withdrawn(self, id: RecordingId) -> Bool { @news.withdrawn.has(id) }
@@ -248,10 +256,15 @@ pub fn Device.recordings_for(self, peer: DeviceId) -> List<RecordingId> {
 
 // This is asked first, since a search costs much more.
 fn Device.may_be_needed(self, recording: Recording, peer: DeviceId) -> Bool {
-  peer != recording.id.origin
-    and not @news.delivered.has(recording.id)
-    and @news.changes.permits(recording, peer)
-    and @pieces_had_by(recording.id, peer) < recording.pieces
+  @next_piece_for(recording, peer) is not none and not @news.delivered.has(recording.id)
+}
+
+// The first piece that `peer` hasn't acknowledged, unless it mustn't be sent any.
+fn Device.next_piece_for(self, recording: Recording, peer: DeviceId) -> Size? {
+  // Nothing is sent back to a source. It had all of it, since only a whole copy is passed on.
+  :receiver(acknowledged) = @role_of(recording.id, peer) else return none
+  if acknowledged >= recording.pieces or not @news.changes.permits(recording, peer) { return none }
+  acknowledged
 }
 
 // A peer is a way forward if permitted carriers link it to the archive without coming back through
@@ -271,9 +284,13 @@ pub fn Device.send_piece(edit self, id: RecordingId, peer: DeviceId) -> Message?
   // A device that knows of a drop never sends that carrier the recording.
   claim if old @news.changes.is_dropped(id, peer) { result is none }
 
-  // It never sends a recording to its first device, or to one that's known to have had all of it.
-  claim if peer == id.origin { result is none }
-  claim if result is some(:piece(recording, _)) { old @pieces_had_by(id, peer) < recording.pieces }
+  // It never sends a recording back to a source, such as its first device.
+  claim if peer == id.origin or (old self).role_of(id, peer) is :source { result is none }
+
+  // It sends no more to a peer that has acknowledged every piece.
+  claim if result is some(:piece(recording, _)) {
+    (old self).role_of(id, peer) is :receiver(acknowledged) and acknowledged < recording.pieces
+  }
 
   // A piece goes only to a device that was listed or allowed, which is remembered.
   claim if result is some(message) {
@@ -283,11 +300,9 @@ pub fn Device.send_piece(edit self, id: RecordingId, peer: DeviceId) -> Message?
       and @has_sent(id, peer)
   }
 
-  if peer == id.origin { return none }
   holding = try @holdings.get(id)
-  if not holding.is_whole() or not @news.changes.permits(holding.recording, peer) { return none }
-  index = @pieces_had_by(id, peer)
-  if index >= holding.pieces { return none }
+  if not holding.is_whole() { return none }
+  index = try @next_piece_for(holding.recording, peer)
 
   // The peer is noted before the piece leaves, since it may arrive and its ack be lost.
   @recipients.get_or_insert(id, []).push_unique(peer)
@@ -313,10 +328,8 @@ pub fn Device.receive(edit self, from: DeviceId, message: Message) -> Message? {
       or @has_archived(id)
   }
 
-  // Once a piece has arrived, its sender is known to have had them all, and so is never sent any.
-  claim if message is :piece(recording, _) {
-    @pieces_had_by(recording.id, from) >= recording.pieces
-  }
+  // Once a piece has arrived, its sender is a source, and so is never sent that recording.
+  claim if message is :piece(recording, _) { @role_of(recording.id, from) is :source }
 
   // Only a piece brings a device a recording that it didn't have.
   claim every id, holding in @holdings {
@@ -338,7 +351,7 @@ pub fn Device.receive(edit self, from: DeviceId, message: Message) -> Message? {
       none
     }
     :piece(recording, index) => {
-      @note_pieces(from, recording.id, recording.pieces)
+      @roles[(recording.id, from)] = :source  // Even if the piece is a repeat, or is refused.
       if not @may_hold(recording) { return none }
       @store_piece(recording, index)
       :ack(recording.id, @pieces_held(recording.id))
@@ -441,13 +454,11 @@ fn Device.store(edit self, holding: Holding) {
   }
 }
 
-fn Device.note_pieces(edit self, peer: DeviceId, id: RecordingId, pieces: Size) {
-  edit known = @peer_pieces.get_or_insert((id, peer), 0)
-  known = max(known, pieces)  // An old ack may arrive after a newer one.
-}
-
 fn Device.note_ack(edit self, from: DeviceId, id: RecordingId, pieces_held: Size) {
-  @note_pieces(from, id, pieces_held)
+  edit role = @roles.get_or_insert((id, from), :receiver(0))
+
+  // An old ack may arrive after a newer one.
+  if role is :receiver(known) and known < pieces_held { role = :receiver(pieces_held) }
   if from == @archive and @holdings.get(id)?.recording.pieces == pieces_held {
     @hear(@news.witnessed(:delivered(id)))
   }
