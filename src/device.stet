@@ -31,13 +31,14 @@ pub type Device {
   open_withdrawals: Set<RecordingId> = Set(),
   pub readonly complete_withdrawals: Map<RecordingId, List<DeviceId>> = Map(),
 }
-  // A device holds only what its list permits, as it has heard it, and nothing that it knows to be
-  // withdrawn.
-  claim every id, holding in @holdings {
-    holding.recording.id == id
-      and @news.changes.permits(holding.recording, @id)
-      and not @news.withdrawn.has(id)
-  }
+  // It stays the same device, with the same archive.
+  claim every method { @id == old @id and @archive == old @archive }
+  // Each holding is filed under its own recording.
+  claim every id, holding in @holdings { holding.recording.id == id }
+  // A device holds only what its list permits, as it has heard it.
+  claim every _, holding in @holdings { @news.changes.permits(holding.recording, @id) }
+  // It holds nothing that it knows to be withdrawn.
+  claim every id, _ in @holdings { not @news.withdrawn.has(id) }
   // A carrier that knows the archive has a recording holds none of it.
   claim every id, _ in @holdings { @is_keeper(id) or not @news.delivered.has(id) }
   // Only a carrier clears a recording, and only once it knows that. It writes its receipt at once.
@@ -52,7 +53,9 @@ pub type Device {
   }
   // No recording leaves the outbox while it still has to be passed on.
   claim every id, _ in @holdings { @outbox.has(id) or @news.delivered.has(id) }
+  // It knows that a recording is withdrawn while it waits for that recording's receipts.
   claim every id in @open_withdrawals { @news.withdrawn.has(id) }
+  // A withdrawal is complete only when it has a receipt from everyone that the receipts lead to.
   claim every id, holders in @complete_withdrawals { @news.all_confirmed(id, holders) }
   // A complete withdrawal stays complete.
   claim every method {
@@ -70,7 +73,7 @@ pub type Device {
   }
   // It never forgets a source, or how much a receiver has acknowledged.
   claim every method {
-    every key, before in old @roles { @roles.get(key) is some(role) and role.follows(before) }
+    every (id, peer), before in old @roles { @role_of(id, peer).follows(before) }
   }
   // It never takes back a recording that it has given up.
   claim every method {
@@ -90,17 +93,19 @@ pub type Device {
   }
   // A withdrawal is never forgotten.
   claim every method {
-    @id == old @id and every id in old @news.withdrawn { @news.withdrawn.has(id) }
+    every id in old @news.withdrawn { @news.withdrawn.has(id) }
   }
-  // Nor is a delivery, a receipt or a drop.
+  // A delivery is never forgotten.
   claim every method {
-    @archive == old @archive and every id in old @news.delivered { @news.delivered.has(id) }
+    every id in old @news.delivered { @news.delivered.has(id) }
   }
-  claim every method {
-    (old @news.receipts).keys().is_prefix_of(@news.receipts.keys())
-  }
+  // A drop is never forgotten.
   claim every method {
     every key in old @news.changes.dropped { @news.changes.dropped.has(key) }
+  }
+  // A receipt is never forgotten, and new ones come after the old.
+  claim every method {
+    (old @news.receipts).keys().is_prefix_of(@news.receipts.keys())
   }
 
 pub fn Device.new(id: DeviceId, archive: DeviceId) -> Device {
@@ -341,7 +346,7 @@ pub fn Device.receive(edit self, from: DeviceId, message: Message) -> Message? {
 
   claim if (old self).is_prompt() { @is_prompt() }
 
-  // A reply is never a piece, and an ack says how much the device has.
+  // The only reply is an ack, which says how much the device has.
   claim result is none
     or (result is some(:ack(id, pieces_held)) and pieces_held == @pieces_held(id))
 
