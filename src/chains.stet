@@ -183,7 +183,7 @@ spec fn Contacts.is_closed(
     and every device in reached { @leads_only_to(device, reached, carriers) }
 }
 
-pub proof fn links_itself(
+proof fn links_itself(
   contacts: Contacts,
   starts: [DeviceId],
   device: DeviceId,
@@ -196,7 +196,7 @@ pub proof fn links_itself(
 }
 
 // A chain goes on to any carrier that its last device has met.
-pub proof fn link_goes_on(
+proof fn link_goes_on(
   contacts: Contacts,
   starts: [DeviceId],
   last: DeviceId,

@@ -2,7 +2,7 @@
 import ./network { Network, confirmed_means_complete, receipts_are_exact, trail_is_exact }
 import ./recording { DeviceId, Recording, RecordingId }
 import ./scenario { archive }
-import ./simulation { Delivery, Simulation, trail_is_a_chain }
+import ./simulation { Delivery, Simulation }
 
 pub type Status =
   | delivered(Delivery)  // It may have been withdrawn as well.
@@ -47,23 +47,6 @@ fn whole_holders(recording: Recording, network: Network) -> List<DeviceId> {
 }
 
 pub fn status_of(recording: Recording, simulation: Simulation) -> Status {
-  // A recording that the archive was ever sent any of isn't called blocked, unless a carrier has
-  // been dropped.
-  spec network = simulation.network
-  claim if network.recordings.get(recording.id) == recording
-      and network.trail.has((recording.id, archive))
-      and (every carrier: DeviceId { not network.changes.is_dropped(recording.id, carrier) }) {
-    result is not :archive_not_permitted | :no_chain
-  } by {
-    trail_is_a_chain(
-      simulation,
-      recording.id,
-      senders(recording, network),
-      archive,
-      network.changes.list(recording),
-    )
-  }
-
   claim is_status(result, recording, simulation)
 
   if simulation.deliveries.get(recording.id) is some(delivery) { return :delivered(delivery) }

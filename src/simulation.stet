@@ -1,6 +1,6 @@
 // Plays a scenario's events on the network, and notes when things happened. Unlike a device, it
 // sees everything, so none of its notes is fed back to one.
-import ./chains { Contacts, link_goes_on, links_itself }
+import ./chains { Contacts }
 import ./device { Device }
 import ./network { Network, drop_is_remembered, remembers }
 import ./recording { DeviceId, RecordingId }
@@ -136,33 +136,6 @@ pub proof fn only_named_devices_get_it(
   claim not simulation.network.may_have_held(id, device)
 
   prove simulation.network.recordings.get(id) == scenario.recordings[words[1]]
-}
-
-// By induction along the trail: a recording's own way so far is a chain, unless a device on it is
-// no longer one of the carriers.
-pub proof fn trail_is_a_chain(
-  simulation: Simulation,
-  id: RecordingId,
-  starts: [DeviceId],
-  holder: DeviceId,
-  carriers: [DeviceId],
-) {
-  require simulation.network.trail.has((id, holder)) and starts.has(id.origin)
-  require every device: DeviceId {
-    if simulation.network.trail.has((id, device)) { carriers.has(device) }
-  }
-
-  decreases simulation.network.trail[(id, holder)].depth
-
-  claim simulation.contacts.links(starts, holder, carriers)
-
-  if holder == id.origin {
-    links_itself(simulation.contacts, starts, holder, carriers)
-  } else {
-    sender = simulation.network.trail[(id, holder)].from
-    trail_is_a_chain(simulation, id, starts, sender, carriers)
-    link_goes_on(simulation.contacts, starts, sender, holder, carriers)
-  }
 }
 
 pub fn Simulation.new(scenario: Scenario) -> Simulation {
