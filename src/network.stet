@@ -1,5 +1,7 @@
 // The simulated network: every device, and the messages on their way between them. It decides
 // nothing. Its caller chooses who speaks, and which messages arrive and in what order.
+part network/promises, network/steps
+
 import ./changes { Changes }
 import ./device { Device, Message }
 import ./news { Item }
@@ -107,248 +109,6 @@ pub type Network {
     @devices.size == old @devices.size
       and every id, before in old @devices { remembers(@devices[id], before) }
   }
-
-// The speaker has listed or allowed this device.
-pub spec fn was_permitted(recording: Recording, device: DeviceId, changes: Changes) -> Bool {
-  recording.permitted.has(device) or changes.is_allowed(recording.id, device)
-}
-
-// The archive has received all of the recording. It may have been withdrawn since.
-pub spec fn Network.is_delivered(self, id: RecordingId) -> Bool {
-  @archive < @devices.size and @devices[@archive].news.delivered.has(id)
-}
-
-// Nobody clears a recording before the archive has received all of it, and its first device and the
-// archive never do. Any other device that knows the archive has it holds none of it.
-pub proof fn clearing_is_safe(network: Network, device: DeviceId, id: RecordingId) {
-  require device < network.devices.size
-
-  spec is_carrier = device != network.archive and device != id.origin
-  claim if network.devices[device].has_cleared(id) { is_carrier and network.is_delivered(id) }
-  claim if is_carrier and network.devices[device].news.delivered.has(id) {
-    not network.devices[device].holdings.has(id)
-  }
-}
-
-// A possible holder is the device that a recording was made on, or one that was sent a piece of it.
-pub spec fn Network.may_have_held(self, id: RecordingId, holder: DeviceId) -> Bool {
-  (@recordings.has(id) and holder == id.origin)
-    or any sender in @devices { sender.has_sent(id, holder) }
-}
-
-// The simulation's trail and the senders' own notes have the same possible holders.
-pub proof fn trail_is_exact(network: Network, id: RecordingId, holder: DeviceId) {
-  claim network.trail.has((id, holder)) == network.may_have_held(id, holder)
-}
-
-// What has happened since `before` has made no recording, changed no list, and undone nothing.
-pub spec fn Network.follows(self, before: Network) -> Bool {
-  identical(@recordings, before.recordings)
-    and identical(@changes, before.changes)
-    and @devices.size == before.devices.size
-    and every id, earlier in before.devices { remembers(@devices[id], earlier) }
-}
-
-// Besides that, the trail has only grown by steps between `a` and `b`, and nobody else has a new
-// receipt.
-pub spec fn Network.follows_visit(self, before: Network, a: DeviceId, b: DeviceId) -> Bool {
-  @follows(before) and @only_tells(before, a, b) and every (id, holder), hop in @trail {
-    before.trail.get((id, holder)) == hop
-      or (hop.from == a and holder == b)
-      or (hop.from == b and holder == a)
-  }
-}
-
-pub spec fn Network.only_tells(self, before: Network, a: DeviceId, b: DeviceId) -> Bool {
-  @devices.size == before.devices.size and every id, earlier in before.devices {
-    id == a or id == b or identical(@devices[id].news.receipts, earlier.news.receipts)
-  }
-}
-
-// The only new receipt, if there is one, is the one that `at` has just written for this recording.
-pub spec fn Network.only_confirms(self, before: Network, id: RecordingId, at: DeviceId) -> Bool {
-  @devices.size == before.devices.size and every device, earlier in before.devices {
-    every key, _ in @devices[device].news.receipts {
-      earlier.news.receipts.has(key)
-        or (device == at and key == (id, at) and not earlier.news.changes.dropped.has(key))
-    }
-  }
-}
-
-// Every message that's on its way is between `a` and `b`.
-pub spec fn Network.is_between(self, a: DeviceId, b: DeviceId) -> Bool {
-  every envelope in @in_flight {
-    (envelope.from == a or envelope.from == b) and (envelope.to == a or envelope.to == b)
-  }
-}
-
-// A device still knows of a drop, and still has a receipt, that it had before.
-pub proof fn drop_is_remembered(
-  device: Device,
-  before: Device,
-  id: RecordingId,
-  carrier: DeviceId,
-) {
-  require remembers(device, before)
-  claim if before.news.changes.is_dropped(id, carrier) {
-    device.news.changes.is_dropped(id, carrier)
-  }
-
-  claim if before.news.has_receipt(id, carrier) { device.news.has_receipt(id, carrier) }
-}
-
-pub spec fn remembers(device: Device, before: Device) -> Bool {
-  (every id in before.news.withdrawn { device.knows_withdrawn(id) })
-    and (every key in before.news.changes.dropped { device.news.changes.dropped.has(key) })
-    and before.news.receipts.keys().is_prefix_of(device.news.receipts.keys())
-    and (every id, _ in before.complete_withdrawals { device.complete_withdrawals.has(id) })
-    and every id: RecordingId {
-      if before.was_asked(id) { device.was_asked(id) }
-    }
-}
-
-spec fn is_true(item: Item, devices: [Device], changes: Changes) -> Bool {
-  match item {
-    :allowed(id, carrier) => changes.is_allowed(id, carrier)
-    :receipt(receipt) =>
-      receipt.device < devices.size and devices[receipt.device].stands_by(receipt)
-    else => true
-  }
-}
-
-// Once any device has declared a withdrawal complete, no device has any of that recording. Every
-// possible holder has confirmed and given it up for good, so a late piece would be refused.
-pub proof fn complete_means_gone(
-  network: Network,
-  at: DeviceId,
-  id: RecordingId,
-  device: DeviceId,
-) {
-  require at < network.devices.size and device < network.devices.size
-  require network.devices[at].complete_withdrawals.has(id)
-
-  claim not network.devices[device].holdings.has(id)
-  claim if network.trail.has((id, device)) {
-    network.devices[at].complete_withdrawals[id].has(device)
-      and network.devices[at].news.has_receipt(id, device)
-      and network.devices[device].has_given_up(id)
-  }
-
-  // Nobody else is said to have confirmed.
-  claim if network.devices[at].complete_withdrawals[id].has(device) {
-    device == id.origin or network.may_have_held(id, device)
-  }
-
-  receipts_are_exact(network, at, id)
-  if network.trail.has((id, device)) {
-    trail_is_confirmed(network, at, id, network.devices[at].complete_withdrawals[id], device)
-    receipt_means_gone(network, at, id, device)
-  }
-}
-
-// Once any device has a carrier's receipt, that carrier has none of the recording. A receipt is
-// never forgotten, so that stays true.
-pub proof fn receipt_means_gone(
-  network: Network,
-  at: DeviceId,
-  id: RecordingId,
-  carrier: DeviceId,
-) {
-  require at < network.devices.size and network.devices[at].news.has_receipt(id, carrier)
-
-  claim carrier < network.devices.size
-    and network.devices[carrier].has_given_up(id)
-    and not network.devices[carrier].holdings.has(id)
-}
-
-// A withdrawal is complete exactly when every possible holder's receipt is in, and those are the
-// devices that it lists.
-pub proof fn completion_is_exact(network: Network, at: DeviceId, id: RecordingId) {
-  require at < network.devices.size and network.recordings.has(id)
-  require network.devices[at].was_asked(id)
-
-  spec asked = network.devices[at]
-  claim asked.complete_withdrawals.has(id) == every holder: DeviceId {
-    if network.may_have_held(id, holder) { asked.news.receipts.has((id, holder)) }
-  }
-
-  claim if asked.complete_withdrawals.get(id) is some(confirmed) {
-    (every holder: DeviceId { confirmed.has(holder) == network.may_have_held(id, holder) })
-      and every device in network.devices { not device.holdings.has(id) }
-  }
-
-  receipts_are_exact(network, at, id)
-  if asked.complete_withdrawals.get(id) is some(confirmed) {
-    prove every holder: DeviceId {
-      if network.trail.has((id, holder)) { confirmed.has(holder) }
-    } by {
-      trail_is_confirmed(network, at, id, confirmed, holder)
-    }
-
-    prove every position in 0..network.devices.size {
-      not network.devices[position].holdings.has(id)
-    } by {
-      complete_means_gone(network, at, id, position)
-    }
-  }
-}
-
-// A receipt names only possible holders.
-pub proof fn receipts_are_exact(network: Network, at: DeviceId, id: RecordingId) {
-  require at < network.devices.size
-
-  claim every sender: DeviceId {
-    every recipient: DeviceId {
-      if network.devices[at].news.names(id, sender, recipient) {
-        network.may_have_held(id, recipient)
-      }
-    }
-  }
-}
-
-// A device that was asked doesn't stay waiting once everyone that it knows of has confirmed.
-pub proof fn confirmed_means_complete(
-  network: Network,
-  at: DeviceId,
-  id: RecordingId,
-  holders: [DeviceId],
-) {
-  require at < network.devices.size
-
-  spec asked = network.devices[at]
-  claim if asked.was_asked(id) and asked.news.all_confirmed(id, holders) {
-    asked.complete_withdrawals.has(id)
-  }
-
-  if asked.news.all_confirmed(id, holders) {
-    prove every sender: DeviceId {
-      every recipient: DeviceId {
-        if asked.news.names(id, sender, recipient) { holders.has(recipient) }
-      }
-    } by {
-      trail_is_confirmed(network, at, id, holders, recipient)
-    }
-  }
-}
-
-// By induction along the trail: a sender that has confirmed names its recipient in its receipt.
-proof fn trail_is_confirmed(
-  network: Network,
-  at: DeviceId,
-  id: RecordingId,
-  holders: [DeviceId],
-  holder: DeviceId,
-) {
-  require at < network.devices.size and network.devices[at].news.all_confirmed(id, holders)
-  require network.trail.has((id, holder))
-  decreases network.trail[(id, holder)].depth
-
-  claim holders.has(holder)
-
-  if holder != id.origin {
-    trail_is_confirmed(network, at, id, holders, network.trail[(id, holder)].from)
-  }
-}
 
 pub fn Network.new(device_count: Size, archive: DeviceId) -> Network {
   require archive < device_count

@@ -1,0 +1,139 @@
+// The spec functions and lemmas that are only steps toward a proof. None is a promise in itself.
+part of network
+
+spec fn is_true(item: Item, devices: [Device], changes: Changes) -> Bool {
+  match item {
+    :allowed(id, carrier) => changes.is_allowed(id, carrier)
+    :receipt(receipt) =>
+      receipt.device < devices.size and devices[receipt.device].stands_by(receipt)
+    else => true
+  }
+}
+
+pub spec fn remembers(device: Device, before: Device) -> Bool {
+  (every id in before.news.withdrawn { device.knows_withdrawn(id) })
+    and (every key in before.news.changes.dropped { device.news.changes.dropped.has(key) })
+    and before.news.receipts.keys().is_prefix_of(device.news.receipts.keys())
+    and (every id, _ in before.complete_withdrawals { device.complete_withdrawals.has(id) })
+    and every id: RecordingId {
+      if before.was_asked(id) { device.was_asked(id) }
+    }
+}
+
+// A device still knows of a drop, and still has a receipt, that it had before.
+pub proof fn drop_is_remembered(
+  device: Device,
+  before: Device,
+  id: RecordingId,
+  carrier: DeviceId,
+) {
+  require remembers(device, before)
+  claim if before.news.changes.is_dropped(id, carrier) {
+    device.news.changes.is_dropped(id, carrier)
+  }
+
+  claim if before.news.has_receipt(id, carrier) { device.news.has_receipt(id, carrier) }
+}
+
+// What has happened since `before` has made no recording, changed no list, and undone nothing.
+pub spec fn Network.follows(self, before: Network) -> Bool {
+  identical(@recordings, before.recordings)
+    and identical(@changes, before.changes)
+    and @devices.size == before.devices.size
+    and every id, earlier in before.devices { remembers(@devices[id], earlier) }
+}
+
+// Besides that, the trail has only grown by steps between `a` and `b`, and nobody else has a new
+// receipt.
+pub spec fn Network.follows_visit(self, before: Network, a: DeviceId, b: DeviceId) -> Bool {
+  @follows(before) and @only_tells(before, a, b) and every (id, holder), hop in @trail {
+    before.trail.get((id, holder)) == hop
+      or (hop.from == a and holder == b)
+      or (hop.from == b and holder == a)
+  }
+}
+
+pub spec fn Network.only_tells(self, before: Network, a: DeviceId, b: DeviceId) -> Bool {
+  @devices.size == before.devices.size and every id, earlier in before.devices {
+    id == a or id == b or identical(@devices[id].news.receipts, earlier.news.receipts)
+  }
+}
+
+// The only new receipt, if there is one, is the one that `at` has just written for this recording.
+pub spec fn Network.only_confirms(self, before: Network, id: RecordingId, at: DeviceId) -> Bool {
+  @devices.size == before.devices.size and every device, earlier in before.devices {
+    every key, _ in @devices[device].news.receipts {
+      earlier.news.receipts.has(key)
+        or (device == at and key == (id, at) and not earlier.news.changes.dropped.has(key))
+    }
+  }
+}
+
+// Every message that's on its way is between `a` and `b`.
+pub spec fn Network.is_between(self, a: DeviceId, b: DeviceId) -> Bool {
+  every envelope in @in_flight {
+    (envelope.from == a or envelope.from == b) and (envelope.to == a or envelope.to == b)
+  }
+}
+
+// The simulation's trail and the senders' own notes have the same possible holders.
+pub proof fn trail_is_exact(network: Network, id: RecordingId, holder: DeviceId) {
+  claim network.trail.has((id, holder)) == network.may_have_held(id, holder)
+}
+
+// A receipt names only possible holders.
+pub proof fn receipts_are_exact(network: Network, at: DeviceId, id: RecordingId) {
+  require at < network.devices.size
+
+  claim every sender: DeviceId {
+    every recipient: DeviceId {
+      if network.devices[at].news.names(id, sender, recipient) {
+        network.may_have_held(id, recipient)
+      }
+    }
+  }
+}
+
+// A device that was asked doesn't stay waiting once everyone that it knows of has confirmed.
+pub proof fn confirmed_means_complete(
+  network: Network,
+  at: DeviceId,
+  id: RecordingId,
+  holders: [DeviceId],
+) {
+  require at < network.devices.size
+
+  spec asked = network.devices[at]
+  claim if asked.was_asked(id) and asked.news.all_confirmed(id, holders) {
+    asked.complete_withdrawals.has(id)
+  }
+
+  if asked.news.all_confirmed(id, holders) {
+    prove every sender: DeviceId {
+      every recipient: DeviceId {
+        if asked.news.names(id, sender, recipient) { holders.has(recipient) }
+      }
+    } by {
+      trail_is_confirmed(network, at, id, holders, recipient)
+    }
+  }
+}
+
+// By induction along the trail: a sender that has confirmed names its recipient in its receipt.
+proof fn trail_is_confirmed(
+  network: Network,
+  at: DeviceId,
+  id: RecordingId,
+  holders: [DeviceId],
+  holder: DeviceId,
+) {
+  require at < network.devices.size and network.devices[at].news.all_confirmed(id, holders)
+  require network.trail.has((id, holder))
+  decreases network.trail[(id, holder)].depth
+
+  claim holders.has(holder)
+
+  if holder != id.origin {
+    trail_is_confirmed(network, at, id, holders, network.trail[(id, holder)].from)
+  }
+}
