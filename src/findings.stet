@@ -1,5 +1,5 @@
 // Where each recording, each allow and each withdrawn copy stands when a simulation ends.
-import ./network { Network, confirmed_means_complete, receipts_are_exact, trail_is_exact }
+import ./network { Network, confirmed_means_complete, receipts_name_only_holders, trail_is_exact }
 import ./recording { DeviceId, Recording, RecordingId }
 import ./scenario { archive }
 import ./simulation { Delivery, Simulation }
@@ -150,7 +150,7 @@ pub fn awaited(network: Network, id: RecordingId, at: DeviceId) -> List<DeviceId
 
   news = network.devices[at].news
   holders = news.possible_holders(id)
-  proof receipts_are_exact(network, at, id)
+  proof receipts_name_only_holders(network, at, id)
   proof confirmed_means_complete(network, at, id, holders)
   holders.filter(holder => not news.has_receipt(id, holder))
 }

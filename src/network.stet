@@ -24,8 +24,8 @@ pub type Network {
   // piece was ever addressed to, whatever became of that piece.
   pub readonly trail: Map<(RecordingId, DeviceId), Hop> = Map(),
 }
-  claim every id, device in @devices { device.id == id }
-  claim @archive < @devices.size and every device in @devices { device.archive == @archive }
+  // README.md rests on the next five promises, and on those in network/promises.stet.
+  //
   // No device holds any of a recording unless its speaker has listed or allowed that device.
   claim every device in @devices {
     every id, holding in device.holdings {
@@ -38,6 +38,28 @@ pub type Network {
     if envelope.message is :piece(recording, _) {
       @recordings.get(recording.id) == recording and was_permitted(recording, envelope.to, @changes)
     }
+  }
+  // Only a device that was listed or allowed is ever a possible holder.
+  claim every (id, holder), _ in @trail {
+    @recordings.get(id) is some(recording) and was_permitted(recording, holder, @changes)
+  }
+  // The archive first counts a recording as delivered at a moment when it has all of it.
+  claim every method {
+    every id in @devices[@archive].news.delivered {
+      (old self).is_delivered(id) or @devices[@archive].has_archived(id)
+    }
+  }
+  // No other device does before that.
+  claim every device in @devices {
+    every id in device.news.delivered { @is_delivered(id) }
+  }
+  // The remaining claims are steps toward the promises.
+  //
+  // Each device knows which it is, and which is the archive. Those never change.
+  claim every id, device in @devices { device.id == id }
+  claim @archive < @devices.size and every device in @devices { device.archive == @archive }
+  claim every method {
+    @archive == old @archive and @devices.size == old @devices.size
   }
   // The trail has every device that holds a piece, or has one on its way.
   claim every device in @devices {
@@ -63,27 +85,14 @@ pub type Network {
       }
     }
   }
-  // Only a device that was listed or allowed is ever a possible holder.
-  claim every (id, holder), _ in @trail {
-    @recordings.get(id) is some(recording) and was_permitted(recording, holder, @changes)
-  }
-  // Every allow and every receipt is true, wherever it has got to.
+  // Every allow and every receipt is backed by its author, wherever it has got to.
   claim every device in @devices {
-    every item in device.news.items() { is_true(item, @devices, @changes) }
+    every item in device.news.items() { is_backed_by_author(item, @devices, @changes) }
   }
   claim every envelope in @in_flight {
-    every item in envelope.message.items() { is_true(item, @devices, @changes) }
+    every item in envelope.message.items() { is_backed_by_author(item, @devices, @changes) }
   }
-  // The archive first counts a recording as delivered at a moment when it has all of it. No other
-  // device does before that, and no message says so.
-  claim every method {
-    @archive == old @archive and every id in @devices[@archive].news.delivered {
-      (old self).is_delivered(id) or @devices[@archive].has_archived(id)
-    }
-  }
-  claim every device in @devices {
-    every id in device.news.delivered { @is_delivered(id) }
-  }
+  // No news or ack tells of a delivery before the archive has counted it.
   claim every envelope in @in_flight {
     every item in envelope.message.items() {
       if item is :delivered(id) { @is_delivered(id) }
@@ -106,8 +115,7 @@ pub type Network {
     every key, _ in old @trail { @trail.has(key) }
   }
   claim every method {
-    @devices.size == old @devices.size
-      and every id, before in old @devices { remembers(@devices[id], before) }
+    every id, before in old @devices { keeps_requests_and_receipts(@devices[id], before) }
   }
 
 pub fn Network.new(device_count: Size, archive: DeviceId) -> Network {
@@ -150,7 +158,7 @@ pub fn Network.withdraw(edit self, id: RecordingId, at: DeviceId) {
     }
   }
 
-  claim @only_confirms(old self, id, at)
+  claim @no_new_receipt_except(old self, id, at)
 
   @devices[at].withdraw(id)
 }
@@ -185,7 +193,7 @@ pub fn Network.drop(edit self, id: RecordingId, carrier: DeviceId, at: DeviceId)
     identical(@devices[device].complete_withdrawals, before.complete_withdrawals)
   }
 
-  claim @only_confirms(old self, id, at)
+  claim @no_new_receipt_except(old self, id, at)
   claim if carrier != at {
     identical(@devices[at].news.receipts, (old @devices)[at].news.receipts)
   }

@@ -4,7 +4,7 @@ import ./device { Device }
 import ./findings {
   awaited, is_owed, is_status, status_of, unaccounted, unheard_allows, ways_round,
 }
-import ./network { completion_is_exact, receipt_means_gone }
+import ./network { complete_means_gone, completion_is_exact, receipt_means_gone }
 import ./recording { DeviceId, Recording, RecordingId }
 import ./scenario { Scenario }
 import ./simulation { Simulation }
@@ -194,6 +194,7 @@ fn withdrawal_progress(
 
   proof completion_is_exact(network, at, id)
   if simulation.withdrawals[(id, at)].completed_on is some(day) {
+    proof complete_means_gone(network, at, id)
     confirmed = simulation.network.devices[at].complete_withdrawals[id]
     "complete on day {day}, confirmed by {scenario.list_devices(confirmed)}"
   } else {

@@ -2,7 +2,7 @@
 // sees everything, so none of its notes is fed back to one.
 import ./chains { Contacts }
 import ./device { Device }
-import ./network { Network, drop_is_remembered, remembers }
+import ./network { Network, drop_is_remembered, keeps_requests_and_receipts }
 import ./recording { DeviceId, RecordingId }
 import ./scenario { Event, Scenario, archive, permit_list }
 import ./visit { Outcome, Transfer, Turns, Visit }
@@ -253,8 +253,12 @@ proof fn drops_stay_dated(
   confirmed: RecordingId,
   writer: DeviceId,
 ) {
-  require drops_are_dated(drops, before) and network.only_confirms(before, confirmed, writer)
-  require every at, earlier in before.devices { remembers(network.devices[at], earlier) }
+  require drops_are_dated(drops, before)
+    and network.no_new_receipt_except(before, confirmed, writer)
+  require every at, earlier in before.devices {
+    keeps_requests_and_receipts(network.devices[at], earlier)
+  }
+
   require every key in before.changes.dropped { network.changes.dropped.has(key) }
   claim drops_are_dated(drops, network)
 

@@ -44,8 +44,7 @@ pub proof fn receipt_means_gone(
     and not network.devices[carrier].holdings.has(id)
 }
 
-// A withdrawal is complete exactly when every possible holder's receipt is in, and those are the
-// devices that it lists.
+// A withdrawal is complete exactly when every possible holder's receipt is in.
 pub proof fn completion_is_exact(network: Network, at: DeviceId, id: RecordingId) {
   require at < network.devices.size and network.recordings.has(id)
   require network.devices[at].was_asked(id)
@@ -55,53 +54,42 @@ pub proof fn completion_is_exact(network: Network, at: DeviceId, id: RecordingId
     if network.may_have_held(id, holder) { asked.news.receipts.has((id, holder)) }
   }
 
-  claim if asked.complete_withdrawals.get(id) is some(confirmed) {
-    (every holder: DeviceId { confirmed.has(holder) == network.may_have_held(id, holder) })
-      and every device in network.devices { not device.holdings.has(id) }
-  }
-
-  receipts_are_exact(network, at, id)
-  if asked.complete_withdrawals.get(id) is some(confirmed) {
-    prove every holder: DeviceId {
-      if network.trail.has((id, holder)) { confirmed.has(holder) }
-    } by {
-      trail_is_confirmed(network, at, id, confirmed, holder)
-    }
-
-    prove every position in 0..network.devices.size {
-      not network.devices[position].holdings.has(id)
-    } by {
-      complete_means_gone(network, at, id, position)
-    }
-  }
+  receipts_name_only_holders(network, at, id)
+  if asked.complete_withdrawals.has(id) { complete_means_gone(network, at, id) }
 }
 
-// Once any device has declared a withdrawal complete, no device has any of that recording. Every
-// possible holder has confirmed and given it up for good, so a late piece would be refused.
-pub proof fn complete_means_gone(
-  network: Network,
-  at: DeviceId,
-  id: RecordingId,
-  device: DeviceId,
-) {
-  require at < network.devices.size and device < network.devices.size
-  require network.devices[at].complete_withdrawals.has(id)
+// What a complete withdrawal means.
+pub proof fn complete_means_gone(network: Network, at: DeviceId, id: RecordingId) {
+  require at < network.devices.size and network.devices[at].complete_withdrawals.has(id)
 
-  claim not network.devices[device].holdings.has(id)
-  claim if network.trail.has((id, device)) {
-    network.devices[at].complete_withdrawals[id].has(device)
-      and network.devices[at].news.has_receipt(id, device)
-      and network.devices[device].has_given_up(id)
+  // No device has any of the recording.
+  claim every device in network.devices { not device.holdings.has(id) }
+
+  // Every possible holder has confirmed and given it up for good, so a late piece would be refused.
+  claim every holder: DeviceId {
+    if network.may_have_held(id, holder) {
+      network.devices[at].news.has_receipt(id, holder)
+        and holder < network.devices.size
+        and network.devices[holder].has_given_up(id)
+    }
   }
 
-  // Nobody else is said to have confirmed.
-  claim if network.devices[at].complete_withdrawals[id].has(device) {
-    device == id.origin or network.may_have_held(id, device)
+  // Those are exactly the devices that are said to have confirmed.
+  spec confirmed = network.devices[at].complete_withdrawals[id]
+  claim every holder: DeviceId {
+    confirmed.has(holder) == (holder == id.origin or network.may_have_held(id, holder))
   }
 
-  receipts_are_exact(network, at, id)
-  if network.trail.has((id, device)) {
-    trail_is_confirmed(network, at, id, network.devices[at].complete_withdrawals[id], device)
-    receipt_means_gone(network, at, id, device)
+  receipts_name_only_holders(network, at, id)
+  prove every holder: DeviceId {
+    if network.trail.has((id, holder)) {
+      confirmed.has(holder)
+        and holder < network.devices.size
+        and network.devices[holder].has_given_up(id)
+        and not network.devices[holder].holdings.has(id)
+    }
+  } by {
+    trail_is_confirmed(network, at, id, confirmed, holder)
+    receipt_means_gone(network, at, id, holder)
   }
 }

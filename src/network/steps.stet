@@ -1,7 +1,8 @@
 // The spec functions and lemmas that are only steps toward a proof. None is a promise in itself.
 part of network
 
-spec fn is_true(item: Item, devices: [Device], changes: Changes) -> Bool {
+// A speaker did ask for this allow, or its writer stands by this receipt.
+spec fn is_backed_by_author(item: Item, devices: [Device], changes: Changes) -> Bool {
   match item {
     :allowed(id, carrier) => changes.is_allowed(id, carrier)
     :receipt(receipt) =>
@@ -10,7 +11,9 @@ spec fn is_true(item: Item, devices: [Device], changes: Changes) -> Bool {
   }
 }
 
-pub spec fn remembers(device: Device, before: Device) -> Bool {
+// The device still has each withdrawal, drop and receipt that it had, and each speaker's request to
+// withdraw. Those that were complete still are.
+pub spec fn keeps_requests_and_receipts(device: Device, before: Device) -> Bool {
   (every id in before.news.withdrawn { device.knows_withdrawn(id) })
     and (every key in before.news.changes.dropped { device.news.changes.dropped.has(key) })
     and before.news.receipts.keys().is_prefix_of(device.news.receipts.keys())
@@ -27,7 +30,7 @@ pub proof fn drop_is_remembered(
   id: RecordingId,
   carrier: DeviceId,
 ) {
-  require remembers(device, before)
+  require keeps_requests_and_receipts(device, before)
   claim if before.news.changes.is_dropped(id, carrier) {
     device.news.changes.is_dropped(id, carrier)
   }
@@ -40,27 +43,40 @@ pub spec fn Network.follows(self, before: Network) -> Bool {
   identical(@recordings, before.recordings)
     and identical(@changes, before.changes)
     and @devices.size == before.devices.size
-    and every id, earlier in before.devices { remembers(@devices[id], earlier) }
+    and every id, earlier in before.devices { keeps_requests_and_receipts(@devices[id], earlier) }
 }
 
 // Besides that, the trail has only grown by steps between `a` and `b`, and nobody else has a new
 // receipt.
 pub spec fn Network.follows_visit(self, before: Network, a: DeviceId, b: DeviceId) -> Bool {
-  @follows(before) and @only_tells(before, a, b) and every (id, holder), hop in @trail {
-    before.trail.get((id, holder)) == hop
-      or (hop.from == a and holder == b)
-      or (hop.from == b and holder == a)
-  }
+  @follows(before)
+    and @no_new_receipts_except_at(before, a, b)
+    and every (id, holder), hop in @trail {
+      before.trail.get((id, holder)) == hop
+        or (hop.from == a and holder == b)
+        or (hop.from == b and holder == a)
+    }
 }
 
-pub spec fn Network.only_tells(self, before: Network, a: DeviceId, b: DeviceId) -> Bool {
+// No device has a new receipt, unless it's `a` or `b`.
+pub spec fn Network.no_new_receipts_except_at(
+  self,
+  before: Network,
+  a: DeviceId,
+  b: DeviceId,
+) -> Bool {
   @devices.size == before.devices.size and every id, earlier in before.devices {
     id == a or id == b or identical(@devices[id].news.receipts, earlier.news.receipts)
   }
 }
 
 // The only new receipt, if there is one, is the one that `at` has just written for this recording.
-pub spec fn Network.only_confirms(self, before: Network, id: RecordingId, at: DeviceId) -> Bool {
+pub spec fn Network.no_new_receipt_except(
+  self,
+  before: Network,
+  id: RecordingId,
+  at: DeviceId,
+) -> Bool {
   @devices.size == before.devices.size and every device, earlier in before.devices {
     every key, _ in @devices[device].news.receipts {
       earlier.news.receipts.has(key)
@@ -82,7 +98,7 @@ pub proof fn trail_is_exact(network: Network, id: RecordingId, holder: DeviceId)
 }
 
 // A receipt names only possible holders.
-pub proof fn receipts_are_exact(network: Network, at: DeviceId, id: RecordingId) {
+pub proof fn receipts_name_only_holders(network: Network, at: DeviceId, id: RecordingId) {
   require at < network.devices.size
 
   claim every sender: DeviceId {
@@ -134,6 +150,10 @@ proof fn trail_is_confirmed(
   claim holders.has(holder)
 
   if holder != id.origin {
-    trail_is_confirmed(network, at, id, holders, network.trail[(id, holder)].from)
+    sender = network.trail[(id, holder)].from
+    trail_is_confirmed(network, at, id, holders, sender)
+
+    // Without this step, the proof takes a long search.
+    prove network.devices[at].news.names(id, sender, holder)
   }
 }
