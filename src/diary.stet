@@ -3,6 +3,7 @@ import ./device { Device }
 import ./network { Network }
 import ./news { Item, Receipt }
 import ./recording { DeviceId, RecordingId }
+import ./requests { ListChange }
 import ./scenario { Action, Event, Scenario }
 import ./simulation { Simulation }
 import ./visit { Transfer }
@@ -27,8 +28,8 @@ pub fn play_and_tell(edit simulation: Simulation, scenario: Scenario, event: Eve
 
   for before in snapshots {
     lines.append(completions(scenario, simulation.network, before))
-    for (id, carrier) in completed_drops(simulation, before, drop_count) {
-      lines.push(drop_line(scenario, id, carrier, before.device))
+    for drop in completed_drops(simulation, before, drop_count) {
+      lines.push(drop_line(scenario, drop))
     }
   }
 
@@ -133,26 +134,23 @@ fn completions(scenario: Scenario, network: Network, before: Snapshot) -> List<T
 
 // A drop completes as its receipt arrives, or as it's asked for if the receipt came first. There
 // were `drop_count` requests before the event.
-fn completed_drops(
-  simulation: Simulation,
-  before: Snapshot,
-  drop_count: Size,
-) -> List<(RecordingId, DeviceId)> {
+fn completed_drops(simulation: Simulation, before: Snapshot, drop_count: Size) -> List<ListChange> {
   news = simulation.network.devices[before.device].news
   if simulation.drops.size > drop_count {
-    (id, carrier, _) = simulation.drops.key_at(drop_count)
-    return if news.has_receipt(id, carrier) { [(id, carrier)] } else { [] }
+    drop = simulation.drops.key_at(drop_count)
+    return if news.has_receipt(drop.recording, drop.carrier) { [drop] } else { [] }
   }
 
   news.entries[before.heard..].filter_map(entry => {
-    :receipt(Receipt { recording: id, device: carrier, .. }) = entry.item else return none
-    if simulation.drops.has((id, carrier, before.device)) { (id, carrier) } else { none }
+    :receipt(Receipt { recording, device: carrier, .. }) = entry.item else return none
+    drop = ListChange { recording, carrier, asked_at: before.device }
+    if simulation.drops.has(drop) { drop } else { none }
   })
 }
 
-fn drop_line(scenario: Scenario, id: RecordingId, carrier: DeviceId, at: DeviceId) -> Text {
-  drop = "the drop of {scenario.device_name(carrier)} from {scenario.recording_name(id)}"
-  "{scenario.device_name(at)} declares {drop} complete"
+fn drop_line(scenario: Scenario, drop: ListChange) -> Text {
+  (carrier, name) = (scenario.device_name(drop.carrier), scenario.recording_name(drop.recording))
+  "{scenario.device_name(drop.asked_at)} declares the drop of {carrier} from {name} complete"
 }
 
 fn transfer_line(scenario: Scenario, network: Network, transfer: Transfer) -> Text {

@@ -1,6 +1,7 @@
 // Where each recording, each allow and each withdrawn copy stands when a simulation ends.
 import ./network { Network, confirmed_means_complete, receipts_name_only_holders, trail_is_exact }
 import ./recording { DeviceId, Recording, RecordingId }
+import ./requests { ListChange, Withdrawal }
 import ./scenario { archive }
 import ./simulation { Delivery, Simulation }
 
@@ -100,9 +101,8 @@ pub fn ways_round(recording: Recording, simulation: Simulation) -> List<DeviceId
   ways
 }
 
-// The allows that a speaker should ask for again, in the order asked. Each has the recording, the
-// carrier and the device that was asked.
-pub fn unheard_allows(simulation: Simulation) -> List<(RecordingId, DeviceId, DeviceId)> {
+// The allows that a speaker should ask for again, in the order asked.
+pub fn unheard_allows(simulation: Simulation) -> List<ListChange> {
   // Until a recording is delivered or withdrawn, its first device knows of everyone on its final
   // list, or else each request for that carrier is here.
   claim every event in simulation.played {
@@ -114,12 +114,13 @@ pub fn unheard_allows(simulation: Simulation) -> List<(RecordingId, DeviceId, De
         and not simulation.network.changes.is_dropped(id, carrier) {
       recording.permitted.has(carrier)
         or first.news.changes.is_allowed(id, carrier)
-        or result.has((id, carrier, at))
+        or result.has(ListChange { recording: id, carrier, asked_at: at })
     }
   }
 
   network = simulation.network
-  simulation.allows.keys().filter(((id, carrier, _)) => {
+  simulation.allows.keys().filter(allow => {
+    (id, carrier) = (allow.recording, allow.carrier)
     not simulation.deliveries.has(id)
       and not network.devices[id.origin].news.changes.is_allowed(id, carrier)
       and not network.recordings[id].permitted.has(carrier)
@@ -159,11 +160,13 @@ pub fn awaited(network: Network, id: RecordingId, at: DeviceId) -> List<DeviceId
 pub spec fn is_owed(simulation: Simulation, id: RecordingId, holder: DeviceId) -> Bool {
   network = simulation.network
   withdrawal_lacks_it = simulation.is_withdrawn(id) and every at, device in network.devices {
-    not (simulation.withdrawals.has((id, at)) and device.news.receipts.has((id, holder)))
+    not (simulation.withdrawals.has(Withdrawal { recording: id, asked_at: at })
+      and device.news.receipts.has((id, holder)))
   }
 
   drop_lacks_it = network.changes.is_dropped(id, holder) and every at, device in network.devices {
-    not (simulation.drops.has((id, holder, at)) and device.news.receipts.has((id, holder)))
+    not (simulation.drops.has(ListChange { recording: id, carrier: holder, asked_at: at })
+      and device.news.receipts.has((id, holder)))
   }
 
   holder < network.devices.size
@@ -226,7 +229,10 @@ fn owes_receipt(
   holder: DeviceId,
 ) -> Bool {
   proved require holder < simulation.network.devices.size
-  proved require every at: DeviceId { asked_at.has(at) == simulation.withdrawals.has((id, at)) }
+  proved require every at: DeviceId {
+    asked_at.has(at) == simulation.withdrawals.has(Withdrawal { recording: id, asked_at: at })
+  }
+
   claim result == is_owed(simulation, id, holder)
 
   network = simulation.network
@@ -236,8 +242,11 @@ fn owes_receipt(
   drop_lacks_it = network.changes.is_dropped(id, holder)
     and network.trail.has((id, holder))
     and not network.devices.any(
-      device => simulation.drops.has((id, holder, device.id))
-        and device.news.has_receipt(id, holder)
+      device => simulation.drops.has(ListChange {
+        recording: id,
+        carrier: holder,
+        asked_at: device.id,
+      }) and device.news.has_receipt(id, holder)
     )
   withdrawal_lacks_it or drop_lacks_it
 }

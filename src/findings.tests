@@ -63,8 +63,9 @@ test "if the same pairs keep meeting, all that can be delivered is, and withdraw
   }
 
   everyone: List<DeviceId> = List.filled_by(sizes.laptops + 1, device => device)
-  for (id, at), withdrawal in simulation.withdrawals {
-    expect (withdrawal.completed_on is not none) == linked(scenario, at, everyone).has(id.origin)
+  for withdrawal, dates in simulation.withdrawals {
+    expect (dates.completed_on is not none)
+      == linked(scenario, withdrawal.asked_at, everyone).has(withdrawal.recording.origin)
   }
 }
 

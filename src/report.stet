@@ -6,6 +6,7 @@ import ./findings {
 }
 import ./network { complete_means_gone, completion_is_exact, receipt_means_gone }
 import ./recording { DeviceId, Recording, RecordingId }
+import ./requests { ListChange, Withdrawal }
 import ./scenario { Scenario }
 import ./simulation { Simulation }
 
@@ -135,12 +136,12 @@ fn holders(scenario: Scenario, simulation: Simulation, id: RecordingId) -> Text 
 }
 
 fn allow_rows(scenario: Scenario, simulation: Simulation) -> List<Row> {
-  unheard_allows(simulation).map(((id, carrier, at)) => {
-    day = simulation.allows[(id, carrier, at)]
+  unheard_allows(simulation).map(allow => {
+    (carrier, at) = (scenario.device_name(allow.carrier), scenario.device_name(allow.asked_at))
     [
-      scenario.recording_name(id),
-      "{scenario.device_name(carrier)} allowed at {scenario.device_name(at)} on day {day}",
-      "{scenario.device_name(id.origin)} hasn't heard",
+      scenario.recording_name(allow.recording),
+      "{carrier} allowed at {at} on day {simulation.allows[allow]}",
+      "{scenario.device_name(allow.recording.origin)} hasn't heard",
     ]
   })
 }
@@ -148,29 +149,29 @@ fn allow_rows(scenario: Scenario, simulation: Simulation) -> List<Row> {
 fn withdrawal_rows(scenario: Scenario, simulation: Simulation) -> List<Row> {
   // Each request has a row of its own, which is true.
   claim result.size == simulation.withdrawals.size
-  claim every position, (id, at) in simulation.withdrawals.keys() {
+  claim every position, withdrawal in simulation.withdrawals.keys() {
     row = result[position]
-    withdrawal = simulation.withdrawals[(id, at)]
+    day = simulation.withdrawals[withdrawal].asked_on
     row.size == 3
-      and row[0] == scenario.recording_name(id)
-      and row[1] == "asked at {scenario.device_name(at)} on day {withdrawal.asked_on}"
-      and row[2] == withdrawal_progress(scenario, simulation, id, at)
+      and row[0] == scenario.recording_name(withdrawal.recording)
+      and row[1] == "asked at {scenario.device_name(withdrawal.asked_at)} on day {day}"
+      and row[2] == withdrawal_progress(scenario, simulation, withdrawal)
   }
 
-  simulation.withdrawals.keys().map(((id, at)) => [
-    scenario.recording_name(id),
-    "asked at {scenario.device_name(at)} on day {simulation.withdrawals[(id, at)].asked_on}",
-    withdrawal_progress(scenario, simulation, id, at),
-  ])
+  simulation.withdrawals.keys().map(withdrawal => {
+    day = simulation.withdrawals[withdrawal].asked_on
+    [
+      scenario.recording_name(withdrawal.recording),
+      "asked at {scenario.device_name(withdrawal.asked_at)} on day {day}",
+      withdrawal_progress(scenario, simulation, withdrawal),
+    ]
+  })
 }
 
-fn withdrawal_progress(
-  scenario: Scenario,
-  simulation: Simulation,
-  id: RecordingId,
-  at: DeviceId,
-) -> Text {
-  require simulation.withdrawals.has((id, at))
+fn withdrawal_progress(scenario: Scenario, simulation: Simulation, withdrawal: Withdrawal) -> Text {
+  require simulation.withdrawals.has(withdrawal)
+  spec id = withdrawal.recording
+  spec at = withdrawal.asked_at
 
   // A speaker reads "complete" exactly when every possible holder's receipt has reached the device
   // that was asked. No device has any of the recording then.
@@ -184,7 +185,7 @@ fn withdrawal_progress(
   }
 
   // The row names exactly the possible holders, or else exactly those that are awaited.
-  claim if simulation.withdrawals[(id, at)].completed_on is some(day) {
+  claim if simulation.withdrawals[withdrawal].completed_on is some(day) {
     network.devices[at].complete_withdrawals.get(id) is some(confirmed)
       and result == "complete on day {day}, confirmed by {scenario.list_devices(confirmed)}"
       and every holder: DeviceId { confirmed.has(holder) == network.may_have_held(id, holder) }
@@ -193,64 +194,60 @@ fn withdrawal_progress(
   }
 
   proof completion_is_exact(network, at, id)
-  if simulation.withdrawals[(id, at)].completed_on is some(day) {
+  if simulation.withdrawals[withdrawal].completed_on is some(day) {
     proof complete_means_gone(network, at, id)
-    confirmed = simulation.network.devices[at].complete_withdrawals[id]
+    asked = simulation.network.devices[withdrawal.asked_at]
+    confirmed = asked.complete_withdrawals[withdrawal.recording]
     "complete on day {day}, confirmed by {scenario.list_devices(confirmed)}"
   } else {
-    "open, waiting for {scenario.list_devices(awaited(simulation.network, id, at))}"
+    missing = awaited(simulation.network, withdrawal.recording, withdrawal.asked_at)
+    "open, waiting for {scenario.list_devices(missing)}"
   }
 }
 
 fn drop_rows(scenario: Scenario, simulation: Simulation) -> List<Row> {
   // Each request has a row of its own, which is true.
   claim result.size == simulation.drops.size
-  claim every position, (id, carrier, at) in simulation.drops.keys() {
+  claim every position, drop in simulation.drops.keys() {
     row = result[position]
-    day = simulation.drops[(id, carrier, at)].asked_on
+    (carrier, at) = (scenario.device_name(drop.carrier), scenario.device_name(drop.asked_at))
     row.size == 3
-      and row[0] == scenario.recording_name(id)
-      and row[1]
-        == "{scenario.device_name(carrier)} dropped at {scenario.device_name(at)} on day {day}"
-      and row[2] == drop_progress(scenario, simulation, id, carrier, at)
+      and row[0] == scenario.recording_name(drop.recording)
+      and row[1] == "{carrier} dropped at {at} on day {simulation.drops[drop].asked_on}"
+      and row[2] == drop_progress(scenario, simulation, drop)
   }
 
-  simulation.drops.keys().map(((id, carrier, at)) => {
-    day = simulation.drops[(id, carrier, at)].asked_on
+  simulation.drops.keys().map(drop => {
+    (carrier, at) = (scenario.device_name(drop.carrier), scenario.device_name(drop.asked_at))
     [
-      scenario.recording_name(id),
-      "{scenario.device_name(carrier)} dropped at {scenario.device_name(at)} on day {day}",
-      drop_progress(scenario, simulation, id, carrier, at),
+      scenario.recording_name(drop.recording),
+      "{carrier} dropped at {at} on day {simulation.drops[drop].asked_on}",
+      drop_progress(scenario, simulation, drop),
     ]
   })
 }
 
-fn drop_progress(
-  scenario: Scenario,
-  simulation: Simulation,
-  id: RecordingId,
-  carrier: DeviceId,
-  at: DeviceId,
-) -> Text {
-  require simulation.drops.has((id, carrier, at))
+fn drop_progress(scenario: Scenario, simulation: Simulation, drop: ListChange) -> Text {
+  require simulation.drops.has(drop)
 
   // A speaker reads "complete" exactly when the carrier's receipt has reached the device that was
   // asked. The carrier has none of the recording then.
   spec devices = simulation.network.devices
-  claim result.starts_with("complete") == devices[at].news.receipts.has((id, carrier))
-  claim if result.starts_with("complete") { not devices[carrier].holdings.has(id) }
+  claim result.starts_with("complete")
+    == devices[drop.asked_at].news.receipts.has((drop.recording, drop.carrier))
+  claim if result.starts_with("complete") { not devices[drop.carrier].holdings.has(drop.recording) }
 
-  claim if simulation.drops[(id, carrier, at)].completed_on is some(day) {
+  claim if simulation.drops[drop].completed_on is some(day) {
     result == "complete on day {day}"
   } else {
-    result == "open, waiting for {scenario.device_name(carrier)}"
+    result == "open, waiting for {scenario.device_name(drop.carrier)}"
   }
 
-  if simulation.drops[(id, carrier, at)].completed_on is some(day) {
-    proof receipt_means_gone(simulation.network, at, id, carrier)
+  if simulation.drops[drop].completed_on is some(day) {
+    proof receipt_means_gone(simulation.network, drop.asked_at, drop.recording, drop.carrier)
     "complete on day {day}"
   } else {
-    "open, waiting for {scenario.device_name(carrier)}"
+    "open, waiting for {scenario.device_name(drop.carrier)}"
   }
 }
 

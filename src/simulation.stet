@@ -4,16 +4,15 @@ import ./chains { Contacts }
 import ./device { Device }
 import ./network { Network, drop_is_remembered, keeps_requests_and_receipts }
 import ./recording { DeviceId, RecordingId }
+import ./requests { ListChange, Withdrawal }
 import ./scenario { Event, Scenario, archive, permit_list }
 import ./visit { Outcome, Transfer, Turns, Visit }
 
 pub data Delivery { day: Int, route: List<DeviceId> }
 
-// A withdrawal or a drop.
-pub data Request { asked_on: Int, completed_on: Int? = none }
+pub data Dates { asked_on: Int, completed_on: Int? = none }
 
-// By recording, carrier, and the device where the speaker asked.
-pub type Drops = Map<(RecordingId, DeviceId, DeviceId), Request>
+pub type Drops = Map<ListChange, Dates>
 
 pub type Simulation {
   pub readonly network: Network,
@@ -22,11 +21,10 @@ pub type Simulation {
   pub readonly visit_count: Int = 0,
   pub readonly cut_count: Int = 0,
   pub readonly deliveries: Map<RecordingId, Delivery> = Map(),
-  // By recording, and the device where the speaker asked.
-  pub readonly withdrawals: Map<(RecordingId, DeviceId), Request> = Map(),
+  pub readonly withdrawals: Map<Withdrawal, Dates> = Map(),
   pub readonly drops: Drops = Map(),
-  // The day that each allow was first asked for, by recording, carrier and the device asked.
-  pub readonly allows: Map<(RecordingId, DeviceId, DeviceId), Int> = Map(),
+  // The day that each allow was first asked for.
+  pub readonly allows: Map<ListChange, Int> = Map(),
   // The way that each whole copy's last piece came.
   routes: Map<(RecordingId, DeviceId), List<DeviceId>> = Map(),
   // The events so far. Only claims read it, and it isn't stored.
@@ -38,10 +36,10 @@ pub type Simulation {
       :record(recording) => @network.recordings.get(recording.id) == recording
       :visit(visit) => @contacts.have_met(visit.first, visit.second)
         and @contacts.have_met(visit.second, visit.first)
-      :withdraw(id, at) => @withdrawals.has((id, at))
-      :allow(id, carrier, at) =>
-        @network.changes.is_allowed(id, carrier) and @allows.has((id, carrier, at))
-      :drop(id, carrier, at) => @drops.has((id, carrier, at))
+      :withdraw(id, at) => @withdrawals.has(Withdrawal { recording: id, asked_at: at })
+      :allow(id, carrier, at) => @network.changes.is_allowed(id, carrier)
+        and @allows.has(ListChange { recording: id, carrier, asked_at: at })
+      :drop(id, carrier, at) => @drops.has(ListChange { recording: id, carrier, asked_at: at })
     }
   }
   // Nothing has happened without an event.
@@ -62,12 +60,14 @@ pub type Simulation {
       }
     }
   }
-  claim every (id, at), withdrawal in @withdrawals {
+  claim every key, withdrawal in @withdrawals {
+    (id, at) = (key.recording, key.asked_at)
     any event in @played {
       event.action == :withdraw(id, at) and event.day == withdrawal.asked_on
     }
   }
-  claim every (id, carrier, at), request in @drops {
+  claim every key, request in @drops {
+    (id, carrier, at) = (key.recording, key.carrier, key.asked_at)
     any event in @played {
       event.action is :drop(recording, dropped, asked)
         and recording == id
@@ -94,11 +94,9 @@ pub type Simulation {
   // carrier's receipt.
   claim drops_are_dated(@drops, @network)
 
-spec fn withdrawals_are_dated(
-  withdrawals: Map<(RecordingId, DeviceId), Request>,
-  network: Network,
-) -> Bool {
-  every (id, at), withdrawal in withdrawals {
+spec fn withdrawals_are_dated(withdrawals: Map<Withdrawal, Dates>, network: Network) -> Bool {
+  every key, withdrawal in withdrawals {
+    (id, at) = (key.recording, key.asked_at)
     at < network.devices.size
       and network.recordings.has(id)
       and network.devices[at].was_asked(id)
@@ -108,7 +106,8 @@ spec fn withdrawals_are_dated(
 }
 
 spec fn drops_are_dated(drops: Drops, network: Network) -> Bool {
-  every (id, carrier, at), request in drops {
+  every key, request in drops {
+    (id, carrier, at) = (key.recording, key.carrier, key.asked_at)
     at < network.devices.size
       and network.changes.is_dropped(id, carrier)
       and network.devices[at].news.changes.is_dropped(id, carrier)
@@ -153,14 +152,18 @@ pub fn run(scenario: Scenario) -> Simulation {
 }
 
 pub spec fn Simulation.is_withdrawn(self, id: RecordingId) -> Bool {
-  any at: DeviceId { @withdrawals.has((id, at)) }
+  any at: DeviceId { @withdrawals.has(Withdrawal { recording: id, asked_at: at }) }
 }
 
 // The devices where a speaker has asked to withdraw this recording.
 pub fn Simulation.asked_at(self, id: RecordingId) -> List<DeviceId> {
-  claim every at: DeviceId { result.has(at) == @withdrawals.has((id, at)) }
+  claim every at: DeviceId {
+    result.has(at) == @withdrawals.has(Withdrawal { recording: id, asked_at: at })
+  }
 
-  @network.devices.map(device => device.id).filter(at => @withdrawals.has((id, at)))
+  @network.devices
+    .map(device => device.id)
+    .filter(at => @withdrawals.has(Withdrawal { recording: id, asked_at: at }))
 }
 
 // Returns what was transferred, which is nothing unless the event is a visit.
@@ -195,14 +198,17 @@ pub fn Simulation.play(edit self, event: Event) -> Outcome {
     :withdraw(id, at) => {
       @network.withdraw(id, at)
       proof drops_stay_dated(@drops, before, @network, id, at)
-      edit withdrawal = @withdrawals.get_or_insert((id, at), Request { asked_on: event.day })
+      edit withdrawal = @withdrawals.get_or_insert(
+        Withdrawal { recording: id, asked_at: at },
+        Dates { asked_on: event.day },
+      )
       withdrawal.date_if_complete(id, @network.devices[at], event.day)
       prove withdrawals_are_dated(@withdrawals, @network)
       prove drops_are_dated(@drops, @network)
     }
     :allow(id, carrier, at) => {
       @network.allow(id, carrier, at)
-      _ = @allows.get_or_insert((id, carrier, at), event.day)
+      _ = @allows.get_or_insert(ListChange { recording: id, carrier, asked_at: at }, event.day)
       proof drops_stay_dated(@drops, before, @network, id, at)
       prove withdrawals_are_dated(@withdrawals, @network)
       prove drops_are_dated(@drops, @network)
@@ -210,7 +216,10 @@ pub fn Simulation.play(edit self, event: Event) -> Outcome {
     :drop(id, carrier, at) => {
       @network.drop(id, carrier, at)
       proof drops_stay_dated(@drops, before, @network, id, at)
-      edit request = @drops.get_or_insert((id, carrier, at), Request { asked_on: event.day })
+      edit request = @drops.get_or_insert(
+        ListChange { recording: id, carrier, asked_at: at },
+        Dates { asked_on: event.day },
+      )
       if @network.devices[at].news.has_receipt(id, carrier) { request.date(event.day) }
       prove withdrawals_are_dated(@withdrawals, @network)
       prove drops_are_dated(@drops, @network)
@@ -222,25 +231,22 @@ pub fn Simulation.play(edit self, event: Event) -> Outcome {
   outcome
 }
 
-fn date_completions(
-  edit withdrawals: Map<(RecordingId, DeviceId), Request>,
-  network: Network,
-  day: Int,
-) {
+fn date_completions(edit withdrawals: Map<Withdrawal, Dates>, network: Network, day: Int) {
   claim withdrawals.keys() == (old withdrawals).keys()
-  claim every (id, at), before in old withdrawals {
-    withdrawals.get((id, at)) == before.dated(
+  claim every key, before in old withdrawals {
+    (id, at) = (key.recording, key.asked_at)
+    withdrawals.get(key) == before.dated(
       at < network.devices.size and network.devices[at].complete_withdrawals.has(id),
       day,
     )
   }
 
-  for (id, at), edit withdrawal in withdrawals {
+  for Withdrawal { recording: id, asked_at: at }, edit withdrawal in withdrawals {
     withdrawal.date_if_complete(id, network.devices[at], day)
   }
 }
 
-fn Request.date_if_complete(edit self, id: RecordingId, asked: Device, day: Int) {
+fn Dates.date_if_complete(edit self, id: RecordingId, asked: Device, day: Int) {
   if @completed_on is none and asked.complete_withdrawals.has(id) { @completed_on = day }
 }
 
@@ -262,12 +268,14 @@ proof fn drops_stay_dated(
   require every key in before.changes.dropped { network.changes.dropped.has(key) }
   claim drops_are_dated(drops, network)
 
-  prove every (id, carrier, at), _ in drops {
+  prove every key, _ in drops {
+    (id, carrier, at) = (key.recording, key.carrier, key.asked_at)
     at < network.devices.size
       and network.devices[at].news.changes.is_dropped(id, carrier)
       and network.devices[at].news.has_receipt(id, carrier)
         == before.devices[at].news.has_receipt(id, carrier)
   } by {
+    (id, carrier, at) = (key.recording, key.carrier, key.asked_at)
     drop_is_remembered(network.devices[at], before.devices[at], id, carrier)
   }
 }
@@ -304,16 +312,17 @@ fn run_visit(
 
   date_drops(edit drops, network.devices[visit.first], known_to_first, day)
   date_drops(edit drops, network.devices[visit.second], known_to_second, day)
-  prove every (id, carrier, at), earlier in undated {
+  prove every key, earlier in undated {
+    (id, carrier, at) = (key.recording, key.carrier, key.asked_at)
     at < network.devices.size
       and network.devices[at].news.changes.is_dropped(id, carrier)
       and (earlier.completed_on is none or network.devices[at].news.has_receipt(id, carrier))
-      and drops.get((id, carrier, at))
-        == earlier.dated(network.devices[at].news.receipts.has((id, carrier)), day)
+      and drops.get(key) == earlier.dated(network.devices[at].news.receipts.has((id, carrier)), day)
   } by {
+    (id, carrier, at) = (key.recording, key.carrier, key.asked_at)
     drop_is_remembered(network.devices[at], before.devices[at], id, carrier)
     if at == visit.first {
-      prove drops.get((id, carrier, at)) == earlier.dated(
+      prove drops.get(key) == earlier.dated(
         network.devices[at].news.receipts.keys()[known_to_first..].has((id, carrier)),
         day,
       )
@@ -329,29 +338,32 @@ fn date_drops(edit drops: Drops, asked: Device, known: Size, day: Int) {
   proved require known <= asked.news.receipts.size
   spec arrived = asked.news.receipts.keys()
   claim drops.keys() == (old drops).keys()
-  claim every (id, carrier, at), before in old drops {
-    drops.get((id, carrier, at))
-      == before.dated(at == asked.id and arrived[known..].has((id, carrier)), day)
+  claim every key, before in old drops {
+    (id, carrier, at) = (key.recording, key.carrier, key.asked_at)
+    drops.get(key) == before.dated(at == asked.id and arrived[known..].has((id, carrier)), day)
   }
 
   for position in known..asked.news.receipts.size {
     invariant drops.keys() == (old drops).keys()
-    invariant every (id, carrier, at), before in old drops {
-      drops.get((id, carrier, at))
+    invariant every key, before in old drops {
+      (id, carrier, at) = (key.recording, key.carrier, key.asked_at)
+      drops.get(key)
         == before.dated(at == asked.id and arrived[known..position].has((id, carrier)), day)
     }
 
     (id, carrier) = asked.news.receipts.key_at(position)
-    if edit drops.get((id, carrier, asked.id)) is some(request) { request.date(day) }
+    if edit drops.get(ListChange { recording: id, carrier, asked_at: asked.id }) is some(request) {
+      request.date(day)
+    }
   }
 }
 
-fn Request.date(edit self, day: Int) {
+fn Dates.date(edit self, day: Int) {
   if @completed_on is none { @completed_on = day }
 }
 
 // A request's dates never change, and it's complete on the day of the event that completes it.
-spec fn Request.follows(self, before: Request?, day: Int) -> Bool {
+spec fn Dates.follows(self, before: Dates?, day: Int) -> Bool {
   @asked_on == (before?.asked_on else day)
     and if before is some(earlier) and earlier.completed_on is not none {
       @completed_on == earlier.completed_on
@@ -360,8 +372,8 @@ spec fn Request.follows(self, before: Request?, day: Int) -> Bool {
     }
 }
 
-spec fn Request.dated(self, is_complete: Bool, day: Int) -> Request {
-  if is_complete and @completed_on is none { Request { ..self, completed_on: day } } else { self }
+spec fn Dates.dated(self, is_complete: Bool, day: Int) -> Dates {
+  if is_complete and @completed_on is none { Dates { ..self, completed_on: day } } else { self }
 }
 
 fn Simulation.note_routes(edit self, event: Event, outcome: Outcome) {

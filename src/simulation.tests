@@ -46,7 +46,9 @@ test "a withdrawal is dated from the first time of asking to the last receipt" {
     day 6
     visit ana vault
     """)
-  expect simulation.withdrawals.get((song, ana)) == Request { asked_on: 2, completed_on: 5 }
-  expect simulation.withdrawals.get((song, ben)) == Request { asked_on: 3 }
+  expect simulation.withdrawals.get(Withdrawal { recording: song, asked_at: ana })
+    == Dates { asked_on: 2, completed_on: 5 }
+  expect simulation.withdrawals.get(Withdrawal { recording: song, asked_at: ben })
+    == Dates { asked_on: 3 }
   expect simulation.network.devices[archive].holdings.is_empty()
 }
