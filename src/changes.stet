@@ -53,3 +53,11 @@ pub spec fn Changes.list(self, recording: Recording) -> [DeviceId] {
     carrier => not @dropped.has((recording.id, carrier))
   )
 }
+
+pub spec fn Changes.keeps_drops_of(self, before: Changes) -> Bool {
+  every id: RecordingId {
+    every carrier: DeviceId {
+      if before.is_dropped(id, carrier) { @is_dropped(id, carrier) }
+    }
+  }
+}

@@ -57,9 +57,9 @@ pub type Device {
   claim every id in @open_withdrawals { @news.withdrawn.has(id) }
   // A withdrawal is complete only when it has a receipt from everyone that the receipts lead to.
   claim every id, holders in @complete_withdrawals { @news.all_confirmed(id, holders) }
-  // A complete withdrawal stays complete.
+  // A complete withdrawal stays complete, and new ones come after the old.
   claim every method {
-    every id, _ in old @complete_withdrawals { @complete_withdrawals.has(id) }
+    (old @complete_withdrawals).keys().is_prefix_of(@complete_withdrawals.keys())
   }
   // A device never forgets a recipient, and adds none once it has given the recording up.
   claim every method {
@@ -240,6 +240,8 @@ pub fn Device.drop(edit self, id: RecordingId, carrier: DeviceId) {
 }
 
 pub fn Device.meet(edit self, peer: DeviceId) {
+  claim if (old self).is_prompt() { @is_prompt() }
+
   if not @news.contacts.have_met(@id, peer) { @news.add(@news.witnessed(:met(@id, peer))) }
 }
 

@@ -16,8 +16,10 @@ type Snapshot { device: DeviceId, heard: Size, complete: Size }
 pub fn play_and_tell(edit simulation: Simulation, scenario: Scenario, event: Event) -> Text {
   claim simulation.played == old simulation.played + [event]
 
-  snapshots = participants(event.action).map(device => snapshot(simulation.network, device))
-  drop_count = simulation.drops.size
+  (first, second) = event.action.participants()
+  var snapshots: List<Snapshot> = [snapshot(simulation.network, first)]
+  if second != first { snapshots.push(snapshot(simulation.network, second)) }
+  drop_count = simulation.requests.drops.size
   outcome = simulation.play(event)
 
   sent = Set.of(outcome.transfers.map(transfer => transfer.recording))
@@ -48,14 +50,6 @@ pub fn play_and_tell(edit simulation: Simulation, scenario: Scenario, event: Eve
   var entry = "Day {event.day}: {headline(scenario, event.action)}\n"
   for line in lines { entry.add("  {line}\n") }
   entry
-}
-
-fn participants(action: Action) -> List<DeviceId> {
-  match action {
-    :record(_) => []
-    :visit(visit) => [visit.first, visit.second]
-    :withdraw(_, at) | :allow(_, _, at) | :drop(_, _, at) => [at]
-  }
 }
 
 fn snapshot(network: Network, id: DeviceId) -> Snapshot {
@@ -136,15 +130,15 @@ fn completions(scenario: Scenario, network: Network, before: Snapshot) -> List<T
 // were `drop_count` requests before the event.
 fn completed_drops(simulation: Simulation, before: Snapshot, drop_count: Size) -> List<ListChange> {
   news = simulation.network.devices[before.device].news
-  if simulation.drops.size > drop_count {
-    drop = simulation.drops.key_at(drop_count)
+  if simulation.requests.drops.size > drop_count {
+    drop = simulation.requests.drops.key_at(drop_count)
     return if news.has_receipt(drop.recording, drop.carrier) { [drop] } else { [] }
   }
 
   news.entries[before.heard..].filter_map(entry => {
     :receipt(Receipt { recording, device: carrier, .. }) = entry.item else return none
     drop = ListChange { recording, carrier, asked_at: before.device }
-    if simulation.drops.has(drop) { drop } else { none }
+    if simulation.requests.drops.has(drop) { drop } else { none }
   })
 }
 

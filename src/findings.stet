@@ -119,7 +119,7 @@ pub fn unheard_allows(simulation: Simulation) -> List<ListChange> {
   }
 
   network = simulation.network
-  simulation.allows.keys().filter(allow => {
+  simulation.requests.allows.keys().filter(allow => {
     (id, carrier) = (allow.recording, allow.carrier)
     not simulation.deliveries.has(id)
       and not network.devices[id.origin].news.changes.is_allowed(id, carrier)
@@ -160,12 +160,12 @@ pub fn awaited(network: Network, id: RecordingId, at: DeviceId) -> List<DeviceId
 pub spec fn is_owed(simulation: Simulation, id: RecordingId, holder: DeviceId) -> Bool {
   network = simulation.network
   withdrawal_lacks_it = simulation.is_withdrawn(id) and every at, device in network.devices {
-    not (simulation.withdrawals.has(Withdrawal { recording: id, asked_at: at })
+    not (simulation.requests.withdrawals.has(Withdrawal { recording: id, asked_at: at })
       and device.news.receipts.has((id, holder)))
   }
 
   drop_lacks_it = network.changes.is_dropped(id, holder) and every at, device in network.devices {
-    not (simulation.drops.has(ListChange { recording: id, carrier: holder, asked_at: at })
+    not (simulation.requests.drops.has(ListChange { recording: id, carrier: holder, asked_at: at })
       and device.news.receipts.has((id, holder)))
   }
 
@@ -230,7 +230,8 @@ fn owes_receipt(
 ) -> Bool {
   proved require holder < simulation.network.devices.size
   proved require every at: DeviceId {
-    asked_at.has(at) == simulation.withdrawals.has(Withdrawal { recording: id, asked_at: at })
+    asked_at.has(at)
+      == simulation.requests.withdrawals.has(Withdrawal { recording: id, asked_at: at })
   }
 
   claim result == is_owed(simulation, id, holder)
@@ -242,7 +243,7 @@ fn owes_receipt(
   drop_lacks_it = network.changes.is_dropped(id, holder)
     and network.trail.has((id, holder))
     and not network.devices.any(
-      device => simulation.drops.has(ListChange {
+      device => simulation.requests.drops.has(ListChange {
         recording: id,
         carrier: holder,
         asked_at: device.id,

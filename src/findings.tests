@@ -63,7 +63,7 @@ test "if the same pairs keep meeting, all that can be delivered is, and withdraw
   }
 
   everyone: List<DeviceId> = List.filled_by(sizes.laptops + 1, device => device)
-  for withdrawal, dates in simulation.withdrawals {
+  for withdrawal, dates in simulation.requests.withdrawals {
     expect (dates.completed_on is not none)
       == linked(scenario, withdrawal.asked_at, everyone).has(withdrawal.recording.origin)
   }

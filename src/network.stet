@@ -106,11 +106,12 @@ pub type Network {
   }
   // A device declares a withdrawal complete as soon as it can.
   claim every device in @devices { device.is_prompt() }
-  // Nothing is undone: not a speaker's permissions, the trail, a drop, a receipt, a withdrawal or
+  // Nothing is undone: not a speaker's permissions, a drop, the trail, a receipt, a withdrawal or
   // its completion.
   claim every method {
     every id, recording in old @recordings { @recordings.get(id) == recording }
   }
+  claim every method { @changes.keeps_drops_of(old @changes) }
   claim every method {
     every key, _ in old @trail { @trail.has(key) }
   }

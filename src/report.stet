@@ -140,7 +140,7 @@ fn allow_rows(scenario: Scenario, simulation: Simulation) -> List<Row> {
     (carrier, at) = (scenario.device_name(allow.carrier), scenario.device_name(allow.asked_at))
     [
       scenario.recording_name(allow.recording),
-      "{carrier} allowed at {at} on day {simulation.allows[allow]}",
+      "{carrier} allowed at {at} on day {simulation.requests.allows[allow]}",
       "{scenario.device_name(allow.recording.origin)} hasn't heard",
     ]
   })
@@ -148,18 +148,18 @@ fn allow_rows(scenario: Scenario, simulation: Simulation) -> List<Row> {
 
 fn withdrawal_rows(scenario: Scenario, simulation: Simulation) -> List<Row> {
   // Each request has a row of its own, which is true.
-  claim result.size == simulation.withdrawals.size
-  claim every position, withdrawal in simulation.withdrawals.keys() {
+  claim result.size == simulation.requests.withdrawals.size
+  claim every position, withdrawal in simulation.requests.withdrawals.keys() {
     row = result[position]
-    day = simulation.withdrawals[withdrawal].asked_on
+    day = simulation.requests.withdrawals[withdrawal].asked_on
     row.size == 3
       and row[0] == scenario.recording_name(withdrawal.recording)
       and row[1] == "asked at {scenario.device_name(withdrawal.asked_at)} on day {day}"
       and row[2] == withdrawal_progress(scenario, simulation, withdrawal)
   }
 
-  simulation.withdrawals.keys().map(withdrawal => {
-    day = simulation.withdrawals[withdrawal].asked_on
+  simulation.requests.withdrawals.keys().map(withdrawal => {
+    day = simulation.requests.withdrawals[withdrawal].asked_on
     [
       scenario.recording_name(withdrawal.recording),
       "asked at {scenario.device_name(withdrawal.asked_at)} on day {day}",
@@ -169,7 +169,7 @@ fn withdrawal_rows(scenario: Scenario, simulation: Simulation) -> List<Row> {
 }
 
 fn withdrawal_progress(scenario: Scenario, simulation: Simulation, withdrawal: Withdrawal) -> Text {
-  require simulation.withdrawals.has(withdrawal)
+  require simulation.requests.withdrawals.has(withdrawal)
   spec id = withdrawal.recording
   spec at = withdrawal.asked_at
 
@@ -185,7 +185,7 @@ fn withdrawal_progress(scenario: Scenario, simulation: Simulation, withdrawal: W
   }
 
   // The row names exactly the possible holders, or else exactly those that are awaited.
-  claim if simulation.withdrawals[withdrawal].completed_on is some(day) {
+  claim if simulation.requests.withdrawals[withdrawal].completed_on is some(day) {
     network.devices[at].complete_withdrawals.get(id) is some(confirmed)
       and result == "complete on day {day}, confirmed by {scenario.list_devices(confirmed)}"
       and every holder: DeviceId { confirmed.has(holder) == network.may_have_held(id, holder) }
@@ -194,7 +194,7 @@ fn withdrawal_progress(scenario: Scenario, simulation: Simulation, withdrawal: W
   }
 
   proof completion_is_exact(network, at, id)
-  if simulation.withdrawals[withdrawal].completed_on is some(day) {
+  if simulation.requests.withdrawals[withdrawal].completed_on is some(day) {
     proof complete_means_gone(network, at, id)
     asked = simulation.network.devices[withdrawal.asked_at]
     confirmed = asked.complete_withdrawals[withdrawal.recording]
@@ -207,28 +207,28 @@ fn withdrawal_progress(scenario: Scenario, simulation: Simulation, withdrawal: W
 
 fn drop_rows(scenario: Scenario, simulation: Simulation) -> List<Row> {
   // Each request has a row of its own, which is true.
-  claim result.size == simulation.drops.size
-  claim every position, drop in simulation.drops.keys() {
+  claim result.size == simulation.requests.drops.size
+  claim every position, drop in simulation.requests.drops.keys() {
     row = result[position]
     (carrier, at) = (scenario.device_name(drop.carrier), scenario.device_name(drop.asked_at))
     row.size == 3
       and row[0] == scenario.recording_name(drop.recording)
-      and row[1] == "{carrier} dropped at {at} on day {simulation.drops[drop].asked_on}"
+      and row[1] == "{carrier} dropped at {at} on day {simulation.requests.drops[drop].asked_on}"
       and row[2] == drop_progress(scenario, simulation, drop)
   }
 
-  simulation.drops.keys().map(drop => {
+  simulation.requests.drops.keys().map(drop => {
     (carrier, at) = (scenario.device_name(drop.carrier), scenario.device_name(drop.asked_at))
     [
       scenario.recording_name(drop.recording),
-      "{carrier} dropped at {at} on day {simulation.drops[drop].asked_on}",
+      "{carrier} dropped at {at} on day {simulation.requests.drops[drop].asked_on}",
       drop_progress(scenario, simulation, drop),
     ]
   })
 }
 
 fn drop_progress(scenario: Scenario, simulation: Simulation, drop: ListChange) -> Text {
-  require simulation.drops.has(drop)
+  require simulation.requests.drops.has(drop)
 
   // A speaker reads "complete" exactly when the carrier's receipt has reached the device that was
   // asked. The carrier has none of the recording then.
@@ -237,13 +237,13 @@ fn drop_progress(scenario: Scenario, simulation: Simulation, drop: ListChange) -
     == devices[drop.asked_at].news.receipts.has((drop.recording, drop.carrier))
   claim if result.starts_with("complete") { not devices[drop.carrier].holdings.has(drop.recording) }
 
-  claim if simulation.drops[drop].completed_on is some(day) {
+  claim if simulation.requests.drops[drop].completed_on is some(day) {
     result == "complete on day {day}"
   } else {
     result == "open, waiting for {scenario.device_name(drop.carrier)}"
   }
 
-  if simulation.drops[drop].completed_on is some(day) {
+  if simulation.requests.drops[drop].completed_on is some(day) {
     proof receipt_means_gone(simulation.network, drop.asked_at, drop.recording, drop.carrier)
     "complete on day {day}"
   } else {

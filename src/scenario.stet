@@ -31,6 +31,15 @@ pub type Scenario {
     }
   }
 
+// The devices that take part. They're one and the same, except in a visit.
+pub fn Action.participants(self) -> (DeviceId, DeviceId) {
+  match self {
+    :record(recording) => (recording.id.origin, recording.id.origin)
+    :visit(visit) => (visit.first, visit.second)
+    :withdraw(_, at) | :allow(_, _, at) | :drop(_, _, at) => (at, at)
+  }
+}
+
 pub spec fn Event.allows(self, id: RecordingId, device: DeviceId) -> Bool {
   @action is :allow(recording, carrier, _) and recording == id and carrier == device
 }

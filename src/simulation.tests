@@ -1,3 +1,4 @@
+import ./requests { Dates, ListChange }
 import ./scenario { parse }
 
 const ana = 1
@@ -33,6 +34,22 @@ test "a recording that's made at the archive is delivered that day" {
   expect simulation.deliveries.values() == [Delivery { day: 6, route: [archive] }]
 }
 
+test "a drop is dated by its receipt, or on the day that it's asked for if that came first" {
+  simulation = after("""
+    drop ben from song at ana
+    day 2
+    visit ana ben
+    visit ben vault
+    day 3
+    drop ben from song at vault
+    """)
+  drops = simulation.requests.drops
+  expect drops.get(ListChange { recording: song, carrier: ben, asked_at: ana })
+    == Dates { asked_on: 1, completed_on: 2 }
+  expect drops.get(ListChange { recording: song, carrier: ben, asked_at: archive })
+    == Dates { asked_on: 3, completed_on: 3 }
+}
+
 test "a withdrawal is dated from the first time of asking to the last receipt" {
   simulation = after("""
     visit ana vault
@@ -46,9 +63,9 @@ test "a withdrawal is dated from the first time of asking to the last receipt" {
     day 6
     visit ana vault
     """)
-  expect simulation.withdrawals.get(Withdrawal { recording: song, asked_at: ana })
+  expect simulation.requests.withdrawals.get(Withdrawal { recording: song, asked_at: ana })
     == Dates { asked_on: 2, completed_on: 5 }
-  expect simulation.withdrawals.get(Withdrawal { recording: song, asked_at: ben })
+  expect simulation.requests.withdrawals.get(Withdrawal { recording: song, asked_at: ben })
     == Dates { asked_on: 3 }
   expect simulation.network.devices[archive].holdings.is_empty()
 }

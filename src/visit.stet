@@ -119,13 +119,12 @@ fn Link.hand_over(edit self, edit network: Network, transfer: Transfer) {
 fn Link.carry_messages(edit self, edit network: Network, from: DeviceId, to: DeviceId) {
   proved require network.is_between(from, to)
   claim if succeeds { network.in_flight.is_empty() }
-  claim network.no_new_receipts_except_at(old network, from, to)
+  claim network.completes_only_at(old network, from, to)
   claim network.follows(old network) and identical(network.trail, old network.trail)
 
   while not network.in_flight.is_empty() {
     invariant network.follows(old network) and identical(network.trail, old network.trail)
-    invariant network.is_between(from, to)
-      and network.no_new_receipts_except_at(old network, from, to)
+    invariant network.is_between(from, to) and network.completes_only_at(old network, from, to)
 
     if @cut is some(cut) and cut.kind == kind_of(network.in_flight[0].message) {
       @counted += 1

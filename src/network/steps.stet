@@ -17,13 +17,26 @@ pub spec fn keeps_requests_and_receipts(device: Device, before: Device) -> Bool 
   (every id in before.news.withdrawn { device.knows_withdrawn(id) })
     and (every key in before.news.changes.dropped { device.news.changes.dropped.has(key) })
     and before.news.receipts.keys().is_prefix_of(device.news.receipts.keys())
-    and (every id, _ in before.complete_withdrawals { device.complete_withdrawals.has(id) })
+    and before.complete_withdrawals.keys().is_prefix_of(device.complete_withdrawals.keys())
     and every id: RecordingId {
       if before.was_asked(id) { device.was_asked(id) }
     }
 }
 
-// A device still knows of a drop, and still has a receipt, that it had before.
+// A device still knows of a withdrawal that it knew of. It's complete if it was before, or if it's
+// one of those that have been added since.
+pub proof fn withdrawal_is_remembered(device: Device, before: Device, id: RecordingId) {
+  require keeps_requests_and_receipts(device, before)
+  claim if before.knows_withdrawn(id) { device.knows_withdrawn(id) }
+  claim if before.was_asked(id) { device.was_asked(id) }
+
+  spec added = device.complete_withdrawals.keys()[before.complete_withdrawals.size..]
+  claim device.complete_withdrawals.has(id)
+    == (before.complete_withdrawals.has(id) or added.has(id))
+}
+
+// A device still knows of a drop that it knew of. It has the carrier's receipt if it had before, or
+// if that's one of those that have been added since.
 pub proof fn drop_is_remembered(
   device: Device,
   before: Device,
@@ -35,7 +48,9 @@ pub proof fn drop_is_remembered(
     device.news.changes.is_dropped(id, carrier)
   }
 
-  claim if before.news.has_receipt(id, carrier) { device.news.has_receipt(id, carrier) }
+  spec added = device.news.receipts.keys()[before.news.receipts.size..]
+  claim device.news.has_receipt(id, carrier)
+    == (before.news.has_receipt(id, carrier) or added.has((id, carrier)))
 }
 
 // What has happened since `before` has made no recording, changed no list, and undone nothing.
@@ -47,27 +62,31 @@ pub spec fn Network.follows(self, before: Network) -> Bool {
 }
 
 // Besides that, the trail has only grown by steps between `a` and `b`, and nobody else has a new
-// receipt.
+// receipt or a newly complete withdrawal.
 pub spec fn Network.follows_visit(self, before: Network, a: DeviceId, b: DeviceId) -> Bool {
-  @follows(before)
-    and @no_new_receipts_except_at(before, a, b)
-    and every (id, holder), hop in @trail {
-      before.trail.get((id, holder)) == hop
-        or (hop.from == a and holder == b)
-        or (hop.from == b and holder == a)
-    }
+  @follows(before) and @completes_only_at(before, a, b) and every (id, holder), hop in @trail {
+    before.trail.get((id, holder)) == hop
+      or (hop.from == a and holder == b)
+      or (hop.from == b and holder == a)
+  }
 }
 
-// No device has a new receipt, unless it's `a` or `b`.
-pub spec fn Network.no_new_receipts_except_at(
-  self,
-  before: Network,
-  a: DeviceId,
-  b: DeviceId,
-) -> Bool {
+// No device has a new receipt or a newly complete withdrawal, unless it's `a` or `b`.
+pub spec fn Network.completes_only_at(self, before: Network, a: DeviceId, b: DeviceId) -> Bool {
   @devices.size == before.devices.size and every id, earlier in before.devices {
-    id == a or id == b or identical(@devices[id].news.receipts, earlier.news.receipts)
+    id == a
+      or id == b
+      or (identical(@devices[id].news.receipts, earlier.news.receipts)
+        and identical(@devices[id].complete_withdrawals, earlier.complete_withdrawals))
   }
+}
+
+// No recording or request has been forgotten, and only `a` and `b` can have completed a request.
+pub spec fn Network.grew_only_at(self, before: Network, a: DeviceId, b: DeviceId) -> Bool {
+  @completes_only_at(before, a, b)
+    and (every id, earlier in before.devices { keeps_requests_and_receipts(@devices[id], earlier) })
+    and (every id, _ in before.recordings { @recordings.has(id) })
+    and @changes.keeps_drops_of(before.changes)
 }
 
 // The only new receipt, if there is one, is the one that `at` has just written for this recording.
