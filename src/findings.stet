@@ -242,12 +242,10 @@ fn owes_receipt(
     and not asked_at.any(at => network.devices[at].news.has_receipt(id, holder))
   drop_lacks_it = network.changes.is_dropped(id, holder)
     and network.trail.has((id, holder))
-    and not network.devices.any(
-      device => simulation.requests.drops.has(ListChange {
-        recording: id,
-        carrier: holder,
-        asked_at: device.id,
-      }) and device.news.has_receipt(id, holder)
-    )
+    and not network.devices.any(device => {
+      drop = ListChange { recording: id, carrier: holder, asked_at: device.id }
+      simulation.requests.drops.has(drop) and device.news.has_receipt(id, holder)
+    })
+
   withdrawal_lacks_it or drop_lacks_it
 }

@@ -32,6 +32,7 @@ pub type Simulation {
       :withdraw(_, _) | :drop(_, _, _) => true
     }
   }
+  // Each withdrawal, allow and drop is noted as a request.
   claim every event in @played { @requests.has(event.action) }
   // Nothing has happened without an event.
   claim every _, recording in @network.recordings {
