@@ -234,6 +234,7 @@ proof fn link_stays_within(
       reached.has(to)
     }
   } by {
+    // The chain's last device is `to`.
     chain_stays_within(contacts, chain, starts, to, carriers, reached, chain.devices.size - 1)
   }
 }
@@ -335,8 +336,8 @@ proof fn bridge_links(
     // Each side reaches the bridge, and the two chains join there.
     link_widens(contacts, starts, a, carriers, starts, wider)
     link_goes_on(contacts, starts, a, bridge, wider)
-    link_widens(contacts, [to], b, carriers, [to], wider)
-    link_goes_on(contacts, [to], b, bridge, wider)  // So both sides reach the bridge.
+    link_widens(contacts, [to], b, carriers, [to], wider)  // The same, from the other end.
+    link_goes_on(contacts, [to], b, bridge, wider)         // So both sides reach the bridge.
     links_join(contacts, starts, bridge, [to], wider)
   }
 }

@@ -188,6 +188,12 @@ pub fn Network.allow(edit self, id: RecordingId, carrier: DeviceId, at: DeviceId
 pub fn Network.drop(edit self, id: RecordingId, carrier: DeviceId, at: DeviceId) {
   require @recordings.has(id)
   claim at < @devices.size and @devices[at].news.changes.is_dropped(id, carrier)
+  claim every other: RecordingId {
+    every device: DeviceId {
+      @changes.is_dropped(other, device)
+        == ((old @changes).is_dropped(other, device) or (other == id and device == carrier))
+    }
+  }
 
   // It completes no withdrawal.
   claim every device, before in old @devices {
